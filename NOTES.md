@@ -1,0 +1,41 @@
+# Notes
+
+## Open questions about the brief
+Each has been decided for now, as it says.
+
+- **Is an open position still a position?** Yes. The line keeps moving, so an empty carrier counts in a run, as a unit with no features.
+- **Does a run cross a weekend or a holiday?** Yes. The last position of one build day is next to the first of the next, however long the line stood still.
+- **May a new order move units that are already placed?** No, not even within their promise. So an order can be refused that a complete reshuffle could have fitted.
+- **What's the promised date?** The day on which the order's last unit is built. A unit can ship on the day that it's built.
+- **How small is a small quantity?** From 1 to 20 units of one model.
+- **May the planner cancel someone's order?** Yes, since someone has to when its seller has left. The order then says who canceled it.
+
+## Rules that must always hold
+Who may see and do what:
+- Nobody gets in without an invitation, and a visitor sees nothing.
+- Sales staff see the whole schedule, with each unit's model, order number and seller. They place orders in their own name, and open and cancel only their own.
+- Only an order's seller, planners and admins can learn who its customer is.
+- Only planners and admins change the features, the limits, the models and the calendar. They can also place orders, open and cancel anyone's, and invite or disable sales staff.
+- Only admins give roles.
+
+The line:
+- No run of consecutive positions has more fitted units than a feature's limit allows, even if it crosses from one day to the next.
+- A position holds at most one unit, and every unit is in a position that the line builds.
+- An order's units go in the earliest open positions that work, from tomorrow on. It's placed whole or not at all.
+- An order is promised no later than its shipping date. If that can't be done, its seller is told which feature is in the way, or that the line is full.
+- A promise is never changed. No later order, and nothing that the planner changes, moves a unit or makes it late, even when two arrive together.
+- An order can't be canceled once the day of its first unit has begun, and a canceled order stays canceled.
+
+## Other rules that a user would notice
+- A new line builds 24 units a day, Monday to Friday, on UTC, until the planner says otherwise. It can build up to 500 a day.
+- "Today" is the date at the plant. Today's sequence is on the floor already, so it takes no new orders.
+- The line is planned 180 days ahead. A shipping date may be later than that, but the units have to fit within it.
+- A limit is from 1 in 2 up to 20 in 20, and a line has at most 12 features.
+- A new limit, or a new number of units or set of build days, starts on a date that the planner picks, from tomorrow on. It replaces any that was to start on or after that date.
+- A run is held to the limit that's in force on the day where it begins.
+- A change to a limit, a model or the calendar is refused if the units that are already promised wouldn't fit it.
+- A model's features apply to all of its units, including those that have been ordered or built.
+- A retired model can't be ordered, and its orders are still built. A feature can be removed only while no model has it.
+- Canceling an order opens its positions for later orders. Other orders don't move up.
+- A quote holds no positions. If someone else orders first, the promise can be later than the quote, but never later than the shipping date.
+- Once there are orders, the plant can't move to a time zone where it's still an earlier date.
