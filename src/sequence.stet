@@ -1,0 +1,128 @@
+// Where units can go in a row of positions. This knows nothing of dates, orders or the store, so a
+// run that crosses from one day to the next is a run like any other.
+import ../share/limits { Limit, max_span }
+
+// One position, as one feature's station sees it. `limit` is for the run that begins here.
+pub data Cell { is_fitted: Bool, limit: Limit }
+
+// The positions in order, as one feature's station sees them.
+pub data Lane { cells: List<Cell> }
+
+// The position just after the run that begins at `start`.
+pub fn Lane.run_end(self, start: Size) -> Size {
+  require start < @cells.size
+
+  min(start + @cells[start].limit.span, @cells.size)
+}
+
+// How many fitted units there are in the run that begins at `start`.
+pub fn Lane.load(self, start: Size) -> Size {
+  require start < @cells.size
+
+  @cells[start..@run_end(start)].count(cell => cell.is_fitted)
+}
+
+// How many more it can take, which is negative if it's over its limit.
+fn Lane.spare(self, start: Size) -> Int {
+  require start < @cells.size
+
+  Int(@cells[start].limit.most) - @load(start)
+}
+
+// Returns the start of the first run that's over its limit. Runs that end before `from` are
+// history, and are left out.
+pub fn Lane.first_overload(self, from: Size) -> Size? {
+  claim (result is none) == every start in 0..@cells.size {
+    @run_end(start) <= from or @load(start) <= @cells[start].limit.most
+  }
+
+  for start in 0..@cells.size {
+    if @run_end(start) > from and @spare(start) < 0 { return start }
+  }
+
+  none
+}
+
+spec fn count_before(positions: [Size], end: Int) -> Int {
+  positions.count(position => position < end)
+}
+
+// Whether one more fitted unit can go at `at`, after those in `placed`, which are all before it.
+pub fn Lane.has_room(self, placed: [Size], at: Size) -> Bool {
+  require at < @cells.size
+  claim result
+    == every start in 0..=at {
+      at >= @run_end(start) or placed.size - count_before(placed, start) < @spare(start)
+    }
+
+  for start in max(0, at + 1 - max_span)..=at {
+    if at >= @run_end(start) { continue }
+    added = placed.size - placed.count(position => position < start)
+    if added >= @spare(start) { return false }
+  }
+
+  true
+}
+
+// Whether adding fitted units at `positions` keeps every run that gets one within its limit.
+spec fn Lane.allows(self, positions: [Size]) -> Bool {
+  every start in 0..@cells.size {
+    added = count_before(positions, @run_end(start)) - count_before(positions, start)
+    added == 0 or @load(start) + added <= @cells[start].limit.most
+  }
+}
+
+// Whether a run through `at` is already full, given those of `positions` that come before `at`.
+spec fn Lane.blocks(self, positions: [Size], at: Size) -> Bool {
+  any start in 0..=at {
+    start < @cells.size
+      and at < @run_end(start)
+      and @load(start) + count_before(positions, at) - count_before(positions, start)
+        >= @cells[start].limit.most
+  }
+}
+
+// Whether `at` is taken, is among `positions`, or is blocked by one of the features.
+spec fn is_settled(is_open: [Bool], lanes: [Lane], positions: [Size], at: Size) -> Bool {
+  at >= is_open.size
+    or not is_open[at]
+    or positions.has(at)
+    or any lane in lanes { lane.blocks(positions, at) }
+}
+
+// Returns the earliest open positions for `quantity` units that have every feature in `lanes`. It
+// returns fewer if the row ends first.
+pub fn place(is_open: [Bool], lanes: [Lane], quantity: Size) -> List<Size> {
+  require every lane in lanes { lane.cells.size == is_open.size }
+  claim result.size <= quantity
+  claim every position in result { position < is_open.size and is_open[position] }
+  claim every i in 1..result.size { result[i - 1] < result[i] }
+  claim every lane in lanes { lane.allows(result) }
+
+  // While there are units left to place, no position that works is passed over.
+  claim every at in 0..is_open.size {
+    count_before(result, at) == quantity or is_settled(is_open, lanes, result, at)
+  }
+
+  var placed = List<Size>()
+  for at in 0..is_open.size {
+    invariant placed.size <= quantity and every position in placed { position < at }
+    invariant every earlier in 0..at { is_settled(is_open, lanes, placed, earlier) }
+
+    if placed.size == quantity { break }
+    if is_open[at] and lanes.all(lane => lane.has_room(placed, at)) {
+      proof stays_settled(is_open, lanes, placed, at)
+      placed.push(at)
+    }
+  }
+
+  placed
+}
+
+// A unit that's placed later doesn't change why an earlier position was passed over.
+proof fn stays_settled(is_open: [Bool], lanes: [Lane], placed: [Size], at: Size) {
+  require every earlier in 0..at { is_settled(is_open, lanes, placed, earlier) }
+  claim every earlier in 0..at { is_settled(is_open, lanes, placed + [at], earlier) }
+
+  prove every end in 0..=at { count_before(placed + [at], end) == count_before(placed, end) }
+}
