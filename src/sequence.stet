@@ -50,10 +50,9 @@ spec fn count_before(positions: [Size], end: Int) -> Int {
 // Whether one more fitted unit can go at `at`, after those in `placed`, which are all before it.
 pub fn Lane.has_room(self, placed: [Size], at: Size) -> Bool {
   require at < @cells.size
-  claim result
-    == every start in 0..=at {
-      at >= @run_end(start) or placed.size - count_before(placed, start) < @spare(start)
-    }
+  claim result == every start in 0..=at {
+    at >= @run_end(start) or placed.size - count_before(placed, start) < @spare(start)
+  }
 
   for start in max(0, at + 1 - max_span)..=at {
     if at >= @run_end(start) { continue }
@@ -124,5 +123,74 @@ proof fn stays_settled(is_open: [Bool], lanes: [Lane], placed: [Size], at: Size)
   require every earlier in 0..at { is_settled(is_open, lanes, placed, earlier) }
   claim every earlier in 0..at { is_settled(is_open, lanes, placed + [at], earlier) }
 
-  prove every end in 0..=at { count_before(placed + [at], end) == count_before(placed, end) }
+  prove every end in 0..=at {
+    count_before(placed + [at], end) == count_before(placed, end)
+  }
+}
+
+// ## No other placement is sooner
+// Taking the earliest position each time might seem able to spoil a better plan. It can't, so an
+// order that `place` can't finish by some position couldn't be finished by then in any other way.
+
+// Whether `positions` has only open positions, none of them twice, and keeps every limit.
+spec fn works(is_open: [Bool], lanes: [Lane], positions: [Size]) -> Bool {
+  every at in 0..is_open.size {
+    count_before(positions, at + 1) - count_before(positions, at) <= Int(is_open[at])
+  } and every lane in lanes { lane.allows(positions) }
+}
+
+pub proof fn nothing_is_sooner(
+  is_open: [Bool],
+  lanes: [Lane],
+  quantity: Size,
+  other: [Size],
+  end: Size,
+) {
+  require is_open.size <= Size.max_items() and lanes.size <= Size.max_items()
+  require every lane in lanes { lane.cells.size == is_open.size }
+  require end <= is_open.size and other.size <= quantity and works(is_open, lanes, other)
+  claim count_before(other, end) <= count_before(place(is_open, lanes, quantity), end)
+
+  stays_ahead(is_open, lanes, quantity, place(is_open, lanes, quantity), other, end)
+}
+
+// If the other placement uses a position that `ours` passed over, some run through it was full. The
+// other has no more units in that run than ours has, and by induction no more before it either.
+proof fn stays_ahead(
+  is_open: [Bool],
+  lanes: [Lane],
+  quantity: Size,
+  ours: [Size],
+  other: [Size],
+  end: Size,
+) {
+  require every lane in lanes { lane.cells.size == is_open.size }
+  require end <= is_open.size and other.size <= quantity and works(is_open, lanes, other)
+  require every at in 0..is_open.size {
+    count_before(ours, at) == quantity or is_settled(is_open, lanes, ours, at)
+  }
+
+  claim every upto in 0..=end { count_before(other, upto) <= count_before(ours, upto) }
+
+  if end > 0 {
+    at = end - 1
+    stays_ahead(is_open, lanes, quantity, ours, other, at)
+    counts_grow(ours)
+    counts_grow(other)
+    prove count_before(other, end) <= count_before(ours, end)
+  }
+}
+
+proof fn counts_grow(positions: [Size]) {
+  claim every low: Int, high: Int {
+    if low <= high {
+      count_before(positions, low) <= count_before(positions, high)
+    }
+  }
+
+  claim every at in positions {
+    count_before(positions, at) < count_before(positions, at + 1)
+  }
+
+  if positions.size > 0 { counts_grow(positions[..positions.size - 1]) }
 }
