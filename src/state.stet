@@ -1,8 +1,11 @@
 // What the server saves, and the rules that every change has to follow.
+import time { Date }
 import server/members
 import server/saved_state
 import server/store
 import ../share/limits { Limit }
+import ../share/pace { Pace }
+import ../share/timeline { Timeline }
 import ./roles { Role }
 
 // A form shows the message that follows each `where`.
@@ -12,6 +15,9 @@ pub type UserName = Text
 pub type FeatureName = Text
   where not it.is_blank() and it.char_count() <= 30, "Enter a name of up to 30 characters."
 
+pub type Reason = Text
+  where not it.is_blank() and it.char_count() <= 60, "Give a reason, in up to 60 characters."
+
 // `color` says which of the page's colors the feature is drawn in.
 pub data Feature { name: FeatureName, color: Int, limit: Limit }
 
@@ -19,6 +25,14 @@ pub type State {
   // By user id. These are shown to others, and email addresses aren't.
   pub names: store.Table<Text, UserName> = store.Table(),
   pub features: store.Table<Text, Feature> = store.Table(),  // by id
+  pub time_zone: Text = "UTC",
+  pub paces: Timeline<Pace> = Timeline {
+    first: Pace {
+      units_per_day: 24,
+      weekdays: [:monday, :tuesday, :wednesday, :thursday, :friday],
+    },
+  },
+  pub closures: store.Table<Date, Reason> = store.Table(),  // days on which nothing is built
 }
 
 pub State is store.Tables
@@ -42,13 +56,16 @@ pub State is saved_state.Stored {
   // This runs after every change. If a rule is broken, nothing is saved. A rule that's followed by
   // `proved require` is also proved for every mutation.
   fn rules(before: State, after: State, edit tx: saved_state.Tx) {
-    State { names, features } = after
+    State { names, features, time_zone, paces, closures } = after
     is_planner = tx.role >= Role.planner.rank()
 
     only_own_name = names.all_changes(before.names, (member_id, _, _) => member_id == tx.user_id)
     tx.guard_rule("only a planner can set someone else's name", only_own_name or is_planner)
 
     is_same_line = features.all_changes(before.features, (_, _, _) => false)
+      and closures.all_changes(before.closures, (_, _, _) => false)
+      and time_zone == before.time_zone
+      and paces == before.paces
     kept_line = tx.keeps_rule("only a planner can change the line", is_same_line or is_planner)
     proved require kept_line
   }

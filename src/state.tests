@@ -1,5 +1,6 @@
 // These tests break each rule in `State.rules` on purpose. The mutations never do, so nothing else
 // would notice if a rule were weakened or removed.
+import ./main { march }
 
 const ice_maker = Feature { name: "Ice maker", color: 1, limit: Limit { most: 2, span: 5 } }
 
@@ -19,6 +20,10 @@ test "only a planner can set someone else's name" {
 }
 
 test "only a planner can change the line" {
-  expect broken_rule("pat", db => db.features.put("ice", ice_maker)) is none
-  expect broken_rule("ann", db => db.features.put("ice", ice_maker)) is not none
+  user_id = each("pat", "ann")
+  expected: Text? = if user_id == "ann" { "only a planner can change the line" } else { none }
+  expect broken_rule(user_id, db => db.features.put("ice", ice_maker)) == expected
+  expect broken_rule(user_id, db => db.closures.put(march(9), "Snow")) == expected
+  expect broken_rule(user_id, db => db.paces.first.units_per_day = 30) == expected
+  expect broken_rule(user_id, db => db.time_zone = "Europe/London") == expected
 }

@@ -1,0 +1,30 @@
+// A setting that changes on given dates. Changing it from some date leaves earlier days as they
+// were, so that what has been built or promised for them still makes sense.
+import json { Json }
+import time { Date }
+
+pub data Change<T> { from: Date, value: T }
+
+// `first` holds until the first of `changes`, which are in order of date.
+pub data Timeline<T> { first: T, changes: List<Change<T>> = [] }
+
+pub Change<T: Json> is Json
+pub Timeline<T: Json> is Json
+
+pub fn Timeline.on<T: Owned + Copy>(self, date: Date) -> T {
+  @changes.last_where(change => change.from <= date)?.value else @first
+}
+
+// Gives `value` to `from` and to every later date.
+pub fn Timeline.set_from<T: Owned + Copy + Equal>(edit self, from: Date, value: T) {
+  @changes.retain(change => change.from < from)
+  if @on(from) != value { @changes.push(Change { from, value }) }
+}
+
+// The value on `date`, and the changes that are still to come.
+pub fn Timeline.since<T: Owned + Copy>(self, date: Date) -> Timeline<T> {
+  Timeline { first: @on(date), changes: @changes.filter(change => change.from > date) }
+}
+
+// The value that holds once every change has happened.
+pub fn Timeline.latest<T: Owned + Copy>(self) -> T { @changes.last()?.value else @first }

@@ -1,0 +1,74 @@
+// When the line builds. Only a planner changes that.
+import calls { Seen }
+import time { Date }
+import tzdata
+import server/backend { Now, Staff }
+import ../share/dates { Weekday }
+import ../share/pace { Pace }
+import ../share/timeline { Timeline }
+import ./days
+import ./state { State }
+
+pub type Reason = state.Reason
+
+pub data Closure { key date: Date, reason: Text }
+
+// This has only what's still to come.
+pub data Calendar { today: Date, time_zone: Text, paces: Timeline<Pace>, closures: List<Closure> }
+
+export query get(_: Staff, now: Now, db: State) -> Calendar {
+  today = days.today(db, now)
+  closures =
+    db.closures.all().after(today).map(row => Closure { date: row.key(), reason: row.value() })
+  Calendar { today, time_zone: db.time_zone, paces: db.paces.since(today), closures }
+}
+
+// allow(mass-assignment): `seen` is only compared.
+export mutation set_pace(
+  _: Staff,
+  now: Now,
+  edit db: State,
+  seen: Seen<Timeline<Pace>>,
+  pace: Pace,
+  from: Date,
+) {
+  today = days.today(db, now)
+  seen.check_unchanged(db.paces.since(today))
+  days.check_is_ahead(from, today, "from")
+  weekdays = Weekday.all.filter(day => pace.weekdays.has(day))  // in order, and each only once
+  db.paces.set_from(from, Pace { ..pace, weekdays })
+}
+
+// Closes the line from `first` through `last`, or just on `first`.
+export mutation close(
+  _: Staff,
+  now: Now,
+  edit db: State,
+  first: Date,
+  last: Date?,
+  reason: Reason,
+) {
+  today = days.today(db, now)
+  days.check_is_ahead(first, today, "first")
+  end = last else first
+  if not (0 <= time.days_between(first, end) < 62) {
+    fail calls.invalid("Choose a last day within two months after the first.", field: "last")
+  }
+
+  for date in first.through(end) { db.closures.put(date, reason) }
+}
+
+export mutation reopen(_: Staff, now: Now, edit db: State, date: Date) {
+  if date <= days.today(db, now) {
+    fail calls.invalid("It's too late to reopen {dates.short(date)}.")
+  }
+
+  db.closures.remove(date)
+}
+
+export query time_zones(_: Staff) -> List<Text> { tzdata.names() }
+
+export mutation set_time_zone(_: Staff, edit db: State, name: Text) {
+  if tzdata.load(name) is none { fail calls.invalid("That isn't a time zone.", field: "name") }
+  db.time_zone = name
+}

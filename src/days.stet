@@ -1,0 +1,30 @@
+// The plant's days: which is today, and how many positions each one has.
+import calls
+import time { Date }
+import tzdata
+import ../share/dates
+import ./state { State }
+
+pub const days_ahead = 180
+
+pub fn today(db: State, now: Moment) -> Date {
+  zone = tzdata.load(db.time_zone) else panic("only a known zone is saved")
+  zone.to_local(now).date
+}
+
+// The last day that can have orders.
+pub fn horizon(today: Date) -> Date { dates.add_days(today, days_ahead) }
+
+pub fn positions_on(db: State, date: Date) -> Size {
+  pace = db.paces.on(date)
+  is_building = pace.weekdays.has(dates.weekday(date)) and not db.closures.has(date)
+  if is_building { pace.units_per_day } else { 0 }
+}
+
+// Today's sequence is on the floor already, so nothing about it can change. `field` names the
+// form's field that has the date.
+pub fn check_is_ahead(date: Date, today: Date, field: Str) {
+  if date <= today {
+    fail calls.invalid("Choose a date after today, which is {dates.short(today)}.", field: field)
+  }
+}
