@@ -30,3 +30,7 @@
 .sign-in-again > .row { order: -1 }
 .sign-in-again::backdrop { background: var(--background) }
 fieldset[name=code] { display: contents }
+.grow { flex: 1 1 12rem }
+.columns.top { align-items: start }
+.setup-panel { --gap: 1.25rem }
+.list:empty { display: none }

@@ -1,3 +1,4 @@
+import test_tabs { css }
 import server/scenarios { TestClient }
 import ./account { joined, signed_in }
 import ./main { march, play }
@@ -72,5 +73,47 @@ test "sales staff can't change the calendar" {
     ] {
       expect ann.send(call) fails e and e.kind is :forbidden
     }
+  })
+}
+
+// ## Through the page
+
+test "a planner changes the pace from a later date" with test_tabs {
+  play(() => {
+    tab = signed_in("admin").open_tab("/line/features")
+    tab.click("Calendar")
+    tab.click("Change the pace")
+    tab.type("Units a day", "30")
+    tab.click("Sat")
+    tab.click("Mon")
+    tab.type(css("[name=from]"), "2027-03-08")
+    tab.click("Save")
+    expect tab.texts(css(".paces li")) == [
+      "24 units a day on Mon, Tue, Wed, Thu, Fri Now",
+      "30 units a day on Tue, Wed, Thu, Fri, Sat From Mon, Mar 8, 2027",
+    ]
+  })
+}
+
+test "a planner closes the line for three days, and reopens one" with test_tabs {
+  play(() => {
+    tab = signed_in("admin").open_tab("/line/calendar")
+    tab.type("First day", "2027-03-09")
+    tab.type("Last day, if later", "2027-03-11")
+    tab.type("Reason", "Refit")
+    tab.click("Close the line")
+    tab.click("Reopen Wed, Mar 10, 2027")
+    expect tab.texts(css(".closures li div"))
+      == ["Tue, Mar 9, 2027 Refit", "Thu, Mar 11, 2027 Refit"]
+  })
+}
+
+test "a planner picks the plant's time zone" with test_tabs {
+  play(() => {
+    tab = signed_in("admin").open_tab("/line/calendar")
+    tab.type("The plant's time zone", "honol")
+    tab.click("Pacific/Honolulu")
+    tab.click("Save the time zone")
+    expect tab.has_text(css("main"), "It's Sun, Feb 28 at the plant.")
   })
 }

@@ -11,7 +11,7 @@ pub fn add_feature(planner: TestClient, name: Str, most: Int, span: Int) -> Text
 
 test "a planner adds a feature, and its limit is listed" with test_tabs {
   play(() => {
-    tab = signed_in("admin").open_tab("/")
+    tab = signed_in("admin").open_tab("/line/features")
     tab.click("Add a feature")
     tab.type("Name", "Ice maker")
     tab.type("Fitted units, at most", "6")

@@ -4,9 +4,11 @@ import calls { CallError }
 import site
 import ./layout { Layout }
 import ./account_screen
+import ./calendar_screen
 import ./features_screen
 import ./people_screen
 import ./reset_screens
+import ./schedule_screen
 import ./sign_in { SignInForm }
 
 const config = site.Config {}

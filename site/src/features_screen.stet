@@ -4,19 +4,20 @@ import icons { Icon }
 import widgets/dialog
 import ../../share/limits { Limit }
 import ../../src/features { ListedFeature }
-import ./layout { Field, Shell }
+import ./layout { Field }
+import ./setup_layout { DialogButtons, Setup }
 
-view FeaturesScreen() at "/" in Shell {
+view FeaturesScreen() at "/line/features" in Setup {
   live all_features = await Server.features.list()
   var is_adding = false
 
   <title>"Features"</title>
-  <header>
+  <header class="row">
     <hgroup>
       <h2>"Features"</h2>
       <p>"Each one slows a station, which can fit only so many units in a row."</p>
     </hgroup>
-    <button class="primary" on.click={@is_adding = true}>
+    <button class="primary end" on.click={@is_adding = true}>
       <Icon name={icons.plus}/>
       "Add a feature"
     </button>
@@ -58,10 +59,7 @@ view NewFeatureDialog(on.close) {
     >
       <Field label="Name" name="name" placeholder="Ice maker" required autofocus/>
       <LimitFields limit={edit @limit}/>
-      <footer>
-        <button type="button" on.click={on.close()}>"Cancel"</button>
-        <button class="primary">"Add"</button>
-      </footer>
+      <DialogButtons accept="Add" on.cancel={on.close()}/>
     </form>
   </dialog.Dialog>
 }

@@ -37,7 +37,7 @@ pub view Shell(children: view()) in Layout {
       <a class="brand" href="/"><Icon name={icons.refrigerator}/>"Build Slots"</a>
       <nav>
         if @is_planner {
-          <a href="/" aria-current={if @section == "" { "page" }}>
+          <a href="/line/features" aria-current={if @section == "line" { "page" }}>
             <Icon name={icons.sliders_horizontal}/>
             "Line setup"
           </a>
