@@ -34,3 +34,4 @@ fieldset[name=code] { display: contents }
 .columns.top { align-items: start }
 .setup-panel { --gap: 1.25rem }
 .list:empty { display: none }
+.field-pair.short-first { grid-template-columns: 7rem 1fr }

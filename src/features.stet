@@ -1,5 +1,6 @@
 // The features that slow a station down, and their limits. Only a planner changes them.
 import calls
+import fields
 import unicode
 import server/backend { Staff, Tx, User }
 import ../share/limits { Limit }
@@ -11,6 +12,18 @@ pub type FeatureName = state.FeatureName
 const max_features = 12
 
 pub data ListedFeature { key id: Text, name: FeatureName, color: Int, limit: Limit }
+
+// A feature as it's shown beside a model or a unit.
+pub data Tag { key id: Text, name: Text, color: Int }
+
+pub Tag is fields.Fields
+
+pub fn tags(db: State, ids: [Text]) -> List<Tag> {
+  ids.map(id => {
+    feature = db.features.get(id) else panic("a model's features exist")
+    Tag { id, name: feature.name, color: feature.color }
+  })
+}
 
 export query list(_: User, db: State) -> List<ListedFeature> {
   db.features.all().map(row => {

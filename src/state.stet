@@ -15,16 +15,26 @@ pub type UserName = Text
 pub type FeatureName = Text
   where not it.is_blank() and it.char_count() <= 30, "Enter a name of up to 30 characters."
 
+// A code has to fit on a unit in the drawing of a day.
+pub type ModelCode = Text
+  where not it.is_blank() and it.char_count() <= 6, "Enter a code of up to 6 characters."
+
+pub type ModelName = Text
+  where not it.is_blank() and it.char_count() <= 60, "Enter a name of up to 60 characters."
+
 pub type Reason = Text
   where not it.is_blank() and it.char_count() <= 60, "Give a reason, in up to 60 characters."
 
 // `color` says which of the page's colors the feature is drawn in.
 pub data Feature { name: FeatureName, color: Int, limit: Limit }
 
+pub data Model { code: ModelCode, name: ModelName, feature_ids: List<Text>, is_retired: Bool }
+
 pub type State {
   // By user id. These are shown to others, and email addresses aren't.
   pub names: store.Table<Text, UserName> = store.Table(),
   pub features: store.Table<Text, Feature> = store.Table(),  // by id
+  pub models: store.Table<Text, Model> = store.Table(),      // by id
   pub time_zone: Text = "UTC",
   pub paces: Timeline<Pace> = Timeline {
     first: Pace {
@@ -56,17 +66,30 @@ pub State is saved_state.Stored {
   // This runs after every change. If a rule is broken, nothing is saved. A rule that's followed by
   // `proved require` is also proved for every mutation.
   fn rules(before: State, after: State, edit tx: saved_state.Tx) {
-    State { names, features, time_zone, paces, closures } = after
+    State { names, features, models, time_zone, paces, closures } = after
     is_planner = tx.role >= Role.planner.rank()
 
     only_own_name = names.all_changes(before.names, (member_id, _, _) => member_id == tx.user_id)
     tx.guard_rule("only a planner can set someone else's name", only_own_name or is_planner)
 
     is_same_line = features.all_changes(before.features, (_, _, _) => false)
+      and models.all_changes(before.models, (_, _, _) => false)
       and closures.all_changes(before.closures, (_, _, _) => false)
       and time_zone == before.time_zone
       and paces == before.paces
     kept_line = tx.keeps_rule("only a planner can change the line", is_same_line or is_planner)
     proved require kept_line
+  }
+
+  // These are true of all the rows, and a release tests them on the rows that it starts with.
+  fn invariants(before: State, after: State, edit checks: saved_state.Checks) {
+    State { features, models, .. } = after
+
+    features_exist = models.all_new_values(
+      before.models,
+      model => model.feature_ids,
+      ids => ids.all(id => features.has(id)),
+    )
+    checks.guard_rule("a model's features exist", features_exist)
   }
 }

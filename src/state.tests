@@ -4,6 +4,10 @@ import ./main { march }
 
 const ice_maker = Feature { name: "Ice maker", color: 1, limit: Limit { most: 2, span: 5 } }
 
+fn model_with(feature_ids: List<Text>) -> Model {
+  Model { code: "M1", name: "A model", feature_ids, is_retired: false }
+}
+
 // Returns the rule that this edit breaks, if any. Pat is a planner, and the others are in sales.
 fn broken_rule(user_id: Str, make_edit: fn(edit State)) -> Text? {
   before = State {}
@@ -23,7 +27,13 @@ test "only a planner can change the line" {
   user_id = each("pat", "ann")
   expected: Text? = if user_id == "ann" { "only a planner can change the line" } else { none }
   expect broken_rule(user_id, db => db.features.put("ice", ice_maker)) == expected
+  expect broken_rule(user_id, db => db.models.put("new", model_with([]))) == expected
   expect broken_rule(user_id, db => db.closures.put(march(9), "Snow")) == expected
   expect broken_rule(user_id, db => db.paces.first.units_per_day = 30) == expected
   expect broken_rule(user_id, db => db.time_zone = "Europe/London") == expected
+}
+
+test "a model's features exist" {
+  expect broken_rule("pat", db => db.models.put("new", model_with(["unknown"])))
+    == "a model's features exist"
 }

@@ -6,6 +6,7 @@ import ./layout { Layout }
 import ./account_screen
 import ./calendar_screen
 import ./features_screen
+import ./models_screen
 import ./people_screen
 import ./reset_screens
 import ./schedule_screen

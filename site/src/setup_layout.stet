@@ -7,6 +7,7 @@ import ./layout { Shell }
 
 table Section | label: Str {
   features    | "Features"
+  models      | "Models"
   calendar    | "Calendar"
 }
 

@@ -1,0 +1,68 @@
+// The refrigerators that can be ordered, and the features that each is fitted with. Only a planner
+// changes them.
+import calls { Edit }
+import fields
+import unicode
+import server/backend { Staff, Tx, User }
+import ./features
+import ./features { Tag }
+import ./state { Model, ModelCode, ModelName, State }
+
+// What a planner types in.
+pub data Details {
+  code: ModelCode,
+  name: ModelName,
+  feature_ids: List<Text> = [],
+  is_retired: Bool = false,
+}
+
+pub data ListedModel { key id: Text, details: Details, tags: List<Tag> }
+
+pub Details is fields.Fields
+pub ListedModel is fields.Fields
+
+fn Details.new(model: Model) -> Details {
+  Model { code, name, feature_ids, is_retired } = model
+  Details { code, name, feature_ids, is_retired }
+}
+
+// Retired models come last.
+export query list(_: User, db: State) -> List<ListedModel> {
+  var listed = db.models.all().map(row => ListedModel {
+    id: row.key(),
+    details: Details(row.value()),
+    tags: features.tags(db, row.value().feature_ids),
+  })
+
+  listed.sort_by(model => (model.details.is_retired, model.details.code[..]))
+  listed
+}
+
+export mutation add(_: Staff, edit db: State, edit tx: Tx, details: Details) -> Text {
+  id = tx.new_id()
+  db.models.insert(id, checked_model(db, id, details))
+  id
+}
+
+export mutation update(_: Staff, edit db: State, id: Text, change: Edit<Details>) -> Details {
+  saved = db.models.get(id) else fail calls.not_found("There's no such model.")
+  model = checked_model(db, id, change.over(Details(saved)))
+  db.models.put(id, model)
+  Details(model)
+}
+
+fn checked_model(db: State, id: Str, details: Details) -> Model {
+  for row in db.models.all() {
+    if row.key() != id and unicode.name_key(row.value().code) == unicode.name_key(details.code) {
+      fail calls.invalid("Another model has the code {row.value().code}.")
+    }
+  }
+
+  if not details.feature_ids.all(feature_id => db.features.has(feature_id)) {
+    fail calls.invalid("One of those features has been removed.")
+  }
+
+  // This leaves them in the line's order, and each only once.
+  feature_ids = db.features.all().keys().filter(feature_id => details.feature_ids.has(feature_id))
+  Model { code: details.code, name: details.name, feature_ids, is_retired: details.is_retired }
+}

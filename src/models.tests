@@ -1,0 +1,72 @@
+import test_tabs { css }
+import server/scenarios { TestClient }
+import ./account { joined, signed_in }
+import ./features { add_feature }
+import ./main { play }
+
+with scenarios
+
+pub fn add_model(planner: TestClient, code: Str, feature_ids: List<Text>) -> Text {
+  planner.send(Server.models.add(Details { code, name: "Model {code}", feature_ids }))
+}
+
+pub fn edit_model(planner: TestClient, id: Str, make_edit: fn(edit Details)) {
+  listed = planner.send(Server.models.list())
+  was = (listed.first_where(model => model.id == id) else panic("not listed")).details
+  var now = copy was
+  make_edit(edit now)
+  _ = planner.send(Server.models.update(id, Edit.of(was, now)))
+}
+
+test "a model needs a code of its own, and features that exist" {
+  play(() => {
+    planner = signed_in("admin")
+    (_, other) = (add_model(planner, "FD28", []), add_model(planner, "TF18", []))
+    expect add_model(planner, "fd28", []) fails e
+      and e.message == "Another model has the code FD28."
+    expect edit_model(planner, other, model => model.code = "FD28") fails e and e.kind is :invalid
+    expect add_model(planner, "X1", ["unknown"]) fails e
+      and e.message == "One of those features has been removed."
+  })
+}
+
+test "a feature that's sent twice counts once" {
+  play(() => {
+    planner = signed_in("admin")
+    ice = add_feature(planner, "Ice maker", 2, 5)
+    _ = add_model(planner, "FD28", [copy ice, copy ice])
+    expect planner.send(Server.models.list())[0].details.feature_ids == [ice]
+  })
+}
+
+test "sales staff can't add or edit a model" {
+  play(() => {
+    (ann, id) = (joined("ann"), add_model(signed_in("admin"), "FD28", []))
+    expect add_model(ann, "X1", []) fails e and e.kind is :forbidden
+    expect edit_model(ann, id, model => model.is_retired = true) fails e and e.kind is :forbidden
+  })
+}
+
+test "a planner adds a model, and then changes its features and retires it" with test_tabs {
+  play(() => {
+    planner = signed_in("admin")
+    _ = (add_feature(planner, "Ice maker", 2, 5), add_feature(planner, "Screen", 1, 4))
+    _ = add_model(planner, "TF18", [])
+    tab = planner.open_tab("/line/models")
+    tab.click("Add a model")
+    tab.type("Code", "FD28")
+    tab.type("Name", "French door")
+    tab.click("Screen")
+    tab.click("Add")
+    expect tab.texts(css("tbody tr")) == [
+      "FD28 French door Screen On sale Edit",
+      "TF18 Model TF18 No limited features On sale Edit",
+    ]
+
+    tab.click("Edit FD28")
+    tab.click("Ice maker")
+    tab.click("Retired, so it can't be ordered")
+    tab.click("Save")
+    expect tab.texts(css("tbody tr"))[1] == "FD28 French door Ice maker Screen Retired Edit"
+  })
+}
