@@ -12,7 +12,6 @@ test "each route keeps users apart" with scenarios {
   access_test.run(play, set_up_users, [
     :shared("/_calls/account/join"),
     :shared("/_calls/reset/*"),
-    :shared("/_calls/features/list"),
     :shared("/_calls/models/list"),
   ])
 }
@@ -50,7 +49,7 @@ fn set_up_users(name: Str) -> Customer {
     people: [user],
     staff: [copy admin, copy clerk],  // They may see every user's data.
     staff_only: [
-      "/_calls/people/*", "/_calls/calendar/*", "/_calls/features/add", "/_calls/models/add",
+      "/_calls/people/*", "/_calls/calendar/*", "/_calls/features/*", "/_calls/models/add",
       "/_calls/models/update",
     ],
     refused: [(signed_out, "/_calls/account/my_name"), (clerk, only_for_admins)],

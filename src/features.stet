@@ -1,17 +1,18 @@
 // The features that slow a station down, and their limits. Only a planner changes them.
-import calls
+import calls { Edit, Seen }
 import fields
+import time { Date }
 import unicode
-import server/backend { Staff, Tx, User }
+import server/backend { Now, Staff, Tx }
 import ../share/limits { Limit }
+import ../share/timeline { Timeline }
+import ./days
 import ./state { Feature, State }
 
 pub type FeatureName = state.FeatureName
 
 // The page has this many colors that can be told apart.
 const max_features = 12
-
-pub data ListedFeature { key id: Text, name: FeatureName, color: Int, limit: Limit }
 
 // A feature as it's shown beside a model or a unit.
 pub data Tag { key id: Text, name: Text, color: Int }
@@ -25,11 +26,28 @@ pub fn tags(db: State, ids: [Text]) -> List<Tag> {
   })
 }
 
-export query list(_: User, db: State) -> List<ListedFeature> {
-  db.features.all().map(row => {
-    Feature { name, color, limit } = row.value()
-    ListedFeature { id: row.key(), name, color, limit }
+// `limits` begins with today's, and `model_codes` are those of the models that have the feature.
+pub data ListedFeature {
+  key id: Text,
+  name: FeatureName,
+  color: Int,
+  limits: Timeline<Limit>,
+  model_codes: List<Text>,
+}
+
+pub data FeatureList { today: Date, features: List<ListedFeature> }
+
+export query list(_: Staff, now: Now, db: State) -> FeatureList {
+  today = days.today(db, now)
+  features = db.features.all().map(row => ListedFeature {
+    id: row.key(),
+    name: row.value().name,
+    color: row.value().color,
+    limits: row.value().limits.since(today),
+    model_codes: models_with(db, row.key()),
   })
+
+  FeatureList { today, features }
 }
 
 export mutation add(
@@ -39,11 +57,57 @@ export mutation add(
   name: FeatureName,
   limit: Limit,
 ) -> Text {
-  check_name_is_free(db, name)
-  feature = Feature { name, color: unused_color(db), limit }
   id = tx.new_id()
+  check_name_is_free(db, id, name)
+  feature = Feature { name, color: unused_color(db), limits: Timeline { first: limit } }
   db.features.insert(id, feature)
   id
+}
+
+export mutation rename(
+  _: Staff,
+  edit db: State,
+  id: Text,
+  change: Edit<FeatureName>,
+) -> FeatureName {
+  saved = saved_feature(db, id)
+  name = change.over(saved.name)
+  check_name_is_free(db, id, name)
+  db.features.put(id, Feature { ..saved, name })
+  name
+}
+
+// allow(mass-assignment): `seen` is only compared.
+export mutation set_limit(
+  _: Staff,
+  now: Now,
+  edit db: State,
+  id: Text,
+  seen: Seen<Timeline<Limit>>,
+  limit: Limit,
+  from: Date,
+) {
+  today = days.today(db, now)
+  var feature = saved_feature(db, id)
+  seen.check_unchanged(feature.limits.since(today))
+  days.check_is_ahead(from, today, "from")
+  feature.limits.set_from(from, limit)
+  db.features.put(id, feature)
+}
+
+export mutation remove(_: Staff, edit db: State, id: Text) {
+  codes = models_with(db, id)
+  if not codes.is_empty() { fail calls.invalid("Take it off {codes.join(", ")} first.") }
+  db.features.remove(id)
+}
+
+fn saved_feature(db: State, id: Str) -> Feature {
+  db.features.get(id) else fail calls.not_found("That feature has been removed.")
+}
+
+fn models_with(db: State, id: Str) -> List<Text> {
+  fitted = db.models.all().values().filter(model => model.feature_ids.has(id))
+  fitted.map(model => Text(model.code)).sorted()
 }
 
 fn unused_color(db: State) -> Int {
@@ -55,10 +119,10 @@ fn unused_color(db: State) -> Int {
   fail calls.invalid("A line can have at most {max_features} features.")
 }
 
-fn check_name_is_free(db: State, name: Str) {
+fn check_name_is_free(db: State, id: Str, name: Str) {
   for row in db.features.all() {
-    if unicode.name_key(row.value().name) == unicode.name_key(name) {
-      fail calls.invalid("There's already a feature with that name.", field: "name")
+    if row.key() != id and unicode.name_key(row.value().name) == unicode.name_key(name) {
+      fail calls.invalid("There's already a feature with that name.")
     }
   }
 }

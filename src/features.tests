@@ -1,12 +1,19 @@
 import test_tabs { css }
 import server/scenarios { TestClient }
 import ./account { joined, signed_in }
-import ./main { play }
+import ./main { march, play }
+import ./models { add_model, edit_model }
 
 with scenarios
 
 pub fn add_feature(planner: TestClient, name: Str, most: Int, span: Int) -> Text {
   planner.send(Server.features.add(name, Limit { most, span }))
+}
+
+pub fn change_limit(planner: TestClient, id: Str, most: Int, span: Int, from: Date) {
+  listed = planner.send(Server.features.list()).features
+  seen = (listed.first_where(feature => feature.id == id) else panic("not listed")).limits
+  planner.send(Server.features.set_limit(id, Seen.of(seen), Limit { most, span }, from))
 }
 
 test "a planner adds a feature, and its limit is listed" with test_tabs {
@@ -29,15 +36,81 @@ test "two features can't have the same name, and there are at most twelve" {
   play(() => {
     planner = signed_in("admin")
     _ = add_feature(planner, "Ice maker", 2, 5)
-    expect add_feature(planner, " ICE maker", 1, 2) fails e and e.field == "name"
+    expect add_feature(planner, " ICE maker", 1, 2) fails e
+      and e.message == "There's already a feature with that name."
     for number in 2..=12 { _ = add_feature(planner, "Feature {number}", 1, 2) }
     expect add_feature(planner, "Too many", 1, 2) fails e
       and e.message == "A line can have at most 12 features."
   })
 }
 
-test "sales staff can't add a feature" {
+test "a new limit waits for its date" with test_tabs {
   play(() => {
-    expect add_feature(joined("ann"), "Ice maker", 5, 5) fails e and e.kind is :forbidden
+    planner = signed_in("admin")
+    id = add_feature(planner, "Ice maker", 2, 5)
+    expect change_limit(planner, id, 1, 5, march(1)) fails e and e.field == "from"
+
+    tab = planner.open_tab("/line/features")
+    tab.click("Change the limit of Ice maker")
+    tab.type("Fitted units, at most", "3")
+    tab.click("Save")
+    expect tab.texts(css(".limit")) == ["2 in any 5"]
+    expect tab.texts(css(".coming")) == ["3 in any 5 from Tue, Mar 2, 2027"]
+    expect tab.count(css(".limit-picture span")) == 5 and tab.count(css(".fitted")) == 2
+
+    tab.close()
+    scenarios.wait(24h)
+    later = planner.open_tab("/line/features")
+    expect later.texts(css(".limit")) == ["3 in any 5"] and later.count(css(".coming")) == 0
+  })
+}
+
+test "a feature can be renamed, and is removed only once no model has it" with test_tabs {
+  play(() => {
+    planner = signed_in("admin")
+    model = add_model(planner, "FD28", [add_feature(planner, "Ice", 2, 5)])
+    tab = planner.open_tab("/line/features")
+    tab.click("More for Ice")
+    tab.click("Rename")
+    tab.type("Name", "Ice maker")
+    tab.click("Save")
+    expect tab.is_visible("Fitted to FD28")
+
+    for is_fitted in [true, false] {
+      if not is_fitted {
+        edit_model(planner, model, details => details.feature_ids = [])
+      }
+
+      tab.click("More for Ice maker")
+      tab.click("Remove")
+      tab.click("Remove it")
+      if is_fitted { expect tab.has_text(css("body"), "Take it off FD28 first.") }
+      expect tab.count(css(".feature-card")) == Int(is_fitted)
+    }
+  })
+}
+
+test "a planner can't undo a change of limit that they haven't seen" {
+  play(() => {
+    planner = signed_in("admin")
+    id = add_feature(planner, "Ice maker", 2, 5)
+    stale = planner.send(Server.features.list()).features[0].limits
+    change_limit(planner, id, 1, 5, march(8))
+    expect planner.send(
+      Server.features.set_limit(id, Seen.of(stale), stale.first, march(2))
+    ) fails e and e.code == "changed_elsewhere"
+  })
+}
+
+test "sales staff can't change the features" {
+  play(() => {
+    (ann, id) = (joined("ann"), add_feature(signed_in("admin"), "Ice maker", 2, 5))
+    seen = Seen.of(Timeline { first: Limit { most: 2, span: 5 } })
+    loosen = Server.features.set_limit(id, seen, Limit { most: 5, span: 5 }, march(2))
+    expect add_feature(ann, "Screen", 5, 5) fails e and e.kind is :forbidden
+    expect ann.send(loosen) fails e and e.kind is :forbidden
+    expect ann.send(Server.features.rename(id, Edit.of("Ice maker", "Ice"))) fails e
+      and e.kind is :forbidden
+    expect ann.send(Server.features.remove(id)) fails e and e.kind is :forbidden
   })
 }

@@ -26,7 +26,7 @@ pub type Reason = Text
   where not it.is_blank() and it.char_count() <= 60, "Give a reason, in up to 60 characters."
 
 // `color` says which of the page's colors the feature is drawn in.
-pub data Feature { name: FeatureName, color: Int, limit: Limit }
+pub data Feature { name: FeatureName, color: Int, limits: Timeline<Limit> }
 
 pub data Model { code: ModelCode, name: ModelName, feature_ids: List<Text>, is_retired: Bool }
 
@@ -90,6 +90,10 @@ pub State is saved_state.Stored {
       model => model.feature_ids,
       ids => ids.all(id => features.has(id)),
     )
-    checks.guard_rule("a model's features exist", features_exist)
+    none_is_lost = features.all_changes(before.features, (id, _, feature) => {
+      feature is not none or not models.all().values().any(model => model.feature_ids.has(id))
+    })
+
+    checks.guard_rule("a model's features exist", features_exist and none_is_lost)
   }
 }

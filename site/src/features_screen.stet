@@ -1,14 +1,15 @@
 // The planner's list of features and their limits.
-import editing { Draft }
 import icons { Icon }
+import time { Date }
 import widgets/dialog
-import ../../share/limits { Limit }
+import widgets/menus
+import ../../share/dates
 import ../../src/features { ListedFeature }
-import ./layout { Field }
-import ./setup_layout { DialogButtons, Setup }
+import ./feature_dialogs { LimitDialog, LimitPicture, NewFeatureDialog, RenameDialog }
+import ./setup_layout { Setup }
 
 view FeaturesScreen() at "/line/features" in Setup {
-  live all_features = await Server.features.list()
+  live listed = await Server.features.list()
   var is_adding = false
 
   <title>"Features"</title>
@@ -22,52 +23,52 @@ view FeaturesScreen() at "/line/features" in Setup {
       "Add a feature"
     </button>
   </header>
-  if @all_features.is_empty() { <p class="empty">"There are no features yet."</p> }
+  if @listed.features.is_empty() { <p class="empty">"There are no features yet."</p> }
   <div class="cards">
-    for feature in @all_features { <FeatureCard feature={feature}/> }
+    for feature in @listed.features { <FeatureCard feature={feature} today={@listed.today}/> }
   </div>
   if @is_adding { <NewFeatureDialog on.close={@is_adding = false}/> }
 }
 
-view FeatureCard(feature: ListedFeature) {
+type Change = limit | name
+
+view FeatureCard(feature: ListedFeature, today: Date) {
+  var changing: Change? = none
+
   <article class="card stack feature-card color-{feature.color}">
-    <h3>{feature.name}</h3>
-    <p class="limit">{feature.limit.label()}</p>
-    <LimitPicture limit={feature.limit}/>
-  </article>
-}
-
-// One run of positions, with as many fitted as the limit allows.
-view LimitPicture(limit: Limit) {
-  <div class="limit-picture" aria-hidden="true">
-    for index in 0..limit.span { <span class.fitted={index < limit.most}></span> }
-  </div>
-}
-
-view NewFeatureDialog(on.close) {
-  var limit = Draft.of(Limit { most: 2, span: 5 })
-
-  <dialog.Dialog aria-label="New feature" on.close={on.close()}>
-    <h2>"New feature"</h2>
-    <form
-      edits={edit @limit}
-      key={1}
-      on.submit={
-        _ = await Server.features.add(form)
-        on.close()
+    <div class="row">
+      <h3>{feature.name}</h3>
+      <menus.Menu class="ghost icon small end" aria-label="More for {feature.name}">
+        view label() { <Icon name={icons.ellipsis}/> }
+        <menus.MenuItem on.click={@changing = :name}>"Rename"</menus.MenuItem>
+        <menus.MenuItem on.click={await remove(feature)}>"Remove"</menus.MenuItem>
+      </menus.Menu>
+    </div>
+    <p class="limit">{feature.limits.first.label()}</p>
+    <LimitPicture limit={feature.limits.first}/>
+    for change in feature.limits.changes key change.from {
+      <p class="status warning coming">"{change.value.label()} from {dates.full(change.from)}"</p>
+    }
+    <p class="muted models">
+      if feature.model_codes.is_empty() {
+        "No model has it yet."
+      } else {
+        "Fitted to {feature.model_codes.join(", ")}"
       }
-    >
-      <Field label="Name" name="name" placeholder="Ice maker" required autofocus/>
-      <LimitFields limit={edit @limit}/>
-      <DialogButtons accept="Add" on.cancel={on.close()}/>
-    </form>
-  </dialog.Dialog>
+    </p>
+    <button aria-label="Change the limit of {feature.name}" on.click={@changing = :limit}>
+      "Change the limit"
+    </button>
+  </article>
+  match @changing {
+    some(:limit) => <LimitDialog feature={feature} today={today} on.close={@changing = none}/>
+    some(:name) => <RenameDialog feature={feature} on.close={@changing = none}/>
+    none => {}
+  }
 }
 
-view LimitFields(edit limit: Draft<Limit>) {
-  <div class="field-pair">
-    <Field label="Fitted units, at most" type="number" value={edit @limit.most} required/>
-    <Field label="In any run of" type="number" value={edit @limit.span} required/>
-  </div>
-  if @limit.value() is some(typed) { <LimitPicture limit={typed}/> }
+fn remove(feature: ListedFeature) {
+  if await dialog.confirm("Remove {feature.name}?", accept: "Remove it", is_destructive: true) {
+    await Server.features.remove(feature.id)
+  }
 }

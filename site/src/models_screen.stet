@@ -11,7 +11,7 @@ import ./setup_layout { DialogButtons, Setup }
 
 view ModelsScreen() at "/line/models" in Setup {
   live all_models = await Server.models.list()
-  live all_features = await Server.features.list()
+  live listed = await Server.features.list()
   live table = data_table.table(@all_models, model => model.id, [
     data_table.column("details.code", "Code"),
     data_table.column("details.name", "Name"),
@@ -41,10 +41,10 @@ view ModelsScreen() at "/line/models" in Setup {
     }
   </data_table.DataTable>
   if @is_adding {
-    <NewModelDialog choices={@all_features} on.close={@is_adding = false}/>
+    <NewModelDialog choices={@listed.features} on.close={@is_adding = false}/>
   }
   if @all_models.first_where(model => model.id == @editing_id) is some(model) {
-    <EditModelDialog model={model} choices={@all_features} on.close={@editing_id = none}/>
+    <EditModelDialog model={model} choices={@listed.features} on.close={@editing_id = none}/>
   }
 }
 
