@@ -1,11 +1,17 @@
-// What the server saves, and the rules that every change has to follow.
+// What the server saves. rules.stet has the rules that every change has to follow.
+part rules
+
 import time { Date }
 import server/members
+import server/private_rows { Private }
 import server/saved_state
 import server/store
 import ../share/limits { Limit }
 import ../share/pace { Pace }
 import ../share/timeline { Timeline }
+import ./conflicts
+import ./days
+import ./order { Order, OrderIndexes }
 import ./roles { Role }
 
 // A form shows the message that follows each `where`.
@@ -22,6 +28,9 @@ pub type ModelCode = Text
 pub type ModelName = Text
   where not it.is_blank() and it.char_count() <= 60, "Enter a name of up to 60 characters."
 
+pub type CustomerName = Text
+  where not it.is_blank() and it.char_count() <= 100, "Enter the customer, in up to 100 characters."
+
 pub type Reason = Text
   where not it.is_blank() and it.char_count() <= 60, "Give a reason, in up to 60 characters."
 
@@ -29,6 +38,8 @@ pub type Reason = Text
 pub data Feature { name: FeatureName, color: Int, limits: Timeline<Limit> }
 
 pub data Model { code: ModelCode, name: ModelName, feature_ids: List<Text>, is_retired: Bool }
+
+pub data Customer { name: CustomerName }
 
 pub type State {
   // By user id. These are shown to others, and email addresses aren't.
@@ -43,6 +54,10 @@ pub type State {
     },
   },
   pub closures: store.Table<Date, Reason> = store.Table(),  // days on which nothing is built
+  pub orders: store.Table<Int, Order, store.InMemory, OrderIndexes> = store.Table(),  // by number
+
+  // By order number. Everyone sees the schedule, but not who each other's customers are.
+  pub customers: store.Table<Int, Private<Customer>> = store.Table(),
 }
 
 pub State is store.Tables
@@ -56,44 +71,4 @@ pub const store_options: saved_state.Options = saved_state.Options {
     names: :confirmed_emails,
     top_role: Role.admin.rank(),  // so that an admin who leaves can be removed by another
   },
-}
-
-pub State is saved_state.Stored {
-  keeps_members = true
-  keeps_jobs = true
-  staff_role = Role.planner.rank()  // The lowest rank for an export that takes `Staff`.
-
-  // This runs after every change. If a rule is broken, nothing is saved. A rule that's followed by
-  // `proved require` is also proved for every mutation.
-  fn rules(before: State, after: State, edit tx: saved_state.Tx) {
-    State { names, features, models, time_zone, paces, closures } = after
-    is_planner = tx.role >= Role.planner.rank()
-
-    only_own_name = names.all_changes(before.names, (member_id, _, _) => member_id == tx.user_id)
-    tx.guard_rule("only a planner can set someone else's name", only_own_name or is_planner)
-
-    is_same_line = features.all_changes(before.features, (_, _, _) => false)
-      and models.all_changes(before.models, (_, _, _) => false)
-      and closures.all_changes(before.closures, (_, _, _) => false)
-      and time_zone == before.time_zone
-      and paces == before.paces
-    kept_line = tx.keeps_rule("only a planner can change the line", is_same_line or is_planner)
-    proved require kept_line
-  }
-
-  // These are true of all the rows, and a release tests them on the rows that it starts with.
-  fn invariants(before: State, after: State, edit checks: saved_state.Checks) {
-    State { features, models, .. } = after
-
-    features_exist = models.all_new_values(
-      before.models,
-      model => model.feature_ids,
-      ids => ids.all(id => features.has(id)),
-    )
-    none_is_lost = features.all_changes(before.features, (id, _, feature) => {
-      feature is not none or not models.all().values().any(model => model.feature_ids.has(id))
-    })
-
-    checks.guard_rule("a model's features exist", features_exist and none_is_lost)
-  }
 }

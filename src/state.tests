@@ -1,6 +1,7 @@
-// These tests break each rule in `State.rules` on purpose. The mutations never do, so nothing else
+// These tests break each rule in rules.stet on purpose. The mutations never do, so nothing else
 // would notice if a rule were weakened or removed.
 import ./main { march }
+import ./order { Cancellation, Slot }
 
 const ice_maker = Feature {
   name: "Ice maker",
@@ -8,26 +9,51 @@ const ice_maker = Feature {
   limits: Timeline { first: Limit { most: 2, span: 5 } },
 }
 
+const cant_be_built = "every unit has a position, and every run is within its limits"
+
 fn model_with(feature_ids: List<Text>) -> Model {
   Model { code: "M1", name: "A model", feature_ids, is_retired: false }
 }
 
-fn sample_state() -> State {
+// An order of one unit for each position, all on the same day in March.
+pub fn order_at(seller_id: Str, model_id: Str, day: Int, positions: [Int]) -> Order {
+  slots = positions.map(position => Slot { date: march(day), position })
+  (promised, ship_by) = (march(day), march(31))
+  Order { seller_id, model_id, slots, promised, ship_by, placed_at: Moment.epoch() }
+}
+
+// Ann's first order is being built today, on Monday the 1st. Her second ends Friday the 5th with
+// two ice makers, and her third has been canceled.
+pub fn sample_state() -> State {
   var db = State {}
   db.features.insert("ice", ice_maker)
   db.models.insert("icy", model_with(["ice"]))
+  db.models.insert("plain", model_with([]))
+  db.orders.insert(1, order_at("ann", "plain", 1, [1, 2, 3]))
+  db.orders.insert(2, order_at("ann", "icy", 5, [23, 24]))
+  db.orders.insert(3, order_at("ann", "icy", 9, [1]))
+  cancel(edit db, 3)
+  db.customers.insert(1, Private("ann", Customer { name: "Acme" }))
   db
+}
+
+fn cancel(edit db: State, number: Int) {
+  cancellation = Cancellation { user_id: "someone", at: Moment.epoch() }
+  _ = db.orders.update(number, order => { order.cancellation = cancellation })
 }
 
 // Returns the rule that this edit breaks, if any. Pat is a planner, and the others are in sales.
 fn broken_rule(user_id: Str, make_edit: fn(edit State)) -> Text? {
   before = sample_state()
   role = if user_id == "pat" { Role.planner } else { Role.sales }
-  var after = copy before, tx = saved_state.fake_tx(user_id, Moment.epoch(), role.rank())
+  now = march(1).start_of_day() + 9h
+  var after = copy before, tx = saved_state.fake_tx(user_id, now, role.rank())
   make_edit(edit after)
   saved_state.run_rules(before, after, edit tx)
   tx.broken_rule.map(rule => Text(rule.text()))
 }
+
+fn broken_by_order(order: Order) -> Text? { broken_rule("bo", db => db.orders.put(4, order)) }
 
 test "only a planner can set someone else's name" {
   expect broken_rule(each("ann", "pat"), db => db.names.put("ann", "Ann")) is none
@@ -44,8 +70,63 @@ test "only a planner can change the line" {
   expect broken_rule(user_id, db => db.time_zone = "Europe/London") == expected
 }
 
+test "nobody orders in someone else's name" {
+  expect broken_by_order(order_at("bo", "icy", 2, [1])) is none
+  expect broken_by_order(order_at("ann", "icy", 2, [1])) == "nobody orders in someone else's name"
+}
+
+test "an order is never changed, except to cancel it" {
+  (user_id, rule) = (each("ann", "pat"), "an order is never changed, except to cancel it")
+  expect broken_rule(user_id, db => db.orders.put(2, order_at("ann", "icy", 8, [1, 2]))) == rule
+  expect broken_rule(user_id, db => db.orders.put(3, order_at("ann", "icy", 9, [1]))) == rule
+  expect broken_rule(user_id, db => db.orders.remove(2)) == rule
+}
+
+test "sales staff cancel only their own orders" {
+  expect broken_rule(each("ann", "pat"), db => cancel(edit db, 2)) is none
+  expect broken_rule("bo", db => cancel(edit db, 2)) == "sales staff cancel only their own orders"
+}
+
+test "no order is placed or canceled for a day that has begun" {
+  rule = "no order is placed or canceled for a day that has begun"
+  expect broken_by_order(order_at("bo", "plain", 1, [9])) == rule
+  expect broken_rule(each("ann", "pat"), db => cancel(edit db, 1)) == rule
+}
+
+test "a customer belongs to the order's seller, and never changes" {
+  other = Customer { name: "Other" }
+  expect broken_rule("ann", db => db.customers.put(2, Private("ann", other))) is none
+  expect broken_rule("bo", db => db.customers.put(2, Private("bo", other))) is not none
+  expect broken_rule("ann", db => db.customers.put(1, Private("ann", other))) is not none
+}
+
+test "every run is within its limits, within a day or across a weekend" {
+  expect broken_by_order(order_at("bo", "icy", 2, [1, 3, 6])) is none
+  expect broken_by_order(order_at("bo", "icy", 2, [1, 3, 5])) == cant_be_built
+  expect broken_by_order(order_at("bo", "icy", 8, [4])) is none
+  expect broken_by_order(order_at("bo", "icy", 8, [3])) == cant_be_built
+}
+
+test "every unit has a position" {
+  expect broken_by_order(order_at("bo", "plain", 2, [each(0, 25)])) == cant_be_built
+  expect broken_by_order(order_at("bo", "plain", 6, [1])) == cant_be_built
+}
+
+test "a planner can't change the line out from under an order" {
+  tighter = Feature { ..ice_maker, limits: Timeline { first: Limit { most: 1, span: 5 } } }
+  expect broken_rule("pat", db => db.features.put("ice", tighter)) == cant_be_built
+  expect broken_rule("pat", db => db.models.put("plain", model_with(["ice"]))) == cant_be_built
+  expect broken_rule("pat", db => db.closures.put(march(5), "Snow")) == cant_be_built
+  expect broken_rule("pat", db => db.paces.first.units_per_day = 23) == cant_be_built
+}
+
 test "a model's features exist" {
-  expect broken_rule("pat", db => db.models.put("new", model_with(["unknown"])))
-    == "a model's features exist"
-  expect broken_rule("pat", db => db.features.remove("ice")) == "a model's features exist"
+  rule = "a model's features exist"
+  expect broken_rule("pat", db => db.models.put("new", model_with(["unknown"]))) == rule
+  expect broken_rule("pat", db => db.features.remove("ice")) == rule
+}
+
+test "an order's model exists" {
+  expect broken_by_order(order_at("bo", "unknown", 2, [1])) == "an order's model exists"
+  expect broken_rule("pat", db => db.models.remove("plain")) == "an order's model exists"
 }

@@ -1,0 +1,38 @@
+// An order as it's saved. Its units stay in the positions that it was given, so what it says here
+// is true for good.
+import time { Date }
+import server/store
+
+// Positions count from 1 in each day.
+pub data Slot { date: Date, position: Int }
+
+pub data Cancellation { user_id: Text, at: Moment }
+
+// There's a slot for each unit, in the order that they're built.
+pub data Order {
+  seller_id: Text,
+  model_id: Text,
+  slots: List<Slot>,
+  promised: Date,
+  ship_by: Date,
+  placed_at: Moment,
+  cancellation: Cancellation? = none,
+} where not slots.is_empty() and slots.all(slot => slot.date <= promised) and promised <= ship_by
+
+pub fn Order.has_started(self, today: Date) -> Bool {
+  claim result == any slot in @slots { slot.date <= today }
+
+  @slots.any(slot => slot.date <= today)
+}
+
+pub data OrderIndexes { seller: store.Index<Text>, slot: store.Index<(Date, Int)> }
+
+pub OrderIndexes is store.Indexes<Int, Order> {
+  fn add_keys(edit self, _number: Int, order: Order) {
+    @seller.add(order.seller_id)
+    if order.cancellation is not none { return }
+
+    // The store itself then refuses to put two units in one position.
+    for slot in order.slots { @slot.add_unique((slot.date, slot.position)) }
+  }
+}

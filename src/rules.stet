@@ -1,0 +1,90 @@
+// The rules that run after every change. If one is broken, nothing is saved. A rule that's followed
+// by `proved require` is also proved for every mutation, including any that's added later.
+part of state
+
+pub State is saved_state.Stored {
+  keeps_members = true
+  keeps_jobs = true
+  staff_role = Role.planner.rank()  // The lowest rank for an export that takes `Staff`.
+
+  fn rules(before: State, after: State, edit tx: saved_state.Tx) {
+    State { names, orders, customers, .. } = after
+    is_planner = tx.role >= Role.planner.rank()
+    today = days.today(before, tx.now)
+
+    only_own_name = names.all_changes(before.names, (member_id, _, _) => member_id == tx.user_id)
+    tx.guard_rule("only a planner can set someone else's name", only_own_name or is_planner)
+
+    is_same_line = has_same_line(before, after)
+    kept_line = tx.keeps_rule("only a planner can change the line", is_same_line or is_planner)
+    proved require kept_line
+
+    in_own_name = orders.all_new_values(before.orders, it => it.seller_id, id => id == tx.user_id)
+    kept_own_name = tx.keeps_rule("nobody orders in someone else's name", in_own_name)
+    proved require kept_own_name
+
+    is_only_canceled = orders.all_changes(before.orders, (_, old_order, new_order) => {
+      was = old_order else return true
+      was.cancellation is none
+        and new_order is some(now)
+        and now == Order { ..was, cancellation: now.cancellation }
+    })
+
+    kept_promises =
+      tx.keeps_rule("an order is never changed, except to cancel it", is_only_canceled)
+    proved require kept_promises
+
+    only_own_orders = orders.all_old_rows(before.orders, order => order.seller_id == tx.user_id)
+    kept_own_orders =
+      tx.keeps_rule("sales staff cancel only their own orders", only_own_orders or is_planner)
+    proved require kept_own_orders
+
+    none_has_started = orders.all_changes(before.orders, (_, _, new_order) => {
+      new_order is some(order) and not order.has_started(today)
+    })
+
+    tx.guard_rule("no order is placed or canceled for a day that has begun", none_has_started)
+
+    stays_private = customers.all_changes(before.customers, (number, old_row, new_row) => {
+      old_row is none and new_row?.owner == orders.get(number)?.seller_id
+    })
+
+    tx.guard_rule("a customer belongs to the order's seller, and never changes", stays_private)
+
+    // This reads the whole plan, so a change that can't affect it, such as a sign-in, skips it.
+    is_same_plan = is_same_line and orders.all_changes(before.orders, (_, _, _) => false)
+    can_be_built = is_same_plan or conflicts.find(after, today) is none
+    tx.guard_rule("every unit has a position, and every run is within its limits", can_be_built)
+  }
+
+  // These are true of all the rows, and a release tests them on the rows that it starts with.
+  fn invariants(before: State, after: State, edit checks: saved_state.Checks) {
+    State { features, models, orders, .. } = after
+
+    features_exist = models.all_new_values(
+      before.models,
+      model => model.feature_ids,
+      ids => ids.all(id => features.has(id)),
+    )
+    none_is_lost = features.all_changes(before.features, (id, _, feature) => {
+      feature is not none or not models.all().values().any(model => model.feature_ids.has(id))
+    })
+
+    checks.guard_rule("a model's features exist", features_exist and none_is_lost)
+
+    model_exists = orders.all_new_values(before.orders, it => it.model_id, id => models.has(id))
+    none_is_removed = models.all_changes(before.models, (_, _, model) => model is not none)
+    checks.guard_rule("an order's model exists", model_exists and none_is_removed)
+  }
+}
+
+fn has_same_line(before: State, after: State) -> Bool {
+  // A new table won't compile until it's listed here.
+  State { features, models, time_zone, paces, closures, names: _, orders: _, customers: _ } = after
+
+  features.all_changes(before.features, (_, _, _) => false)
+    and models.all_changes(before.models, (_, _, _) => false)
+    and closures.all_changes(before.closures, (_, _, _) => false)
+    and time_zone == before.time_zone
+    and paces == before.paces
+}
