@@ -1,11 +1,11 @@
-const two_in_five = Limit { most: 2, span: 5 }
+pub const two_in_five = Limit { most: 2, span: 5 }
 
 // In a picture of a row, "F" is a fitted unit, "u" is any other unit, and "." is an open position.
-fn lane_of(picture: Str, limit: Limit) -> Lane {
+pub fn lane_of(picture: Str, limit: Limit) -> Lane {
   Lane { cells: picture.bytes.map(mark => Cell { is_fitted: mark == 'F', limit }) }
 }
 
-fn open_in(picture: Str) -> List<Bool> { picture.bytes.map(mark => mark == '.') }
+pub fn open_in(picture: Str) -> List<Bool> { picture.bytes.map(mark => mark == '.') }
 
 fn place_in(picture: Str, quantity: Size) -> List<Size> {
   place(open_in(picture), [lane_of(picture, two_in_five)], quantity)

@@ -60,6 +60,11 @@ pub fn Stretch.end_of(self, date: Date) -> Size {
   @positions.partition_point(position => position.slot.date <= date)
 }
 
+// Whether each position is open and on one of these days.
+pub fn Stretch.openings(self, after: Date, through: Date) -> List<Bool> {
+  @positions.map(position => position.unit is none and after < position.slot.date <= through)
+}
+
 // The stretch as one feature's station sees it.
 pub fn Stretch.lane(self, db: State, feature_id: Str) -> Lane {
   feature = db.features.get(feature_id) else panic("a model's features exist")

@@ -1,0 +1,69 @@
+// Where an order's units would go, or why they can't be built in time.
+import calls
+import time { Date }
+import ../share/dates
+import ./days
+import ./obstacles
+import ./obstacles { Obstacle }
+import ./order { Slot }
+import ./sequence
+import ./state { Model, State }
+import ./stretch
+
+pub type Quantity = Int where 1 <= it <= 20, "Order from 1 to 20 units."
+
+pub data Request { model_id: Text, quantity: Quantity, ship_by: Date }
+
+// `in_time` is how many of the units could be built by the shipping date. `earliest` is the first
+// shipping date that would work for them all, if there's one within the horizon.
+pub data Miss { reason: Text, in_time: Int, earliest: Date? }
+
+pub type Answer = fits(List<Slot>) | misses(Miss)
+
+pub fn answer(db: State, today: Date, request: Request) -> Answer {
+  model = model_on_sale(db, request.model_id)
+  days.check_is_ahead(request.ship_by, today, "ship_by")
+  horizon = days.horizon(today)
+  deadline = min(request.ship_by, horizon)
+
+  ahead = stretch.around(db, today, horizon)
+  lanes = model.feature_ids.map(id => ahead.lane(db, id))
+  placed = sequence.place(ahead.openings(after: today, through: horizon), lanes, request.quantity)
+  slots = placed.map(at => ahead.positions[at].slot)
+  in_time = slots.count(slot => slot.date <= deadline)
+  if in_time == request.quantity { return :fits(slots) }
+
+  is_open = ahead.openings(after: today, through: deadline)
+  obstacle = obstacles.find(is_open, lanes, request.quantity)
+  reason = describe(db, model, obstacle, deadline, is_open.count(it => it))
+  :misses(Miss { reason, in_time, earliest: slots.get(request.quantity - 1)?.date })
+}
+
+fn model_on_sale(db: State, id: Str) -> Model {
+  model = db.models.get(id) else fail calls.invalid("Choose a model.")
+  if model.is_retired {
+    fail calls.invalid("{model.code} has been retired, so it can't be ordered.")
+  }
+
+  model
+}
+
+fn describe(db: State, model: Model, obstacle: Obstacle, deadline: Date, open_count: Int) -> Text {
+  match obstacle {
+    :full if open_count == 0 => "The line has no open positions by {dates.short(deadline)}."
+    :full => "The line has only {open_count.with_noun("open position", "open positions")} by {dates.short(deadline)}."
+    :alone(lanes) if lanes.size == 1 => "{name_features(db, model, lanes, deadline)} is in the way."
+    :alone(lanes) => "{name_features(db, model, lanes, deadline)} are each in the way."
+    :together(lanes) => "{name_features(db, model, lanes, deadline)} are in the way together."
+  }
+}
+
+// As in "Ice maker (2 in any 5) and Touchscreen (1 in any 4)".
+fn name_features(db: State, model: Model, lanes: [Size], date: Date) -> Text {
+  names = lanes.map(index => {
+    feature = db.features.get(model.feature_ids[index]) else panic("a model's features exist")
+    "{feature.name} ({feature.limits.on(date).label()})"
+  })
+
+  names.join(" and ")
+}
