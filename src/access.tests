@@ -1,9 +1,13 @@
-import server/access_test { Customer }
+import server/access_test
 import server/scenarios { anonymous }
 import server/two_worlds
 import ./account { joined, signed_in }
-import ./main { play }
+import ./features { add_feature, change_limit }
+import ./main { march, play }
+import ./models { add_model }
+import ./orders { ordering, small_line }
 import ./people { invited }
+import ./order_book
 
 // This fails if a user can see or change what's another's, or use what's only for staff. It finds
 // each export by itself. What everyone is meant to see is listed here.
@@ -13,13 +17,13 @@ test "each route keeps users apart" with scenarios {
     :shared("/_calls/account/join"),
     :shared("/_calls/reset/*"),
     :shared("/_calls/models/list"),
+    :shared_input("POST /_calls/orders/place", "model_id"),
   ])
 }
 
 // The test above lets a `:shared` route send anything. This one plays a scene twice, changing only
-// a secret, and fails if any route then sends an outsider something different. Copy it for each
-// thing that your app hides, such as a private title or a bid.
-test "only staff can tell what a member's email address is" with scenarios {
+// a secret, and fails if any route then sends an outsider something different.
+test "only a planner can tell what a member's email address is" with scenarios {
   set_time_limit(5m)
   two_worlds.run(play, worlds => {
     (admin, (bo, _)) = (signed_in("admin"), invited("bo"))
@@ -32,6 +36,23 @@ test "only staff can tell what a member's email address is" with scenarios {
   })
 }
 
+test "sales staff can't tell who another's customer is" with scenarios {
+  set_time_limit(5m)
+  two_worlds.run(play, worlds => {
+    (line, ann, bo) = (small_line(), joined("ann"), joined("bo"))
+    _ = worlds.secretly_either(
+      owner: ann,
+      outsiders: [copy bo, anonymous()],
+      () => ann.post_call(ordering(line.icy, 2, 9, customer: "Harbor Hotels")),
+      () => ann.post_call(ordering(line.icy, 2, 9, customer: "Summit Homes")),
+    )
+
+    _ = bo.send(ordering(line.icy, 1, 9))
+    _ = bo.post_call(Server.order_book.get(1001))
+    _ = bo.post_call(Server.orders.cancel(1001))
+  })
+}
+
 // List what a lower role may use after `except`, so that a route that's added later is refused too.
 const only_for_admins = """
   /_calls/people/* except /_calls/people/list /_calls/people/invite /_calls/people/withdraw
@@ -40,12 +61,16 @@ const only_for_admins = """
 
 // This is called for each of two users, on one server. If the test can't make an export work, it
 // prints a line to add here, and a release waits for that.
-fn set_up_users(name: Str) -> Customer {
+fn set_up_users(name: Str) -> access_test.Customer {
   (user, signed_out, admin) = (joined(name), joined("old-{name}"), signed_in("admin"))
   expect signed_out.post("/_calls/sign_out", "").status() == 204
   ((clerk, _), (leaver, leaver_id)) =
     (invited("clerk-{name}", :planner), invited("left-{name}", :planner))
-  Customer {
+  feature = add_feature(admin, "Feature of {name}", 2, 5)
+  change_limit(admin, feature, 3, 5, march(8))
+  model = add_model(admin, name.first_bytes(3), [feature])
+  _ = user.send(ordering(model, 2, 31, customer: "Customer of {name}"))
+  access_test.Customer {
     people: [user],
     staff: [copy admin, copy clerk],  // They may see every user's data.
     staff_only: [

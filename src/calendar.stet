@@ -1,5 +1,5 @@
 // When the line builds. Only a planner changes that.
-import calls { Seen }
+import calls { Edit, Seen }
 import time { Date }
 import tzdata
 import server/backend { Now, Staff }
@@ -7,6 +7,7 @@ import ../share/dates { Weekday }
 import ../share/pace { Pace }
 import ../share/timeline { Timeline }
 import ./days
+import ./promises
 import ./state { State }
 
 pub type Reason = state.Reason
@@ -37,9 +38,11 @@ export mutation set_pace(
   days.check_is_ahead(from, today, "from")
   weekdays = Weekday.all.filter(day => pace.weekdays.has(day))  // in order, and each only once
   db.paces.set_from(from, Pace { ..pace, weekdays })
+  promises.check_kept_or_suggest_later(db, today)
 }
 
-// Closes the line from `first` through `last`, or just on `first`.
+// Closes the line from `first` through `last`, or just on `first`. Closing even an empty day can
+// break a limit, since the days on each side of it become neighbors.
 export mutation close(
   _: Staff,
   now: Now,
@@ -56,6 +59,7 @@ export mutation close(
   }
 
   for date in first.through(end) { db.closures.put(date, reason) }
+  promises.check_kept(db, today)
 }
 
 export mutation reopen(_: Staff, now: Now, edit db: State, date: Date) {
@@ -68,7 +72,18 @@ export mutation reopen(_: Staff, now: Now, edit db: State, date: Date) {
 
 export query time_zones(_: Staff) -> List<Text> { tzdata.names() }
 
-export mutation set_time_zone(_: Staff, edit db: State, name: Text) {
-  if tzdata.load(name) is none { fail calls.invalid("That isn't a time zone.", field: "name") }
+// The form's field has none while it's blank.
+export mutation set_time_zone(_: Staff, now: Now, edit db: State, change: Edit<Text?>) -> Text? {
+  name = change.over(db.time_zone) else ""
+  if tzdata.load(name) is none { fail calls.invalid("Choose a time zone from the list.") }
+
+  today = days.today(db, now)
   db.time_zone = name
+  if days.today(db, now) < today and db.orders.size() > 0 {
+    fail calls.invalid(
+      "It's still yesterday there, so that would reopen a day that has begun. Try again after midnight there."
+    )
+  }
+
+  name
 }

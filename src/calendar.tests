@@ -12,6 +12,11 @@ pub fn build_daily(planner: TestClient, units_per_day: Int, from: Date) {
   )
 }
 
+pub fn move_plant(planner: TestClient, name: Str) {
+  was = planner.send(Server.calendar.get()).time_zone
+  _ = planner.send(Server.calendar.set_time_zone(Edit.of(some(was), some(Text(name)))))
+}
+
 test "a day has positions if it's a build day and the line isn't closed" {
   var db = State {}
   db.paces.set_from(march(4), Pace { units_per_day: 10, weekdays: [:thursday, :friday, :sunday] })
@@ -55,9 +60,10 @@ test "a planner can't undo a change of pace that they haven't seen" {
 test "today is the date at the plant" {
   play(() => {
     planner = signed_in("admin")
-    planner.send(Server.calendar.set_time_zone("Pacific/Honolulu"))
+    move_plant(planner, "Pacific/Honolulu")
     expect planner.send(Server.calendar.get()).today == Date { year: 2027, month: 2, day: 28 }
-    expect planner.send(Server.calendar.set_time_zone("Atlantis")) fails e and e.field == "name"
+    expect move_plant(planner, "Atlantis") fails e
+      and e.message == "Choose a time zone from the list."
   })
 }
 
@@ -69,10 +75,12 @@ test "sales staff can't change the calendar" {
       Server.calendar.set_pace(Seen.of(paces), paces.first, march(2)),
       Server.calendar.close(march(2), none, "Picnic"),
       Server.calendar.reopen(march(2)),
-      Server.calendar.set_time_zone("UTC"),
     ] {
       expect ann.send(call) fails e and e.kind is :forbidden
     }
+
+    moving = Server.calendar.set_time_zone(Edit.of(some("UTC"), some("Asia/Tokyo")))
+    expect ann.send(moving) fails e and e.kind is :forbidden
   })
 }
 

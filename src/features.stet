@@ -7,12 +7,13 @@ import server/backend { Now, Staff, Tx }
 import ../share/limits { Limit }
 import ../share/timeline { Timeline }
 import ./days
+import ./promises
 import ./state { Feature, State }
 
 pub type FeatureName = state.FeatureName
 
 // The page has this many colors that can be told apart.
-const max_features = 12
+const color_count = 12
 
 // A feature as it's shown beside a model or a unit.
 pub data Tag { key id: Text, name: Text, color: Int }
@@ -59,7 +60,7 @@ export mutation add(
 ) -> Text {
   id = tx.new_id()
   check_name_is_free(db, id, name)
-  feature = Feature { name, color: unused_color(db), limits: Timeline { first: limit } }
+  feature = Feature { name, color: least_used_color(db), limits: Timeline { first: limit } }
   db.features.insert(id, feature)
   id
 }
@@ -93,6 +94,7 @@ export mutation set_limit(
   days.check_is_ahead(from, today, "from")
   feature.limits.set_from(from, limit)
   db.features.put(id, feature)
+  promises.check_kept_or_suggest_later(db, today)
 }
 
 export mutation remove(_: Staff, edit db: State, id: Text) {
@@ -110,13 +112,10 @@ fn models_with(db: State, id: Str) -> List<Text> {
   fitted.map(model => Text(model.code)).sorted()
 }
 
-fn unused_color(db: State) -> Int {
+fn least_used_color(db: State) -> Int {
   used = db.features.all().map(row => row.value().color)
-  for color in 1..=max_features {
-    if not used.has(color) { return color }
-  }
-
-  fail calls.invalid("A line can have at most {max_features} features.")
+  colors = List.filled_by(color_count, index => index + 1)
+  colors.min_by(color => used.count(other => other == color)) else panic("there are colors")
 }
 
 fn check_name_is_free(db: State, id: Str, name: Str) {

@@ -32,15 +32,15 @@ test "a planner adds a feature, and its limit is listed" with test_tabs {
   })
 }
 
-test "two features can't have the same name, and there are at most twelve" {
+test "two features can't have the same name, and share a color only when all are used" {
   play(() => {
     planner = signed_in("admin")
     _ = add_feature(planner, "Ice maker", 2, 5)
     expect add_feature(planner, " ICE maker", 1, 2) fails e
       and e.message == "There's already a feature with that name."
-    for number in 2..=12 { _ = add_feature(planner, "Feature {number}", 1, 2) }
-    expect add_feature(planner, "Too many", 1, 2) fails e
-      and e.message == "A line can have at most 12 features."
+    for number in 2..=14 { _ = add_feature(planner, "Feature {number}", 1, 2) }
+    expect planner.send(Server.features.list()).features.map(feature => feature.color)
+      == [1, 2, 3, 4, 5, 6, 7, 8, 9, 10, 11, 12, 1, 2]
   })
 }
 

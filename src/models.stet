@@ -3,9 +3,11 @@
 import calls { Edit }
 import fields
 import unicode
-import server/backend { Staff, Tx, User }
+import server/backend { Now, Staff, Tx, User }
+import ./days
 import ./features
 import ./features { Tag }
+import ./promises
 import ./state { Model, ModelCode, ModelName, State }
 
 // What a planner types in.
@@ -44,10 +46,17 @@ export mutation add(_: Staff, edit db: State, edit tx: Tx, details: Details) -> 
   id
 }
 
-export mutation update(_: Staff, edit db: State, id: Text, change: Edit<Details>) -> Details {
+export mutation update(
+  _: Staff,
+  now: Now,
+  edit db: State,
+  id: Text,
+  change: Edit<Details>,
+) -> Details {
   saved = db.models.get(id) else fail calls.not_found("There's no such model.")
   model = checked_model(db, id, change.over(Details(saved)))
   db.models.put(id, model)
+  promises.check_kept(db, days.today(db, now))
   Details(model)
 }
 

@@ -6,6 +6,8 @@ import ./account_mail
 import ./calendar
 import ./features
 import ./models
+import ./order_book
+import ./orders
 import ./people
 import ./reset
 import ./state { database }
@@ -23,6 +25,8 @@ pub fn add(edit router: backend.Router) {
   calendar.add_routes(edit router)
   features.add_routes(edit router)
   models.add_routes(edit router)
+  order_book.add_routes(edit router)
+  orders.add_routes(edit router)
   people.add_routes(edit router)
   reset.add_routes(edit router)
   backend.add_sign_out(edit router, database)

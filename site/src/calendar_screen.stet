@@ -45,6 +45,8 @@ view PaceCard(plant: Calendar) {
 
 view PaceDialog(plant: Calendar, on.close) {
   live decision = calls.deciding_on(plant.paces)
+
+  // allow(unchecked-edit): `decision` stops a save if someone else has changed it.
   var pace = Draft.of(plant.paces.latest())
 
   <dialog.Dialog aria-label="New pace" on.close={on.close()}>
@@ -77,11 +79,14 @@ view PaceDialog(plant: Calendar, on.close) {
 
 view TimeZoneCard(plant: Calendar) {
   live zones = Server.calendar.time_zones()
+  var zone = Draft.of(some(plant.time_zone))
   var search = ""
   live options = @zones.map(names => matching_zones(names, @search))
 
   <form
     class="card"
+    edits={edit @zone}
+    key={1}
     on.submit={
       await Server.calendar.set_time_zone(form)
       toasts.show("The time zone has been saved.", kind: :success)
@@ -93,11 +98,11 @@ view TimeZoneCard(plant: Calendar) {
     </p>
     <div class="row">
       <div class="grow">
-        <combobox.SearchableSelect
-          name="name"
+        <combobox.SelectField
+          value={edit @zone}
           aria-label="The plant's time zone"
           options={@options}
-          initial={zone_option(plant.time_zone)}
+          saved={zone_option(plant.time_zone)}
           on.search={@search = value}
           required
         />

@@ -37,6 +37,8 @@ pub view NewFeatureDialog(on.close) {
 
 pub view LimitDialog(feature: ListedFeature, today: Date, on.close) {
   live decision = calls.deciding_on(feature.limits)
+
+  // allow(unchecked-edit): `decision` stops a save if someone else has changed it.
   var limit = Draft.of(feature.limits.latest())
 
   <dialog.Dialog aria-label="New limit" class="color-{feature.color}" on.close={on.close()}>

@@ -1,0 +1,84 @@
+// Looking orders up.
+import time { Date }
+import server/backend { Now, User }
+import ./access
+import ./account
+import ./days
+import ./features
+import ./features { Tag }
+import ./order { Order }
+import ./state { Model, State }
+
+pub table Status | label: Str {
+  scheduled      | "Scheduled"
+  building       | "Building"
+  built          | "Built"
+  canceled       | "Canceled"
+}
+
+pub data Summary {
+  key number: Int,
+  customer: Text,
+  seller: Text,
+  model_code: Text,
+  quantity: Int,
+  promised: Date,
+  ship_by: Date,
+  status: Status,
+}
+
+// The positions that an order was given on one day.
+pub data Batch { key date: Date, positions: List<Int> }
+
+pub data Details {
+  summary: Summary,
+  model_name: Text,
+  tags: List<Tag>,
+  placed_on: Date,
+  batches: List<Batch>,
+  canceled_by: Text?,
+  may_cancel: Bool,
+}
+
+export query get(user: User, now: Now, db: State, number: Int) -> Details {
+  saved = access.order(db, user, number)
+  (today, model) = (days.today(db, now), model_of(db, saved))
+  Details {
+    summary: summarize(db, user, today, number, saved),
+    model_name: model.name,
+    tags: features.tags(db, model.feature_ids),
+    placed_on: days.today(db, saved.placed_at),
+    batches: batches_of(saved),
+    canceled_by: saved.cancellation.map(it => account.name_of(db, it.user_id)),
+    may_cancel: access.cancel_refusal(saved, today) is none,
+  }
+}
+
+fn summarize(db: State, user: User, today: Date, number: Int, saved: Order) -> Summary {
+  Summary {
+    number,
+    customer: access.customer(db, user, number) else panic("they may open the order"),
+    seller: account.name_of(db, saved.seller_id),
+    model_code: model_of(db, saved).code,
+    quantity: saved.slots.size,
+    promised: saved.promised,
+    ship_by: saved.ship_by,
+    status: status_of(saved, today),
+  }
+}
+
+fn model_of(db: State, saved: Order) -> Model {
+  db.models.get(saved.model_id) else panic("an order's model exists")
+}
+
+fn status_of(saved: Order, today: Date) -> Status {
+  if saved.cancellation is not none { return :canceled }
+  if saved.promised < today { return :built }
+  if saved.has_started(today) { :building } else { :scheduled }
+}
+
+fn batches_of(saved: Order) -> List<Batch> {
+  var by_date = Map<Date, List<Int>>()
+  for slot in saved.slots { by_date.get_or_insert(slot.date, []).push(slot.position) }
+  by_date.map((date, positions) => Batch { date, positions })
+}

@@ -1,0 +1,63 @@
+// Placing and canceling orders. Changes are saved one at a time, so of two orders that arrive
+// together, the second is fitted around the first.
+import calls
+import time { Date }
+import server/backend { Tx, User }
+import server/private_rows { Private }
+import ../share/dates
+import ./access
+import ./days
+import ./order { Cancellation, Order }
+import ./quotes
+import ./quotes { Miss, Request }
+import ./state { Customer, CustomerName, State }
+
+const first_number = 1001
+
+pub data Promise { number: Int, date: Date }
+
+// Orders are never removed, so no number is used twice.
+pub fn next_number(db: State) -> Int { first_number + db.orders.size() }
+
+export mutation place(
+  edit db: State,
+  edit tx: Tx,
+  request: Request,
+  customer: CustomerName,
+) -> Promise {
+  slots = match quotes.answer(db, days.today(db, tx.now), request) {
+    :fits(found) => found
+    :misses(miss) => fail calls.invalid(refusal(miss))
+  }
+
+  promised = slots.last()?.date else panic("an order has at least one unit")
+  number = next_number(db)
+  db.orders.insert(number, Order {
+    seller_id: tx.user_id,
+    model_id: request.model_id,
+    slots,
+    promised,
+    ship_by: request.ship_by,
+    placed_at: tx.now,
+  })
+
+  db.customers.insert(number, Private(tx.user_id, Customer { name: customer }))
+  Promise { number, date: promised }
+}
+
+fn refusal(miss: Miss) -> Text {
+  match miss.earliest {
+    some(date) => "{miss.reason} The earliest date for this order is {dates.short(date)}."
+    none => "{miss.reason} This order can't be built in the next {days.days_ahead} days."
+  }
+}
+
+export mutation cancel(user: User, edit db: State, edit tx: Tx, number: Int) {
+  var saved = access.order(db, user, number)
+  if access.cancel_refusal(saved, days.today(db, tx.now)) is some(reason) {
+    fail calls.invalid(reason)
+  }
+
+  saved.cancellation = Cancellation { user_id: tx.user_id, at: tx.now }
+  db.orders.put(number, saved)
+}

@@ -1,0 +1,142 @@
+import tasks
+import server/scenarios { TestClient, anonymous, kill, start, wait }
+import ./account { joined, signed_in }
+import ./calendar { build_daily, move_plant }
+import ./features { add_feature }
+import ./main { march, play }
+import ./models { add_model }
+import ./order_book
+
+with scenarios
+
+// The ids are those of an ice maker, and of the models ICE, which has one, and BASE, which doesn't.
+pub data Line { planner: TestClient, ice_maker: Text, icy: Text, plain: Text }
+
+// Sets up a line that builds 8 a day, with two ice makers in any five. Since 5 doesn't divide 8,
+// a run that was cut off at the end of a day would give different positions.
+pub fn small_line() -> Line {
+  planner = signed_in("admin")
+  build_daily(planner, 8, march(2))
+  ice_maker = add_feature(planner, "Ice maker", 2, 5)
+  (icy, plain) = (add_model(planner, "ICE", [copy ice_maker]), add_model(planner, "BASE", []))
+  Line { planner, ice_maker, icy, plain }
+}
+
+pub fn ordering(
+  model_id: Str,
+  quantity: Int,
+  by_day: Int,
+  customer: Str = "Acme",
+) -> calls.ExportCall<Promise> {
+  Server.orders.place(Request { model_id, quantity, ship_by: march(by_day) }, customer)
+}
+
+// An order's units, each as a day in March and a position.
+pub fn places_of(client: TestClient, number: Int) -> List<(Int, Int)> {
+  batches = client.send(Server.order_book.get(number)).batches
+  batches.flat_map(batch => batch.positions.map(position => (Int(batch.date.day), position)))
+}
+
+test "an order is spaced out across days, and later orders fill the gaps" {
+  play(() => {
+    (line, ann) = (small_line(), joined("ann"))
+    expect ann.send(ordering(line.icy, 5, 9)) == Promise { number: 1001, date: march(3) }
+    expect ann.send(ordering(line.plain, 4, 2)) == Promise { number: 1002, date: march(2) }
+    expect places_of(ann, 1001) == [(2, 1), (2, 2), (2, 6), (2, 7), (3, 3)]
+    expect places_of(ann, 1002) == [(2, 3), (2, 4), (2, 5), (2, 8)]
+  })
+}
+
+test "an order that would be late is refused whole, and names the feature" {
+  play(() => {
+    (line, ann) = (small_line(), joined("ann"))
+    expect ann.send(ordering(line.icy, 5, 2)) fails e
+      and e.message
+        == "Ice maker (2 in any 5) is in the way. The earliest date for this order is Wed, Mar 3."
+    expect ann.send(ordering(line.icy, 4, 2)) == Promise { number: 1001, date: march(2) }
+  })
+}
+
+test "an urgent order doesn't push aside one that has time to spare" {
+  play(() => {
+    (line, ann, bo) = (small_line(), joined("ann"), joined("bo"))
+    _ = ann.send(ordering(line.icy, 4, 31))
+    expect bo.send(ordering(line.icy, 1, 2)) fails e and e.kind is :invalid
+    expect ann.send(Server.order_book.get(1001)).summary.promised == march(2)
+  })
+}
+
+test "five people race for room that two can have, and exactly two are promised it" {
+  play(() => {
+    line = small_line()
+    sellers = ["ann", "bo", "cy", "di", "ed"].map(name => joined(name))
+    simulate(only: [], () => {
+      replies = tasks.map_index(sellers.size, i => sellers[i].post_call(ordering(line.icy, 2, 2)))
+      expect replies.count(reply => reply.status() == 200) == 2
+      expect replies.count(reply => reply.contains("Ice maker (2 in any 5) is in the way.")) == 3
+      expect places_of(line.planner, 1001) == [(2, 1), (2, 2)]
+      expect places_of(line.planner, 1002) == [(2, 6), (2, 7)]
+    })
+  })
+}
+
+test "an order is placed once, even if the server crashes or its disk fails" {
+  play(() => {
+    (line, ann) = (small_line(), joined("ann"))
+    same_call = ann.with_header("idempotency-key", "first-order")
+    _ = simulate(() => same_call.post_call(ordering(line.icy, 2, 9)))
+    expect same_call.send(ordering(line.icy, 2, 9)).number == 1001
+    kill()
+    start([])
+    expect ann.send(ordering(line.icy, 1, 9)).number == 1002
+    expect places_of(ann, 1002) == [(2, 6)]
+  })
+}
+
+test "canceling opens an order's positions, and moves no other" {
+  play(() => {
+    (line, ann) = (small_line(), joined("ann"))
+    _ = (ann.send(ordering(line.icy, 2, 9)), ann.send(ordering(line.icy, 2, 9)))
+    ann.send(Server.orders.cancel(1001))
+    expect places_of(ann, 1002) == [(2, 6), (2, 7)]
+    expect places_of(ann, ann.send(ordering(line.icy, 3, 9)).number) == [(2, 1), (2, 2), (3, 3)]
+    expect ann.send(Server.orders.cancel(1001)) fails e
+      and e.message == "That order has already been canceled."
+  })
+}
+
+test "sales staff open and cancel only their own orders, and a planner anyone's" {
+  play(() => {
+    (line, ann, bo) = (small_line(), joined("ann"), joined("bo"))
+    _ = ann.send(ordering(line.icy, 2, 9))
+    expect bo.send(Server.orders.cancel(1001)) fails e and e.kind is :forbidden
+    expect bo.send(Server.order_book.get(1001)) fails e and e.kind is :forbidden
+    expect bo.send(Server.orders.cancel(1002)) fails e and e.kind is :not_found
+    expect anonymous().send(Server.orders.cancel(1001)) fails e and e.kind is :signed_out
+    expect anonymous().send(ordering(line.icy, 1, 9)) fails e and e.kind is :signed_out
+    line.planner.send(Server.orders.cancel(1001))
+    expect ann.send(Server.order_book.get(1001)).canceled_by == "Admin"
+  })
+}
+
+test "an order can be canceled until midnight at the plant, and is then built" {
+  play(() => {
+    (line, ann) = (small_line(), joined("ann"))
+    move_plant(line.planner, "America/Chicago")
+    _ = (ann.send(ordering(line.icy, 5, 9)), ann.send(ordering(line.plain, 1, 9)))
+    wait(20h + 50m)  // It's 23:50 on Monday in Chicago, and Tuesday in UTC.
+    ann.send(Server.orders.cancel(1002))
+    expect ann.send(Server.order_book.get(1001)).summary.status is :scheduled
+
+    wait(20m)
+    expect not ann.send(Server.order_book.get(1001)).may_cancel
+    expect ann.send(Server.orders.cancel(1001)) fails e
+      and e.message == "It's too late to cancel, since building has begun."
+    expect ann.send(ordering(line.plain, 1, 2)) fails e and e.field == "ship_by"
+
+    for status in [order_book.Status.building, :building, :built] {
+      expect ann.send(Server.order_book.get(1001)).summary.status == status
+      wait(24h)
+    }
+  })
+}
