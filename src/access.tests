@@ -17,6 +17,7 @@ test "each route keeps users apart" with scenarios {
     :shared("/_calls/account/join"),
     :shared("/_calls/reset/*"),
     :shared("/_calls/models/list"),
+    :shared("/_calls/schedule/*"),
     :shared_input("POST /_calls/orders/place", "model_id"),
   ])
 }

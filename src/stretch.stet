@@ -7,7 +7,7 @@ import ./order { Slot }
 import ./sequence { Cell, Lane }
 import ./state { State }
 
-pub data Unit { order_number: Int, model_id: Text }
+pub data Unit { order_number: Int, model_id: Text, seller_id: Text }
 
 // `unit` is none while the position is open.
 pub data Position { slot: Slot, unit: Unit? }
@@ -43,8 +43,11 @@ fn a_run_away(db: State, from: Date, step: Int = 1) -> Date {
 fn units_between(db: State, first: Date, last: Date) -> Map<(Date, Int), Unit> {
   var units = Map<(Date, Int), Unit>()
   for row in db.orders.all_by(it => it.slot).from((first, 0)).through((last, Int.max_value())) {
-    model_id = row.read(order => copy order.model_id)
-    units[row.walk_key()] = Unit { order_number: row.key(), model_id }
+    units[row.walk_key()] = row.read(order => Unit {
+      order_number: row.key(),
+      model_id: order.model_id,
+      seller_id: order.seller_id,
+    })
   }
 
   units

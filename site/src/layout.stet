@@ -36,6 +36,10 @@ pub view Shell(children: view()) in Layout {
     <header>
       <a class="brand" href="/"><Icon name={icons.refrigerator}/>"Build Slots"</a>
       <nav>
+        <a href="/" aria-current={if @section is "" | "days" { "page" }}>
+          <Icon name={icons.calendar_range}/>
+          "Schedule"
+        </a>
         if @is_planner {
           <a href="/line/features" aria-current={if @section == "line" { "page" }}>
             <Icon name={icons.sliders_horizontal}/>

@@ -1,8 +1,66 @@
-// The first screen, which shows what the line is to build.
+// The first screen, which draws a week of the line.
+import icons { Icon }
+import time { Date }
+import ../../share/dates
+import ../../src/drawings { Drawing }
+import ../../src/schedule { Week }
 import ./layout { Shell }
+import ./sequence_drawing { Legend, SequenceDrawing }
 
-view ScheduleScreen() at "/" in Shell {
+view ScheduleScreen(from: Date? = none) at "/" in Shell {
+  live week = await Server.schedule.week(from)
+
   <title>"Schedule"</title>
-  <h1>"Schedule"</h1>
-  <p class="empty">"Nothing has been ordered yet."</p>
+  <header>
+    <hgroup>
+      <h1>"Schedule"</h1>
+      <p>"{dates.short(@week.first)} to {dates.full(@week.last)}"</p>
+    </hgroup>
+    <div class="row">
+      <a class="button icon" href="/?from={dates.add_days(@week.first, -7)}" aria-label="Earlier">
+        <Icon name={icons.chevron_left}/>
+      </a>
+      <a class="button" href="/">"Today"</a>
+      <a class="button icon" href="/?from={dates.add_days(@week.first, 7)}" aria-label="Later">
+        <Icon name={icons.chevron_right}/>
+      </a>
+    </div>
+  </header>
+  <WeekFigures week={@week}/>
+  <Legend solid="Your orders"/>
+  <div class="stack">
+    for day in @week.days { <DayCard day={day} today={@week.today}/> }
+  </div>
+}
+
+view WeekFigures(week: Week) {
+  live columns = week.days.flat_map(day => day.columns)
+  live booked = @columns.count(column => column.unit is not none)
+  live open = @columns.count(column => column.unit is none and column.date > week.today)
+  live mine = @columns.count(column => column.unit?.is_mine == true)
+
+  <dl class="stats">
+    <div><dt>"Units booked"</dt><dd>"{@booked} of {@columns.size}"</dd></div>
+    <div><dt>"Open to order"</dt><dd>"{@open}"</dd></div>
+    <div><dt>"Your units"</dt><dd>"{@mine}"</dd></div>
+  </dl>
+}
+
+view DayCard(day: Drawing, today: Date) {
+  live booked = day.columns.count(column => column.unit is not none)
+  live has_marks = day.columns.any(column => column.marks.has(:blocked))
+
+  if day.columns.is_empty() {
+    <p class="day-off">"{dates.short(day.date)}: {day.closed_for else "not a build day"}"</p>
+  } else {
+    <article class="card stack day">
+      <div class="row">
+        <h2>{dates.short(day.date)}</h2>
+        if day.date == today { <span class="badge primary">"Today"</span> }
+        <span class="muted end booked">"{@booked} of {day.columns.size} booked"</span>
+        <meter aria-hidden="true" max={day.columns.size} value={@booked}></meter>
+      </div>
+      if @booked > 0 or @has_marks { <SequenceDrawing day={day}/> }
+    </article>
+  }
 }

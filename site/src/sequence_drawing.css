@@ -1,0 +1,75 @@
+.sequence {
+  --number-height: 1.125rem;
+  --unit-height: 3.375rem;
+  --lane-height: 1.25rem;
+  display: grid;
+  gap: 0.75rem;
+  overflow-x: auto;
+  print-color-adjust: exact;
+}
+
+.belt { display: flex; min-width: min-content }
+
+.lane-names {
+  position: sticky;
+  inset-inline-start: 0;
+  z-index: 1;
+  flex: 0 0 10.5rem;
+  width: 10.5rem;
+  padding: calc(var(--number-height) + var(--unit-height) + 0.5rem) 0.75rem 0 0;
+  background: var(--card);
+}
+
+.lane-names:empty { display: none }
+.lane-name { display: flex; align-items: center; gap: 0.375rem; height: var(--lane-height); font-size: 0.8125rem; white-space: nowrap }
+.lane-name::before { content: ""; flex: none; width: 0.5rem; height: 0.5rem; border-radius: 2px; background: var(--feature) }
+.lane-name span { flex: 1; overflow: hidden; text-overflow: ellipsis }
+.lane-name small { color: var(--muted-foreground); font-size: 0.75rem; font-variant-numeric: tabular-nums }
+
+.position { display: flex; flex: 1 0 1.625rem; flex-direction: column; width: 1.625rem; max-width: 3rem; padding-inline: 2px }
+.position-number { height: var(--number-height); color: var(--muted-foreground); font-size: 0.6875rem; line-height: 1.2; text-align: center }
+.neighbor > * { opacity: 0.45 }
+.position + .day-start { margin-inline-start: 3px; border-inline-start: 2px solid var(--foreground); padding-inline-start: 4px }
+
+.carrier { display: block; height: var(--unit-height); margin-bottom: 0.5rem; border: 1px dashed var(--input); border-radius: 5px }
+
+/* A freezer door above a taller one, which has the model's code along it. */
+.fridge {
+  --edge: color-mix(in oklab, var(--foreground) 38%, var(--card));
+  position: relative;
+  display: grid;
+  place-items: center;
+  padding-top: 0.75rem;
+  overflow: hidden;
+  border: 1px solid var(--edge);
+  background: color-mix(in oklab, var(--foreground) 7%, var(--card));
+  color: var(--foreground);
+  text-decoration: none;
+}
+
+.fridge::before { content: ""; position: absolute; inset: 0.75rem 0 auto; border-top: 1px solid var(--edge) }
+.fridge::after { content: ""; position: absolute; top: 0.1875rem; left: 0.1875rem; width: 2px; height: 0.375rem; border-radius: 1px; background: var(--edge) }
+.fridge span { font-size: 0.6875rem; font-weight: 650; line-height: 1; white-space: nowrap; writing-mode: vertical-rl; rotate: 180deg }
+.mine, .featured { --edge: color-mix(in oklab, var(--primary-foreground) 55%, var(--primary)); border-color: var(--primary); background: var(--primary); color: var(--primary-foreground) }
+.pointed-at { outline: 2px solid var(--foreground) }
+
+.mark { display: block; height: calc(var(--lane-height) - 6px); margin-block: 3px; border-radius: 3px; background: color-mix(in oklab, var(--foreground) 5%, var(--card)) }
+.mark.fitted { background: var(--feature) }
+.mark.blocked { background: repeating-linear-gradient(135deg, color-mix(in oklab, var(--feature) 60%, transparent) 0 1.5px, transparent 1.5px 5px) }
+
+.legend { --unit-height: 1.375rem; --lane-height: 1.125rem; --feature: var(--muted-foreground); display: flex; flex-wrap: wrap; gap: 0.25rem 1.25rem; padding: 0; color: var(--muted-foreground); font-size: 0.8125rem; list-style: none; print-color-adjust: exact }
+.legend li { display: flex; align-items: center; gap: 0.375rem; margin: 0 }
+.legend .carrier { width: 0.875rem; margin: 0; padding: 0; border-radius: 3px }
+.legend .fridge::before { top: 0.375rem }
+.legend .fridge::after { content: none }
+.legend .mark { width: 1.25rem }
+
+@media (width < 40rem) {
+  .lane-names { flex-basis: 8.5rem; width: 8.5rem; padding-right: 0.375rem }
+  .lane-name { font-size: 0.75rem }
+}
+
+@media print {
+  .position { flex: 1 1 0; width: 0; padding-inline: 1px }
+  .belt { min-width: 0; break-inside: avoid }
+}

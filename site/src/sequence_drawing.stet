@@ -1,0 +1,117 @@
+// Draws a day's units in the order that they're built, with a lane for each feature under them.
+import ../../share/dates
+import ../../src/drawings { Column, DrawnLane, DrawnUnit, Drawing, Mark }
+
+// A longer day is folded into rows of equal length.
+const most_in_a_row = 36
+
+// The order that the pointer is on, whose units stand out in every drawing.
+var pointed_at: Int? = none
+
+// `featured` is an order whose units are to stand out.
+pub view SequenceDrawing(day: Drawing, featured: Int? = none, with_neighbors: Bool = false) {
+  live columns = if with_neighbors { day.lead_in + day.columns + day.lead_out } else { day.columns }
+  live row_length = max(1, @columns.size.ceil_div(max(1, @columns.size.ceil_div(most_in_a_row))))
+
+  <div class="sequence" role="group" aria-label="Sequence for {dates.short(day.date)}" tabindex="0">
+    for i, row in @columns.chunks(@row_length) key i {
+      <div class="belt">
+        <LaneNames lanes={day.lanes}/>
+        for column in row key (column.date, column.position) {
+          <PositionColumn column={column} day={day} featured={featured}/>
+        }
+        for spare in row.size..@row_length { <div class="position"></div> }
+      </div>
+    }
+  </div>
+}
+
+view LaneNames(lanes: List<DrawnLane>) {
+  <div class="lane-names">
+    for lane in lanes key lane.tag.id {
+      <div class="lane-name color-{lane.tag.color}">
+        <span>{lane.tag.name}</span>
+        <small>"{lane.limit.most} in {lane.limit.span}"</small>
+      </div>
+    }
+  </div>
+}
+
+view PositionColumn(column: Column, day: Drawing, featured: Int?) {
+  live description = describe(column, day)
+
+  <div
+    class="position"
+    class.neighbor={column.date != day.date}
+    class.day-start={column.position == 1}
+    data-tip={@description}
+  >
+    <span class="position-number" aria-hidden="true">"{column.position}"</span>
+    if column.unit is some(unit) {
+      <Fridge unit={unit} label={@description} featured={featured}/>
+    } else {
+      <span class="carrier" role="img" aria-label={@description}></span>
+    }
+    for i, mark in column.marks key i {
+      <span class="mark {mark.name} color-{day.lanes[i].tag.color}"></span>
+    }
+  </div>
+}
+
+view Fridge(unit: DrawnUnit, label: Str, featured: Int?) {
+  // The keyboard reaches orders by the day's table, and not by a stop at every unit.
+  <a
+    class="carrier fridge"
+    class.mine={unit.is_mine and featured is none}
+    class.featured={featured == unit.order_number}
+    class.pointed-at={@pointed_at == unit.order_number}
+    href={if unit.may_open { "/orders/{unit.order_number}" }}
+    role={if not unit.may_open { "img" }}
+    tabindex="-1"
+    aria-label={label}
+    on.pointerenter={@pointed_at = unit.order_number}
+    on.pointerleave={@pointed_at = none}
+  >
+    <span>{unit.model_code}</span>
+  </a>
+}
+
+fn describe(column: Column, day: Drawing) -> Text {
+  var place = "Position {column.position}"
+  if column.date != day.date { place.add(" on {dates.short(column.date)}") }
+  if column.unit is some(unit) {
+    fitted = names_marked(column, day, :fitted)
+    features = if fitted.is_empty() { "" } else { " with {fitted.join(", ")}" }
+    return "{place}: {unit.model_code}{features}. Order {unit.order_number}, {unit.seller}."
+  }
+
+  blocked = names_marked(column, day, :blocked)
+  if blocked.is_empty() {
+    "{place}: open."
+  } else {
+    "{place}: open, but not for {blocked.join(" or ")}."
+  }
+}
+
+fn names_marked(column: Column, day: Drawing, wanted: Mark) -> List<Text> {
+  var names = List<Text>()
+  for i, mark in column.marks {
+    if mark == wanted { names.push(day.lanes[i].tag.name) }
+  }
+
+  names
+}
+
+// `solid` says what the solid units are.
+pub view Legend(solid: Str, is_featured: Bool = false) {
+  <ul class="legend" aria-label="Legend">
+    <li>
+      <span class="carrier fridge" class.mine={not is_featured} class.featured={is_featured}></span>
+      {solid}
+    </li>
+    <li><span class="carrier fridge"></span>"Other orders"</li>
+    <li><span class="carrier"></span>"Open position"</li>
+    <li><span class="mark fitted"></span>"Feature fitted"</li>
+    <li><span class="mark blocked"></span>"No room for the feature"</li>
+  </ul>
+}

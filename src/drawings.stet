@@ -1,0 +1,92 @@
+// A day's sequence as the page draws it: a row of positions, and under it a lane for each feature.
+import time { Date }
+import server/backend { User }
+import ../share/limits { Limit }
+import ./access
+import ./account
+import ./features { Tag }
+import ./sequence { Lane }
+import ./state { State }
+import ./stretch { Stretch, Unit }
+
+// `blocked` is for an open position that can't take the feature, since a run through it is full.
+pub type Mark = clear | fitted | blocked
+
+pub data DrawnUnit {
+  order_number: Int,
+  model_code: Text,
+  model_name: Text,
+  seller: Text,
+  is_mine: Bool,
+  may_open: Bool,
+}
+
+// There's a mark for each of the drawing's lanes.
+pub data Column { date: Date, position: Int, unit: DrawnUnit?, marks: List<Mark> }
+
+pub data DrawnLane { tag: Tag, limit: Limit }
+
+// `lead_in` and `lead_out` are the positions of other days that can share a run with this one's.
+pub data Drawing {
+  key date: Date,
+  closed_for: Text?,
+  lanes: List<DrawnLane>,
+  lead_in: List<Column>,
+  columns: List<Column>,
+  lead_out: List<Column>,
+}
+
+// `line` has to be a stretch around all of `dates`.
+pub fn draw(db: State, user: User, today: Date, line: Stretch, dates: [Date]) -> List<Drawing> {
+  lanes = db.features.all().keys().map(id => line.lane(db, id))
+  columns = List.filled_by(line.positions.size, at => {
+    position = line.positions[at]
+    takes_orders = position.unit is none and position.slot.date > today
+    Column {
+      date: position.slot.date,
+      position: position.slot.position,
+      unit: position.unit.map(unit => draw_unit(db, user, unit)),
+      marks: lanes.map(lane => mark(lane, at, takes_orders)),
+    }
+  })
+
+  dates.map(date => cut_out(db, date, columns, line.start_of(date), line.end_of(date)))
+}
+
+fn cut_out(db: State, date: Date, columns: [Column], start: Size, end: Size) -> Drawing {
+  lanes = lanes_on(db, date)
+  reach = if start == end { 0 } else { (lanes.map(lane => Int(lane.limit.span)).max() else 1) - 1 }
+  Drawing {
+    date,
+    closed_for: db.closures.get(date),
+    lanes,
+    lead_in: columns[max(0, start - reach)..start],
+    columns: columns[start..end],
+    lead_out: columns[end..min(end + reach, columns.size)],
+  }
+}
+
+fn lanes_on(db: State, date: Date) -> List<DrawnLane> {
+  db.features.all().map(row => {
+    feature = row.value()
+    tag = Tag { id: row.key(), name: feature.name, color: feature.color }
+    DrawnLane { tag, limit: feature.limits.on(date) }
+  })
+}
+
+fn mark(lane: Lane, at: Size, takes_orders: Bool) -> Mark {
+  if lane.cells[at].is_fitted { return :fitted }
+  if takes_orders and not lane.has_room([], at) { :blocked } else { :clear }
+}
+
+fn draw_unit(db: State, user: User, unit: Unit) -> DrawnUnit {
+  model = db.models.get(unit.model_id) else panic("an order's model exists")
+  DrawnUnit {
+    order_number: unit.order_number,
+    model_code: model.code,
+    model_name: model.name,
+    seller: account.name_of(db, unit.seller_id),
+    is_mine: unit.seller_id == user.id,
+    may_open: access.may_handle(user, unit.seller_id),
+  }
+}

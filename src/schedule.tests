@@ -1,0 +1,78 @@
+import test_tabs { BrowserTab, css }
+import server/scenarios { anonymous, becomes_true }
+import ./account { joined }
+import ./main { march, play }
+import ./orders { ordering, small_line }
+import ./calendar
+
+with scenarios
+
+// Reads a drawing back from the screen, as a word for each position. That's the model's code, or
+// "." if it's open, and then "*" for each feature that's fitted, or "x" for each that's blocked.
+pub fn read_drawing(tab: BrowserTab, date: Str) -> Text {
+  belt = "[aria-label='Sequence for {date}'] .belt"
+  var words = List<Text>()
+  for child in 2..2 + tab.count(css("{belt} .position")) {
+    column = "{belt} > :nth-child({child})"
+    code = tab.texts(css("{column} .fridge")).first() else "."
+    (fitted, blocked) = (tab.count(css("{column} .fitted")), tab.count(css("{column} .blocked")))
+    words.push("{code}{"*".repeat(fitted)}{"x".repeat(blocked)}")
+  }
+
+  words.join(" ")
+}
+
+test "the week shows each unit, each blocked position and the totals" with test_tabs {
+  play(() => {
+    (line, ann, bo) = (small_line(), joined("ann"), joined("bo"))
+    _ = (ann.send(ordering(line.icy, 4, 9)), bo.send(ordering(line.plain, 1, 9)))
+    ann.send(Server.orders.cancel(ann.send(ordering(line.plain, 2, 9)).number))
+    line.planner.send(Server.calendar.close(march(5), none, "Maintenance"))
+
+    tab = ann.open_tab("/")
+    expect read_drawing(tab, "Tue, Mar 2") == "ICE* ICE* BASE .x .x ICE* ICE* .x"
+    expect read_drawing(tab, "Wed, Mar 3") == ".x .x . . . . . ."
+    expect tab.count(css(".sequence .mine")) == 4
+    expect tab.texts(css(".lane-name"))[0] == "Ice maker 2 in 5"
+
+    // Monday has 24 positions, which are no longer open.
+    expect tab.texts(css(".stats dd")) == ["5 of 48", "19", "4"]
+    expect tab.texts(css(".booked"))
+      == ["0 of 24 booked", "5 of 8 booked", "0 of 8 booked", "0 of 8 booked"]
+    expect tab.texts(css(".day-off"))
+      == ["Fri, Mar 5: Maintenance", "Sat, Mar 6: not a build day", "Sun, Mar 7: not a build day"]
+  })
+}
+
+test "a unit says what it is, and links only to an order that may be opened" with test_tabs {
+  play(() => {
+    (line, ann, bo) = (small_line(), joined("ann"), joined("bo"))
+    _ = (ann.send(ordering(line.icy, 2, 9)), bo.send(ordering(line.plain, 1, 9)))
+    tab = ann.open_tab("/")
+    expect tab.attribute("Position 1: ICE with Ice maker. Order 1001, ann.", "href")
+      == "/orders/1001"
+    expect tab.attribute(css("[aria-label='Position 3: BASE. Order 1002, bo.']"), "href") is none
+    expect tab.count(css("[aria-label='Position 4: open, but not for Ice maker.']")) == 1
+  })
+}
+
+test "the schedule follows other people's orders, and pages by week" with test_tabs {
+  play(() => {
+    (line, tab) = (small_line(), joined("ann").open_tab("/"))
+    _ = joined("bo").send(ordering(line.plain, 3, 9))
+    expect becomes_true(15s, () => tab.is_visible("3 of 8 booked"))
+    tab.click("Later")
+    expect tab.is_visible("Mon, Mar 8 to Sun, Mar 14, 2027")
+    expect tab.texts(css(".stats dd")) == ["0 of 40", "40", "0"]
+    tab.click("Earlier")
+    expect tab.is_visible("3 of 8 booked")
+  })
+}
+
+test "a week can begin on any date, but a visitor can't see it" {
+  play(() => {
+    far = each(Date { year: 0, month: 1, day: 1 }, Date { year: 9999, month: 12, day: 31 })
+    expect small_line().planner.send(Server.schedule.week(far)).first == far
+    expect anonymous().send(Server.schedule.week(none)) fails e and e.kind is :signed_out
+  })
+}
