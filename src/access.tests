@@ -76,7 +76,7 @@ fn set_up_users(name: Str) -> access_test.Customer {
     staff: [copy admin, copy clerk],  // They may see every user's data.
     staff_only: [
       "/_calls/people/*", "/_calls/calendar/*", "/_calls/features/*", "/_calls/models/add",
-      "/_calls/models/update",
+      "/_calls/models/update", "/_calls/example/load",
     ],
     refused: [(signed_out, "/_calls/account/my_name"), (clerk, only_for_admins)],
     leavers: [(leaver, admin.new_call(Server.people.set_disabled(leaver_id, true)))],

@@ -8,7 +8,7 @@ import ./drawings { Drawing }
 import ./state { State }
 import ./stretch
 
-pub data Week { today: Date, first: Date, last: Date, days: List<Drawing> }
+pub data Week { today: Date, first: Date, last: Date, has_models: Bool, days: List<Drawing> }
 
 // Gives seven days, which begin with today unless `from` says otherwise.
 export query week(user: User, now: Now, db: State, from: Date?) -> Week {
@@ -16,5 +16,5 @@ export query week(user: User, now: Now, db: State, from: Date?) -> Week {
   first = from else today
   last = dates.add_days(first, 6)
   drawn = drawings.draw(db, user, today, stretch.around(db, first, last), first.through(last))
-  Week { today, first, last, days: drawn }
+  Week { today, first, last, has_models: db.models.size() > 0, days: drawn }
 }

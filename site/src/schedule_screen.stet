@@ -4,6 +4,7 @@ import time { Date }
 import ../../share/dates
 import ../../src/drawings { Drawing }
 import ../../src/schedule { Week }
+import ./first_steps { FirstSteps }
 import ./layout { Shell }
 import ./sequence_drawing { Legend, SequenceDrawing }
 
@@ -11,25 +12,29 @@ view ScheduleScreen(from: Date? = none) at "/" in Shell {
   live week = await Server.schedule.week(from)
 
   <title>"Schedule"</title>
+  if @week.has_models { <WeekView week={@week}/> } else { <h1>"Schedule"</h1> <FirstSteps/> }
+}
+
+view WeekView(week: Week) {
   <header>
     <hgroup>
       <h1>"Schedule"</h1>
-      <p>"{dates.short(@week.first)} to {dates.full(@week.last)}"</p>
+      <p>"{dates.short(week.first)} to {dates.full(week.last)}"</p>
     </hgroup>
     <div class="row">
-      <a class="button icon" href="/?from={dates.add_days(@week.first, -7)}" aria-label="Earlier">
+      <a class="button icon" href="/?from={dates.add_days(week.first, -7)}" aria-label="Earlier">
         <Icon name={icons.chevron_left}/>
       </a>
       <a class="button" href="/">"Today"</a>
-      <a class="button icon" href="/?from={dates.add_days(@week.first, 7)}" aria-label="Later">
+      <a class="button icon" href="/?from={dates.add_days(week.first, 7)}" aria-label="Later">
         <Icon name={icons.chevron_right}/>
       </a>
     </div>
   </header>
-  <WeekFigures week={@week}/>
+  <WeekFigures week={week}/>
   <Legend solid="Your orders"/>
   <div class="stack">
-    for day in @week.days { <DayCard day={day} today={@week.today}/> }
+    for day in week.days { <DayCard day={day} today={week.today}/> }
   </div>
 }
 
