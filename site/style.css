@@ -35,3 +35,8 @@ fieldset[name=code] { display: contents }
 .setup-panel { --gap: 1.25rem }
 .list:empty { display: none }
 .field-pair.short-first { grid-template-columns: 7rem 1fr }
+
+.day { --gap: 0.5rem; padding: 0.875rem 1rem }
+.day h2 { margin: 0; font-size: 1rem }
+.day .row { --gap: 0.625rem }
+.day .end { font-size: 0.875rem }

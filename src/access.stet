@@ -25,6 +25,12 @@ pub fn order(db: State, user: User, number: Int) -> Order {
   saved
 }
 
+// The numbers of the orders that `user` may open.
+pub fn order_numbers(db: State, user: User) -> List<Int> {
+  if is_planner(user) { return db.orders.all().keys() }
+  db.orders.all_with_key(it => it.seller, user.id).keys()
+}
+
 // Returns why an order can't be canceled, even by its seller. The page asks this too, so it offers
 // only what the server would allow.
 pub fn cancel_refusal(saved: Order, today: Date) -> Str? {

@@ -6,6 +6,16 @@ import server/store
 // Positions count from 1 in each day.
 pub data Slot { date: Date, position: Int }
 
+// Each date once, in the order of `slots`.
+pub fn dates_of(slots: [Slot]) -> List<Date> {
+  var dates = List<Date>()
+  for slot in slots {
+    if not dates.has(slot.date) { dates.push(slot.date) }
+  }
+
+  dates
+}
+
 pub data Cancellation { user_id: Text, at: Moment }
 
 // There's a slot for each unit, in the order that they're built.

@@ -1,5 +1,9 @@
 // Looking orders up.
+import fields
+import text_search
 import time { Date }
+import extra/data_table { Query, ServerPage }
+import extra/text_order
 import server/backend { Now, User }
 import ./access
 import ./account
@@ -27,6 +31,8 @@ pub data Summary {
   status: Status,
 }
 
+pub Summary is fields.Fields
+
 // The positions that an order was given on one day.
 pub data Batch { key date: Date, positions: List<Int> }
 
@@ -38,6 +44,38 @@ pub data Details {
   batches: List<Batch>,
   canceled_by: Text?,
   may_cancel: Bool,
+}
+
+export query list(user: User, now: Now, db: State, query: Query) -> ServerPage<Summary> {
+  today = days.today(db, now)
+  var found = access.order_numbers(db, user).map(number => {
+    summarize(db, user, today, number, access.order(db, user, number))
+  })
+
+  (words, statuses) = (query.search_words(), query.filter_values("status"))
+  found.retain(order => statuses.is_empty() or statuses.has(order.status.name))
+  found.retain(order => words.all(word => order.mentions(word)))
+  wanted = query.order("-number")
+  sort(edit found, wanted.field)
+  if wanted.is_descending { found.reverse() }
+  query.page_of(found)
+}
+
+fn Summary.mentions(self, word: Str) -> Bool {
+  text_search.contains("{@number} {@customer} {@seller} {@model_code}", word)
+}
+
+fn sort(edit orders: List<Summary>, field: Str) {
+  match field {
+    "customer" => text_order.sort_by(edit orders, order => order.customer)
+    "seller" => text_order.sort_by(edit orders, order => order.seller)
+    "model_code" => text_order.sort_by(edit orders, order => order.model_code)
+    "quantity" => orders.sort_by(order => order.quantity)
+    "promised" => orders.sort_by(order => order.promised)
+    "ship_by" => orders.sort_by(order => order.ship_by)
+    "status" => orders.sort_by(order => Int(order.status))
+    else => orders.sort_by(order => order.number)
+  }
 }
 
 export query get(user: User, now: Now, db: State, number: Int) -> Details {

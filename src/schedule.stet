@@ -2,9 +2,11 @@
 import time { Date }
 import server/backend { Now, User }
 import ../share/dates
+import ./access
 import ./days
 import ./drawings
 import ./drawings { Drawing }
+import ./order
 import ./state { State }
 import ./stretch
 
@@ -17,4 +19,13 @@ export query week(user: User, now: Now, db: State, from: Date?) -> Week {
   last = dates.add_days(first, 6)
   drawn = drawings.draw(db, user, today, stretch.around(db, first, last), first.through(last))
   Week { today, first, last, has_models: db.models.size() > 0, days: drawn }
+}
+
+// Gives the days on which an order is built. A canceled one has none, since its positions may have
+// gone to others.
+export query days_of_order(user: User, now: Now, db: State, number: Int) -> List<Drawing> {
+  saved = access.order(db, user, number)
+  if saved.cancellation is not none { return [] }
+  line = stretch.around(db, saved.slots[0].date, saved.promised)
+  drawings.draw(db, user, days.today(db, now), line, order.dates_of(saved.slots))
 }

@@ -7,6 +7,8 @@ import ./account_screen
 import ./calendar_screen
 import ./features_screen
 import ./models_screen
+import ./order_screen
+import ./orders_screen
 import ./people_screen
 import ./reset_screens
 import ./schedule_screen

@@ -40,6 +40,10 @@ pub view Shell(children: view()) in Layout {
           <Icon name={icons.calendar_range}/>
           "Schedule"
         </a>
+        <a href="/orders" aria-current={if @section == "orders" { "page" }}>
+          <Icon name={icons.clipboard_list}/>
+          "Orders"
+        </a>
         if @is_planner {
           <a href="/line/features" aria-current={if @section == "line" { "page" }}>
             <Icon name={icons.sliders_horizontal}/>

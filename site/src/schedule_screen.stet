@@ -32,8 +32,8 @@ view WeekView(week: Week) {
     </div>
   </header>
   <WeekFigures week={week}/>
-  <Legend solid="Your orders"/>
   <div class="stack">
+    <Legend solid="Your orders"/>
     for day in week.days { <DayCard day={day} today={week.today}/> }
   </div>
 }

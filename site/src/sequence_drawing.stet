@@ -102,6 +102,28 @@ fn names_marked(column: Column, day: Drawing, wanted: Mark) -> List<Text> {
   names
 }
 
+// The days on which one order is built, with its units picked out.
+pub view FeaturedDays(days: List<Drawing>, order_number: Int) {
+  if not days.is_empty() {
+    <div class="stack">
+      <Legend solid="This order" is_featured={true}/>
+      for day in days {
+        own = day.columns.filter(column => column.unit?.order_number == order_number)
+        noun = if own.size == 1 { "Position" } else { "Positions" }
+        <article class="card stack day">
+          <div class="row">
+            <h2>{dates.short(day.date)}</h2>
+            <span class="muted end batch">
+              "{noun} {own.map(column => "{column.position}").join(", ")}"
+            </span>
+          </div>
+          <SequenceDrawing day={day} featured={order_number}/>
+        </article>
+      }
+    </div>
+  }
+}
+
 // `solid` says what the solid units are.
 pub view Legend(solid: Str, is_featured: Bool = false) {
   <ul class="legend" aria-label="Legend">

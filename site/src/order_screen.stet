@@ -1,0 +1,72 @@
+// One order: its promise, and where its units are on the line.
+import widgets/dialog
+import widgets/toasts
+import ../../share/dates
+import ../../src/order_book { Details, Summary }
+import ../../src/orders
+import ../../src/schedule
+import ./feature_tags { FeatureTags }
+import ./layout { Shell }
+import ./sequence_drawing { FeaturedDays }
+
+view OrderScreen(number: Int) at "/orders/{number}" in Shell {
+  live details = await Server.order_book.get(number)
+  live days = await Server.schedule.days_of_order(number)
+  live order = @details.summary
+
+  <title>"Order {number}"</title>
+  <header>
+    <hgroup>
+      <h1>"Order {number}"</h1>
+      <p>"{@order.customer}. Placed by {@order.seller} on {dates.full(@details.placed_on)}."</p>
+    </hgroup>
+    if @details.may_cancel {
+      <button on.click={await cancel(@order)}>"Cancel the order"</button>
+    }
+  </header>
+  if @details.canceled_by is some(name) {
+    <p class="alert warning">"{name} canceled this order, so its positions have been given up."</p>
+  }
+  <Facts details={@details}/>
+  <FeaturedDays days={@days} order_number={number}/>
+}
+
+view Facts(details: Details) {
+  live order = details.summary
+
+  <dl class="stats">
+    <div>
+      <dt>
+        if @order.status is :canceled { "Was promised" } else { "Promised" }
+      </dt>
+      <dd>{dates.short(@order.promised)}</dd>
+      <dd>"To ship by {dates.full(@order.ship_by)}"</dd>
+    </div>
+    <div>
+      <dt>{details.model_name}</dt>
+      <dd>"{@order.quantity} × {@order.model_code}"</dd>
+      <dd><FeatureTags tags={details.tags}/></dd>
+    </div>
+    <div>
+      <dt>"Status"</dt>
+      <dd>{@order.status.label}</dd>
+      if details.may_cancel and details.batches.first() is some(first) {
+        <dd>"It can be canceled until building begins on {dates.short(first.date)}."</dd>
+      }
+    </div>
+  </dl>
+}
+
+fn cancel(order: Summary) {
+  is_sure = await dialog.confirm(
+    "Cancel order {order.number} for {order.customer}?",
+    detail: "Its positions will be open to other orders, and this can't be undone.",
+    accept: "Cancel it",
+    decline: "Keep it",
+    is_destructive: true,
+  )
+
+  if not is_sure { return }
+  await Server.orders.cancel(order.number)
+  toasts.show("Order {order.number} has been canceled.")
+}
