@@ -16,7 +16,7 @@ test "each route keeps users apart" with scenarios {
   access_test.run(play, set_up_users, [
     :shared("/_calls/account/join"),
     :shared("/_calls/reset/*"),
-    :shared("/_calls/models/list"),
+    :shared("/_calls/order_form/*"),
     :shared("/_calls/schedule/*"),
     :shared_input("POST /_calls/orders/place", "model_id"),
   ])
@@ -75,8 +75,8 @@ fn set_up_users(name: Str) -> access_test.Customer {
     people: [user],
     staff: [copy admin, copy clerk],  // They may see every user's data.
     staff_only: [
-      "/_calls/people/*", "/_calls/calendar/*", "/_calls/features/*", "/_calls/models/add",
-      "/_calls/models/update", "/_calls/example/load",
+      "/_calls/people/*", "/_calls/calendar/*", "/_calls/features/*", "/_calls/models/*",
+      "/_calls/example/load",
     ],
     refused: [(signed_out, "/_calls/account/my_name"), (clerk, only_for_admins)],
     leavers: [(leaver, admin.new_call(Server.people.set_disabled(leaver_id, true)))],

@@ -17,7 +17,7 @@ test "only a planner can load the example, and only into an empty line" with tes
     tab = planner.open_tab("/")
     tab.click("Load an example")
     expect tab.count(css(".day")) == 5
-    expect ann.send(Server.models.list()).size == 6
+    expect planner.send(Server.models.list()).size == 6
     expect planner.send(Server.example.load()) fails e and e.kind is :invalid
   })
 }

@@ -3,7 +3,7 @@
 import calls { Edit }
 import fields
 import unicode
-import server/backend { Now, Staff, Tx, User }
+import server/backend { Now, Staff, Tx }
 import ./days
 import ./features
 import ./features { Tag }
@@ -28,16 +28,18 @@ fn Details.new(model: Model) -> Details {
   Details { code, name, feature_ids, is_retired }
 }
 
+export query list(_: Staff, db: State) -> List<ListedModel> { listed(db) }
+
 // Retired models come last.
-export query list(_: User, db: State) -> List<ListedModel> {
-  var listed = db.models.all().map(row => ListedModel {
+pub fn listed(db: State) -> List<ListedModel> {
+  var found = db.models.all().map(row => ListedModel {
     id: row.key(),
     details: Details(row.value()),
     tags: features.tags(db, row.value().feature_ids),
   })
 
-  listed.sort_by(model => (model.details.is_retired, model.details.code[..]))
-  listed
+  found.sort_by(model => (model.details.is_retired, model.details.code[..]))
+  found
 }
 
 export mutation add(_: Staff, edit db: State, edit tx: Tx, details: Details) -> Text {

@@ -11,8 +11,8 @@ pub fn add_model(planner: TestClient, code: Str, feature_ids: List<Text>) -> Tex
 }
 
 pub fn edit_model(planner: TestClient, id: Str, make_edit: fn(edit Details)) {
-  listed = planner.send(Server.models.list())
-  was = (listed.first_where(model => model.id == id) else panic("not listed")).details
+  all_models = planner.send(Server.models.list())
+  was = (all_models.first_where(model => model.id == id) else panic("not listed")).details
   var now = copy was
   make_edit(edit now)
   _ = planner.send(Server.models.update(id, Edit.of(was, now)))
@@ -42,8 +42,10 @@ test "a feature that's sent twice counts once" {
 test "sales staff can't add or edit a model" {
   play(() => {
     (ann, id) = (joined("ann"), add_model(signed_in("admin"), "FD28", []))
+    details = Details { code: "FD28", name: "Model FD28" }
+    retiring = Server.models.update(id, Edit.of(details, Details { ..details, is_retired: true }))
     expect add_model(ann, "X1", []) fails e and e.kind is :forbidden
-    expect edit_model(ann, id, model => model.is_retired = true) fails e and e.kind is :forbidden
+    expect ann.send(retiring) fails e and e.kind is :forbidden
   })
 }
 

@@ -25,17 +25,15 @@ export mutation place(
   request: Request,
   customer: CustomerName,
 ) -> Promise {
-  slots = match quotes.answer(db, days.today(db, tx.now), request) {
-    :fits(found) => found
-    :misses(miss) => fail calls.invalid(refusal(miss))
-  }
+  answer = quotes.answer(db, days.today(db, tx.now), request)
+  if answer.miss is some(miss) { fail calls.invalid(refusal(miss)) }
 
-  promised = slots.last()?.date else panic("an order has at least one unit")
+  promised = answer.last_day()
   number = next_number(db)
   db.orders.insert(number, Order {
     seller_id: tx.user_id,
     model_id: request.model_id,
-    slots,
+    slots: answer.slots,
     promised,
     ship_by: request.ship_by,
     placed_at: tx.now,

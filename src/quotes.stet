@@ -18,7 +18,13 @@ pub data Request { model_id: Text, quantity: Quantity, ship_by: Date }
 // shipping date that would work for them all, if there's one within the horizon.
 pub data Miss { reason: Text, in_time: Int, earliest: Date? }
 
-pub type Answer = fits(List<Slot>) | misses(Miss)
+// `slots` are the earliest that the units could have. `miss` is none if there's one for each unit,
+// and they're all in time.
+pub data Answer { slots: List<Slot>, miss: Miss? }
+
+pub fn Answer.last_day(self) -> Date {
+  @slots.last()?.date else panic("an order that fits has at least one unit")
+}
 
 pub fn answer(db: State, today: Date, request: Request) -> Answer {
   model = model_on_sale(db, request.model_id)
@@ -31,12 +37,13 @@ pub fn answer(db: State, today: Date, request: Request) -> Answer {
   placed = sequence.place(ahead.openings(after: today, through: horizon), lanes, request.quantity)
   slots = placed.map(at => ahead.positions[at].slot)
   in_time = slots.count(slot => slot.date <= deadline)
-  if in_time == request.quantity { return :fits(slots) }
+  if in_time == request.quantity { return Answer { slots, miss: none } }
 
   is_open = ahead.openings(after: today, through: deadline)
   obstacle = obstacles.find(is_open, lanes, request.quantity)
   reason = describe(db, model, obstacle, deadline, is_open.count(it => it))
-  :misses(Miss { reason, in_time, earliest: slots.get(request.quantity - 1)?.date })
+  earliest = slots.get(request.quantity - 1)?.date
+  Answer { slots, miss: Miss { reason, in_time, earliest } }
 }
 
 fn model_on_sale(db: State, id: Str) -> Model {

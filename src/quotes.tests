@@ -10,7 +10,7 @@ fn ask(db: State, today: Int, model_id: Str, quantity: Quantity, ship_by: Int) -
 }
 
 fn fits_at(places: [(Int, Int)]) -> Answer {
-  :fits(places.map(((day, position)) => Slot { date: march(day), position }))
+  Answer { slots: places.map(((day, position)) => Slot { date: march(day), position }), miss: none }
 }
 
 test "units begin tomorrow, though today has open positions" {
@@ -26,11 +26,8 @@ test "a run reaches forward into the next day, past the shipping date" {
   db.orders.insert(4, order_at("ann", "plain", 2, List.filled_by(20, index => index + 1)))
   db.orders.insert(5, order_at("ann", "icy", 3, [1, 2]))
   expect ask(db, 1, "icy", 1, 2) == fits_at([(2, 21)])
-  expect ask(db, 1, "icy", 2, 2) == :misses(Miss {
-    reason: "Ice maker (2 in any 5) is in the way.",
-    in_time: 1,
-    earliest: march(3),
-  })
+  expect ask(db, 1, "icy", 2, 2).miss
+    == Miss { reason: "Ice maker (2 in any 5) is in the way.", in_time: 1, earliest: march(3) }
 }
 
 test "a run can cover several short days, and skips one that's closed" {
@@ -51,19 +48,19 @@ test "a run is held to the limit of the day on which it begins" {
 }
 
 test "a line that's full says so, and blames no feature" {
-  expect ask(sample_state(), 5, "icy", 1, 7) == :misses(Miss {
+  expect ask(sample_state(), 5, "icy", 1, 7).miss == Miss {
     reason: "The line has no open positions by Sun, Mar 7.",
     in_time: 0,
     earliest: march(8),
-  })
+  }
 
   var db = sample_state()
   db.orders.insert(4, order_at("ann", "plain", 2, List.filled_by(23, index => index + 1)))
-  expect ask(db, 1, "plain", 2, 2) == :misses(Miss {
+  expect ask(db, 1, "plain", 2, 2).miss == Miss {
     reason: "The line has only 1 open position by Tue, Mar 2.",
     in_time: 1,
     earliest: march(3),
-  })
+  }
 }
 
 test "each feature that's in the way is named" {
@@ -77,9 +74,9 @@ test "each feature that's in the way is named" {
   }
 
   _ = db.models.update("icy", model => { model.feature_ids = ["ice", "loose", "screen"] })
-  expect ask(db, 1, "icy", 7, 2) is :misses(one)
+  expect ask(db, 1, "icy", 7, 2).miss is some(one)
     and one.reason == "screen (1 in any 4) is in the way."
-  expect ask(db, 1, "icy", 11, 2) is :misses(two)
+  expect ask(db, 1, "icy", 11, 2).miss is some(two)
     and two.reason == "Ice maker (2 in any 5) and screen (1 in any 4) are each in the way."
 }
 
@@ -95,7 +92,7 @@ test "nothing is placed beyond the horizon, however late the shipping date" {
   }
 
   // The 180 days have 26 Tuesdays.
-  expect answer(db, march(1), request) is :misses(miss)
+  expect answer(db, march(1), request).miss is some(miss)
     and miss.in_time == 11
     and miss.earliest is none
 }

@@ -8,6 +8,7 @@ import ./example
 import ./features
 import ./models
 import ./order_book
+import ./order_form
 import ./orders
 import ./people
 import ./reset
@@ -29,6 +30,7 @@ pub fn add(edit router: backend.Router) {
   features.add_routes(edit router)
   models.add_routes(edit router)
   order_book.add_routes(edit router)
+  order_form.add_routes(edit router)
   orders.add_routes(edit router)
   people.add_routes(edit router)
   reset.add_routes(edit router)

@@ -63,6 +63,13 @@ pub fn Stretch.end_of(self, date: Date) -> Size {
   @positions.partition_point(position => position.slot.date <= date)
 }
 
+// Puts `unit` in each of `slots`, to show how an order would look.
+pub fn Stretch.pencil_in(edit self, slots: [Slot], unit: Unit) {
+  for edit position in @positions {
+    if slots.has(position.slot) { position.unit = unit }
+  }
+}
+
 // Whether each position is open and on one of these days.
 pub fn Stretch.openings(self, after: Date, through: Date) -> List<Bool> {
   @positions.map(position => position.unit is none and after < position.slot.date <= through)

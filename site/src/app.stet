@@ -7,6 +7,7 @@ import ./account_screen
 import ./calendar_screen
 import ./features_screen
 import ./models_screen
+import ./new_order_screen
 import ./order_screen
 import ./orders_screen
 import ./people_screen

@@ -40,6 +40,10 @@ pub view Shell(children: view()) in Layout {
           <Icon name={icons.calendar_range}/>
           "Schedule"
         </a>
+        <a href="/new-order" aria-current={if @section == "new-order" { "page" }}>
+          <Icon name={icons.circle_plus}/>
+          "New order"
+        </a>
         <a href="/orders" aria-current={if @section == "orders" { "page" }}>
           <Icon name={icons.clipboard_list}/>
           "Orders"

@@ -28,7 +28,7 @@ view OrderScreen(number: Int) at "/orders/{number}" in Shell {
     <p class="alert warning">"{name} canceled this order, so its positions have been given up."</p>
   }
   <Facts details={@details}/>
-  <FeaturedDays days={@days} order_number={number}/>
+  <FeaturedDays days={@days} order_number={number} ship_by={@order.ship_by}/>
 }
 
 view Facts(details: Details) {

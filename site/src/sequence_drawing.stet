@@ -1,4 +1,5 @@
 // Draws a day's units in the order that they're built, with a lane for each feature under them.
+import time { Date }
 import ../../share/dates
 import ../../src/drawings { Column, DrawnLane, DrawnUnit, Drawing, Mark }
 
@@ -103,7 +104,7 @@ fn names_marked(column: Column, day: Drawing, wanted: Mark) -> List<Text> {
 }
 
 // The days on which one order is built, with its units picked out.
-pub view FeaturedDays(days: List<Drawing>, order_number: Int) {
+pub view FeaturedDays(days: List<Drawing>, order_number: Int, ship_by: Date) {
   if not days.is_empty() {
     <div class="stack">
       <Legend solid="This order" is_featured={true}/>
@@ -113,6 +114,7 @@ pub view FeaturedDays(days: List<Drawing>, order_number: Int) {
         <article class="card stack day">
           <div class="row">
             <h2>{dates.short(day.date)}</h2>
+            if day.date > ship_by { <span class="badge warning">"After the shipping date"</span> }
             <span class="muted end batch">
               "{noun} {own.map(column => "{column.position}").join(", ")}"
             </span>

@@ -1,0 +1,51 @@
+// What a seller is shown while they fill in an order. Nothing here holds a position for them.
+import time { Date }
+import server/backend { Now, User }
+import ./days
+import ./drawings
+import ./drawings { Drawing }
+import ./models
+import ./models { ListedModel }
+import ./order
+import ./order { Slot }
+import ./orders
+import ./quotes
+import ./quotes { Miss, Request }
+import ./state { State }
+import ./stretch
+import ./stretch { Unit }
+
+pub data Choices { today: Date, models: List<ListedModel> }
+
+export query choices(_: User, now: Now, db: State) -> Choices {
+  on_sale = models.listed(db).filter(model => not model.details.is_retired)
+  Choices { today: days.today(db, now), models: on_sale }
+}
+
+pub type Outcome = promised(Date) | missed(Miss)
+
+// `days` has the units where they'd go, under `order_number`, even if that's too late.
+pub data Quote { request: Request, outcome: Outcome, order_number: Int, days: List<Drawing> }
+
+// `request` is none until the form has been filled in.
+export query quote(user: User, now: Now, db: State, request: Request?) -> Quote? {
+  asked = try request
+  today = days.today(db, now)
+  answer = quotes.answer(db, today, asked)
+  order_number = orders.next_number(db)
+  unit = Unit { order_number, model_id: asked.model_id, seller_id: user.id }
+  Quote {
+    request: asked,
+    outcome: if answer.miss is some(miss) { :missed(miss) } else { :promised(answer.last_day()) },
+    order_number,
+    days: preview(db, user, today, answer.slots, unit),
+  }
+}
+
+fn preview(db: State, user: User, today: Date, slots: [Slot], unit: Unit) -> List<Drawing> {
+  dates = order.dates_of(slots)
+  (some(first), some(last)) = (dates.first(), dates.last()) else return []
+  var line = stretch.around(db, first, last)
+  line.pencil_in(slots, unit)
+  drawings.draw(db, user, today, line, dates)
+}

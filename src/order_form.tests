@@ -1,0 +1,124 @@
+import test_tabs { BrowserTab, css }
+import server/scenarios { becomes_true, wait }
+import ./account { joined }
+import ./main { play }
+import ./models { edit_model }
+import ./order_book
+import ./orders { ordering, small_line }
+import ./schedule { read_drawing }
+
+with scenarios
+
+fn fill_in(tab: BrowserTab, quantity: Int, by_day: Int) {
+  tab.click("ICE")
+  tab.type("Customer", "Harbor Hotels")
+  tab.type("Units", "{quantity}")
+  tab.type("Ship by", "2027-03-{by_day.zero_pad(2)}")
+}
+
+fn quote_in(tab: BrowserTab) -> List<Text> { tab.texts(css(".quote p")) }
+
+test "a seller sees the date and the positions, and then places the order" with test_tabs {
+  play(() => {
+    (line, ann) = (small_line(), joined("ann"))
+    _ = ann.send(ordering(line.plain, 1, 9))
+    tab = ann.open_tab("/")
+    tab.click("New order")
+    expect tab.value("Ship by") == "2027-03-15"
+    fill_in(tab, 5, 5)
+    expect quote_in(tab)
+      == ["Can be promised for", "Wed, Mar 3", "That's 2 days before the shipping date."]
+    expect read_drawing(tab, "Tue, Mar 2") == "BASE ICE* ICE* .x .x .x ICE* ICE*"
+    expect tab.texts(css(".batch")) == ["Positions 2, 3, 7, 8", "Position 4"]
+    expect ann.send(Server.order_book.get(1002)) fails e and e.kind is :not_found
+
+    tab.click("Place the order")
+    expect tab.address() == "/orders/1002"
+      and tab.is_visible("Order 1002 is promised for Wed, Mar 3.")
+    expect tab.texts(css(".batch")) == ["Positions 2, 3, 7, 8", "Position 4"]
+    tab.click("New order")
+    expect tab.value("Customer") == "" and tab.value("Units") == "1"
+  })
+}
+
+test "an order that won't fit names the feature, and offers a later date or fewer units"
+    with test_tabs {
+  play(() => {
+    _ = small_line()
+    tab = joined("ann").open_tab("/new-order")
+    fill_in(tab, 7, 2)
+    expect quote_in(tab)
+      == ["Can't be built by Tue, Mar 2", "Ice maker (2 in any 5) is in the way."]
+    expect tab.is_disabled("Place the order")
+    expect tab.texts(css(".day .badge")) == ["After the shipping date"]
+
+    (offer, date) = each(("Ship by Wed, Mar 3", "Wed, Mar 3"), ("Order only 4", "Tue, Mar 2"))
+    tab.click(offer)
+    expect quote_in(tab) == ["Can be promised for", date, "That's the shipping date."]
+    tab.click("Place the order")
+    expect tab.is_visible("Order 1001 is promised for {date}.")
+  })
+}
+
+test "a mistake is explained, and what was typed stays" with test_tabs {
+  play(() => {
+    _ = small_line()
+    tab = joined("ann").open_tab("/new-order")
+    fill_in(tab, 2, 1)
+    expect quote_in(tab) == ["Choose a date after today, which is Mon, Mar 1."]
+    fill_in(tab, 21, 9)
+    tab.click("Place the order")
+    expect tab.is_visible("Order from 1 to 20 units.") and tab.value("Customer") == "Harbor Hotels"
+    expect tab.count(css(".sequence")) == 0
+  })
+}
+
+test "a quote follows other people's orders" with test_tabs {
+  play(() => {
+    (line, tab) = (small_line(), joined("ann").open_tab("/new-order"))
+    fill_in(tab, 2, 9)
+    expect quote_in(tab)[1] == "Tue, Mar 2"
+    _ = joined("bo").send(ordering(line.icy, 3, 9))
+    expect becomes_true(15s, () => quote_in(tab)[1] == "Wed, Mar 3")
+  })
+}
+
+test "a seller who is overtaken is told of the later date, or of the refusal" with test_tabs {
+  play(() => {
+    (line, bo, tab) = (small_line(), joined("bo"), joined("ann").open_tab("/new-order"))
+    (by_day, news) = each(
+      (9, "Order 1002 is promised for Wed, Mar 3, and not Tue, Mar 2."),
+      (2, "Ice maker (2 in any 5) is in the way. The earliest date for this order is Wed, Mar 3."),
+    )
+
+    fill_in(tab, 3, by_day)
+    tab.set_network(:late_request(2s))
+    tab.click("Place the order")
+    _ = bo.send(ordering(line.icy, 3, 2))
+    expect becomes_true(15s, () => tab.has_text(css("body"), news))
+    expect bo.send(Server.order_book.get(1001)).summary.promised.day == 2
+  })
+}
+
+test "an order is placed once, whatever the network does" with test_tabs {
+  play(() => {
+    (_, ann) = (small_line(), joined("ann"))
+    tab = ann.open_tab("/new-order")
+    fill_in(tab, 4, 2)
+    tab.set_network(each(:lost_request(1), :lost_reply(1), :repeat(5s)))
+    tab.click("Place the order")
+    wait(45s)
+    expect tab.address() == "/orders/1001"
+    expect ann.send(Server.order_book.get(1002)) fails e and e.kind is :not_found
+  })
+}
+
+test "a retired model isn't offered, and the server refuses it too" with test_tabs {
+  play(() => {
+    (line, ann) = (small_line(), joined("ann"))
+    edit_model(line.planner, line.icy, model => model.is_retired = true)
+    expect ann.open_tab("/new-order").texts(css(".model strong")) == ["BASE"]
+    expect ann.send(ordering(line.icy, 1, 9)) fails e
+      and e.message == "ICE has been retired, so it can't be ordered."
+  })
+}
