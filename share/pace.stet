@@ -1,7 +1,9 @@
 // How much the line builds, and on which days of the week.
 import ./dates { Weekday }
 
-pub type UnitsPerDay = Int where 1 <= it <= 500, "Enter from 1 to 500 units."
+pub const max_units_per_day = 500
+
+pub type UnitsPerDay = Int where 1 <= it <= max_units_per_day, "Enter from 1 to 500 units."
 pub type BuildDays = List<Weekday> where not it.is_empty(), "Choose at least one day."
 
 pub data Pace { units_per_day: UnitsPerDay, weekdays: BuildDays }

@@ -40,3 +40,7 @@ fieldset[name=code] { display: contents }
 .day h2 { margin: 0; font-size: 1rem }
 .day .row { --gap: 0.625rem }
 .day .end { font-size: 0.875rem }
+.day h2 a { color: inherit; text-decoration: none }
+.day h2 a:hover { text-decoration: underline }
+
+@media print { .screen-only { display: none } }

@@ -21,6 +21,19 @@ export query week(user: User, now: Now, db: State, from: Date?) -> Week {
   Week { today, first, last, has_models: db.models.size() > 0, days: drawn }
 }
 
+// `previous` and `next` are the nearest build days.
+pub data Day { today: Date, drawing: Drawing, previous: Date?, next: Date? }
+
+export query day(user: User, now: Now, db: State, date: Date) -> Day {
+  (today, line) = (days.today(db, now), stretch.around(db, date, date))
+  Day {
+    today,
+    drawing: drawings.draw(db, user, today, line, [date])[0],
+    previous: line.positions[..line.start_of(date)].last()?.slot.date,
+    next: line.positions[line.end_of(date)..].first()?.slot.date,
+  }
+}
+
 // Gives the days on which an order is built. A canceled one has none, since its positions may have
 // gone to others.
 export query days_of_order(user: User, now: Now, db: State, number: Int) -> List<Drawing> {

@@ -4,6 +4,7 @@ import ./account { joined }
 import ./main { march, play }
 import ./orders { ordering, small_line }
 import ./calendar
+import ./calendar { build_daily }
 
 with scenarios
 
@@ -74,5 +75,39 @@ test "a week can begin on any date, but a visitor can't see it" {
     far = each(Date { year: 0, month: 1, day: 1 }, Date { year: 9999, month: 12, day: 31 })
     expect small_line().planner.send(Server.schedule.week(far)).first == far
     expect anonymous().send(Server.schedule.week(none)) fails e and e.kind is :signed_out
+  })
+}
+
+test "a day lists its units, and draws the ends of the days on each side" with test_tabs {
+  play(() => {
+    (line, ann, bo) = (small_line(), joined("ann"), joined("bo"))
+    line.planner.send(Server.calendar.close(march(3), none, "Maintenance"))
+    _ = (ann.send(ordering(line.icy, 7, 9)), bo.send(ordering(line.plain, 5, 9)))
+
+    tab = ann.open_tab("/")
+    tab.click("Thu, Mar 4")
+    expect tab.is_visible("4 of 8 booked. This can change until the day begins.")
+    expect read_drawing(tab, "Thu, Mar 4")
+      == "BASE ICE* ICE* BASE " + "BASE .x ICE* ICE* .x .x .x ICE* " + ". . . ."
+    expect tab.count(css(".neighbor")) == 8
+    expect tab.texts(css("tbody tr"))[..3]
+      == ["1 BASE Model BASE 1002 bo", "2 Open", "3 ICE Model ICE Ice maker 1001 ann"]
+    expect tab.texts(css("tbody a")) == ["1001", "1001", "1001"]
+
+    tab.click("Tue, Mar 2")
+    tab.click("Mon, Mar 1")
+    expect tab.is_visible("0 of 24 booked. This sequence is final.")
+    tab.visit("/days/2027-03-03")
+    expect tab.is_visible("Nothing is built on this day: Maintenance.")
+  })
+}
+
+test "a long day is folded into rows, and loses no position" with test_tabs {
+  play(() => {
+    line = small_line()
+    build_daily(line.planner, 75, march(2))
+    tab = line.planner.open_tab("/orders/{line.planner.send(ordering(line.plain, 1, 9)).number}")
+    expect tab.count(css(".belt")) == 3
+    expect tab.texts(css(".position-number")) == List.filled_by(75, index => "{index + 1}")
   })
 }

@@ -5,6 +5,7 @@ import site
 import ./layout { Layout }
 import ./account_screen
 import ./calendar_screen
+import ./day_screen
 import ./features_screen
 import ./models_screen
 import ./new_order_screen

@@ -60,7 +60,7 @@ view DayCard(day: Drawing, today: Date) {
   } else {
     <article class="card stack day">
       <div class="row">
-        <h2>{dates.short(day.date)}</h2>
+        <h2><a href="/days/{day.date}">{dates.short(day.date)}</a></h2>
         if day.date == today { <span class="badge primary">"Today"</span> }
         <span class="muted end booked">"{@booked} of {day.columns.size} booked"</span>
         <meter aria-hidden="true" max={day.columns.size} value={@booked}></meter>

@@ -2,6 +2,7 @@
 import time { Date }
 import ../../share/dates
 import ../../src/drawings { Column, DrawnLane, DrawnUnit, Drawing, Mark }
+import ../../src/features { Tag }
 
 // A longer day is folded into rows of equal length.
 const most_in_a_row = 36
@@ -95,12 +96,16 @@ fn describe(column: Column, day: Drawing) -> Text {
 }
 
 fn names_marked(column: Column, day: Drawing, wanted: Mark) -> List<Text> {
-  var names = List<Text>()
+  tags_marked(column, day, wanted).map(tag => tag.name)
+}
+
+pub fn tags_marked(column: Column, day: Drawing, wanted: Mark) -> List<Tag> {
+  var tags = List<Tag>()
   for i, mark in column.marks {
-    if mark == wanted { names.push(day.lanes[i].tag.name) }
+    if mark == wanted { tags.push(day.lanes[i].tag) }
   }
 
-  names
+  tags
 }
 
 // The days on which one order is built, with its units picked out.
@@ -113,7 +118,7 @@ pub view FeaturedDays(days: List<Drawing>, order_number: Int, ship_by: Date) {
         noun = if own.size == 1 { "Position" } else { "Positions" }
         <article class="card stack day">
           <div class="row">
-            <h2>{dates.short(day.date)}</h2>
+            <h2><a href="/days/{day.date}">{dates.short(day.date)}</a></h2>
             if day.date > ship_by { <span class="badge warning">"After the shipping date"</span> }
             <span class="muted end batch">
               "{noun} {own.map(column => "{column.position}").join(", ")}"
