@@ -23,6 +23,8 @@
 .field-pair { display: grid; grid-template-columns: 1fr 1fr; gap: 1rem }
 .short-form { max-width: 28rem }
 
+main > .sign-in { margin-top: 10vh }
+.emblem { width: 2.5rem; height: 2.5rem; margin-bottom: 0.5rem; color: var(--primary-text) }
 .sign-in { width: 100%; max-width: 24rem; margin-inline: auto }
 .signed-out { visibility: hidden }
 .sign-in-again { width: 26rem; border: 0; background: none; box-shadow: none }
@@ -31,8 +33,10 @@
 .sign-in-again::backdrop { background: var(--background) }
 fieldset[name=code] { display: contents }
 .grow { flex: 1 1 12rem }
+.grow input { width: 100% }
 .columns.top { align-items: start }
 .setup-panel { --gap: 1.25rem }
+.stats + .stack { margin-top: 2rem }
 .list:empty { display: none }
 .field-pair.short-first { grid-template-columns: 7rem 1fr }
 

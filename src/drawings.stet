@@ -87,6 +87,7 @@ fn draw_unit(db: State, user: User, unit: Unit) -> DrawnUnit {
     model_name: model.name,
     seller: account.name_of(db, unit.seller_id),
     is_mine: unit.seller_id == user.id,
-    may_open: access.may_handle(user, unit.seller_id),
+    // A unit that's only penciled in has no order yet.
+    may_open: db.orders.has(unit.order_number) and access.may_handle(user, unit.seller_id),
   }
 }

@@ -62,7 +62,7 @@ view PaceDialog(plant: Calendar, on.close) {
       <Field label="Units a day" type="number" value={edit @pace.units_per_day} required autofocus/>
       <fieldset>
         <legend>"Build days"</legend>
-        <div class="row">
+        <div class="weekdays">
           for day in Weekday.all {
             <label>
               <input type="checkbox" value={day} checked={edit @pace.weekdays}/>

@@ -96,7 +96,7 @@ view BuildList(drawing: Drawing) {
   live table =
     data_table.table(@rows, row => "{row.position}", @columns, @query, on.query: @query = value)
 
-  <data_table.Table table={@table} label="Build list" cards={false}>
+  <data_table.Table table={@table} label="Build list">
     view cell(row, field) { <BuildCell row={row} field={field}/> }
   </data_table.Table>
 }

@@ -4,6 +4,7 @@
   display: inline-flex;
   align-items: center;
   gap: 0.375rem;
+  max-width: fit-content;
   padding: 0.0625rem 0.5rem;
   border-radius: 1rem;
   background: color-mix(in oklab, var(--feature) 14%, transparent);

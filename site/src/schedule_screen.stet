@@ -63,7 +63,7 @@ view DayCard(day: Drawing, today: Date) {
         <h2><a href="/days/{day.date}">{dates.short(day.date)}</a></h2>
         if day.date == today { <span class="badge primary">"Today"</span> }
         <span class="muted end booked">"{@booked} of {day.columns.size} booked"</span>
-        <meter aria-hidden="true" max={day.columns.size} value={@booked}></meter>
+        <meter class="wide-only" aria-hidden="true" max={day.columns.size} value={@booked}></meter>
       </div>
       if @booked > 0 or @has_marks { <SequenceDrawing day={day}/> }
     </article>

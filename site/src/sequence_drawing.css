@@ -26,7 +26,7 @@
 .lane-name span { flex: 1; overflow: hidden; text-overflow: ellipsis }
 .lane-name small { color: var(--muted-foreground); font-size: 0.75rem; font-variant-numeric: tabular-nums }
 
-.position { display: flex; flex: 1 0 1.625rem; flex-direction: column; width: 1.625rem; max-width: 3rem; padding-inline: 2px }
+.position { display: flex; flex: 1 0 1.5rem; flex-direction: column; width: 1.5rem; max-width: 3rem; padding-inline: 2px }
 .position-number { height: var(--number-height); color: var(--muted-foreground); font-size: 0.6875rem; line-height: 1.2; text-align: center }
 .neighbor > * { opacity: 0.45 }
 .position + .day-start { margin-inline-start: 3px; border-inline-start: 2px solid var(--foreground); padding-inline-start: 4px }
@@ -64,9 +64,15 @@
 .legend .fridge::after { content: none }
 .legend .mark { width: 1.25rem }
 
-@media (width < 40rem) {
-  .lane-names { flex-basis: 8.5rem; width: 8.5rem; padding-right: 0.375rem }
-  .lane-name { font-size: 0.75rem }
+/* On a phone, the lanes' names become a key above the units, which wrap twelve to a row. */
+@media screen and (width < 40rem) {
+  .sequence { --lane-height: 0.875rem }
+  .belt { flex-wrap: wrap; row-gap: 0.625rem; min-width: 0 }
+  .lane-names { display: flex; flex: 0 0 100%; flex-wrap: wrap; gap: 0.375rem 0.875rem; padding: 0 }
+  .lane-name { height: auto; font-size: 0.75rem }
+  .position { flex: 0 0 8.33%; max-width: none }
+  .position:empty { display: none }
+  .position + .day-start { margin-inline-start: 0; padding-inline-start: 2px }
 }
 
 @media print {
