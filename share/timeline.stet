@@ -26,5 +26,10 @@ pub fn Timeline.since<T: Owned + Copy>(self, date: Date) -> Timeline<T> {
   Timeline { first: @on(date), changes: @changes.filter(change => change.from > date) }
 }
 
+// The values up to and including `date`, without the changes that come after it.
+pub fn Timeline.through<T: Owned + Copy>(self, date: Date) -> Timeline<T> {
+  Timeline { first: @first, changes: @changes.filter(change => change.from <= date) }
+}
+
 // The value that holds once every change has happened.
 pub fn Timeline.latest<T: Owned + Copy>(self) -> T { @changes.last()?.value else @first }

@@ -19,6 +19,9 @@ pub State is saved_state.Stored {
     kept_line = tx.keeps_rule("only a planner can change the line", is_same_line or is_planner)
     proved require kept_line
 
+    keeps_past = is_same_line or has_same_past(before, after, tx.now)
+    tx.guard_rule("a day that has begun keeps its positions and its limits", keeps_past)
+
     in_own_name = orders.all_new_values(before.orders, it => it.seller_id, id => id == tx.user_id)
     kept_own_name = tx.keeps_rule("nobody orders in someone else's name", in_own_name)
     proved require kept_own_name
@@ -43,7 +46,9 @@ pub State is saved_state.Stored {
       new_order is some(order) and not order.has_started(today)
     })
 
-    tx.guard_rule("no order is placed or canceled for a day that has begun", none_has_started)
+    kept_in_time =
+      tx.keeps_rule("no order is placed or canceled for a day that has begun", none_has_started)
+    proved require kept_in_time
 
     stays_private = customers.all_changes(before.customers, (number, old_row, new_row) => {
       old_row is none and new_row?.owner == orders.get(number)?.seller_id
@@ -87,4 +92,17 @@ fn has_same_line(before: State, after: State) -> Bool {
     and closures.all_changes(before.closures, (_, _, _) => false)
     and time_zone == before.time_zone
     and paces == before.paces
+}
+
+fn has_same_past(before: State, after: State, now: Moment) -> Bool {
+  today = days.today(before, now)
+  has_same_limits = after.features.all_changes(before.features, (_, old_feature, new_feature) => {
+    (some(was), some(feature)) = (old_feature, new_feature) else return true
+    feature.limits.through(today) == was.limits.through(today)
+  })
+
+  has_same_limits
+    and after.paces.through(today) == before.paces.through(today)
+    and after.closures.all_changes(before.closures, (date, _, _) => date > today)
+    and (days.today(after, now) >= today or before.orders.size() == 0)
 }

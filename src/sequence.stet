@@ -12,12 +12,19 @@ pub data Lane { cells: List<Cell> }
 pub fn Lane.run_end(self, start: Size) -> Size {
   require start < @cells.size
 
+  // The code and the claims below both rest on this and on `load`, so each has a claim of its own.
+  claim start < result <= @cells.size
+  claim every at in start..@cells.size { (at < result) == (at - start < @cells[start].limit.span) }
+
   min(start + @cells[start].limit.span, @cells.size)
 }
 
 // How many fitted units there are in the run that begins at `start`.
 pub fn Lane.load(self, start: Size) -> Size {
   require start < @cells.size
+  claim result
+    == @cells[..@run_end(start)].count(it => it.is_fitted)
+      - @cells[..start].count(it => it.is_fitted)
 
   @cells[start..@run_end(start)].count(cell => cell.is_fitted)
 }

@@ -42,6 +42,14 @@ fn cancel(edit db: State, number: Int) {
   _ = db.orders.update(number, order => { order.cancellation = cancellation })
 }
 
+fn build_from(edit db: State, day: Int, units_per_day: Int) {
+  db.paces.set_from(march(day), Pace { ..db.paces.first, units_per_day })
+}
+
+fn tighten_from(edit db: State, day: Int) {
+  _ = db.features.update("ice", it => it.limits.set_from(march(day), Limit { most: 1, span: 5 }))
+}
+
 // Returns the rule that this edit breaks, if any. Pat is a planner, and the others are in sales.
 fn broken_rule(user_id: Str, make_edit: fn(edit State)) -> Text? {
   before = sample_state()
@@ -66,8 +74,16 @@ test "only a planner can change the line" {
   expect broken_rule(user_id, db => db.features.put("new", ice_maker)) == expected
   expect broken_rule(user_id, db => db.models.put("new", model_with([]))) == expected
   expect broken_rule(user_id, db => db.closures.put(march(9), "Snow")) == expected
-  expect broken_rule(user_id, db => db.paces.first.units_per_day = 30) == expected
+  expect broken_rule(user_id, db => build_from(edit db, 2, 30)) == expected
   expect broken_rule(user_id, db => db.time_zone = "Europe/London") == expected
+}
+
+test "a day that has begun keeps its positions and its limits" {
+  rule = "a day that has begun keeps its positions and its limits"
+  expect broken_rule("pat", db => build_from(edit db, 1, 30)) == rule
+  expect broken_rule("pat", db => tighten_from(edit db, 1)) == rule
+  expect broken_rule("pat", db => db.closures.put(march(1), "Snow")) == rule
+  expect broken_rule("pat", db => db.time_zone = "Pacific/Honolulu") == rule
 }
 
 test "nobody orders in someone else's name" {
@@ -113,11 +129,10 @@ test "every unit has a position" {
 }
 
 test "a planner can't change the line out from under an order" {
-  tighter = Feature { ..ice_maker, limits: Timeline { first: Limit { most: 1, span: 5 } } }
-  expect broken_rule("pat", db => db.features.put("ice", tighter)) == cant_be_built
+  expect broken_rule("pat", db => tighten_from(edit db, 2)) == cant_be_built
   expect broken_rule("pat", db => db.models.put("plain", model_with(["ice"]))) == cant_be_built
   expect broken_rule("pat", db => db.closures.put(march(5), "Snow")) == cant_be_built
-  expect broken_rule("pat", db => db.paces.first.units_per_day = 23) == cant_be_built
+  expect broken_rule("pat", db => build_from(edit db, 2, 23)) == cant_be_built
 }
 
 test "a model's features exist" {
