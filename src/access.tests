@@ -5,8 +5,10 @@ import ./account { joined, signed_in }
 import ./features { add_feature, change_limit }
 import ./main { march, play }
 import ./models { add_model }
+import ./order_form
 import ./orders { ordering, small_line }
 import ./people { invited }
+import ./quotes { Request }
 import ./order_book
 
 // This fails if a user can see or change what's another's, or use what's only for staff. It finds
@@ -47,6 +49,13 @@ test "sales staff can't tell who another's customer is" with scenarios {
       () => ann.post_call(ordering(line.icy, 2, 9, customer: "Harbor Hotels")),
       () => ann.post_call(ordering(line.icy, 2, 9, customer: "Summit Homes")),
     )
+
+    // The test can't make up arguments for these.
+    _ = bo.send(Server.order_form.quote(Request {
+      model_id: line.icy,
+      quantity: 2,
+      ship_by: march(9),
+    }))
 
     _ = bo.send(ordering(line.icy, 1, 9))
     _ = bo.post_call(Server.order_book.get(1001))
