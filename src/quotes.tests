@@ -37,6 +37,19 @@ test "a run can cover several short days, and skips one that's closed" {
   expect ask(db, 5, "icy", 1, 31) == fits_at([(12, 1)])
 }
 
+test "the longest run reaches back through weeks of short days" {
+  var db = sample_state()
+  db.paces.set_from(march(6), Pace { ..db.paces.first, units_per_day: 1 })
+  longest = Limit { most: 1, span: 20 }
+  _ = db.features.update("ice", feature => feature.limits.set_from(march(8), longest))
+  db.orders.insert(4, order_at("ann", "icy", 8, [1]))
+
+  // Twenty build days from March 8 end on Friday, April 2.
+  earliest = Date { year: 2027, month: 4, day: 5 }
+  expect ask(db, 30, "icy", 1, 31).miss
+    == Miss { reason: "Ice maker (1 in any 20) is in the way.", in_time: 0, earliest }
+}
+
 test "a run is held to the limit of the day on which it begins" {
   var db = sample_state()
   _ = db.features.update("ice", feature => feature.limits.set_from(march(8), Limit {

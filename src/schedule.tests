@@ -1,6 +1,7 @@
 import test_tabs { BrowserTab, css }
 import server/scenarios { anonymous, becomes_true }
 import ./account { joined }
+import ./features { change_limit }
 import ./main { march, play }
 import ./orders { ordering, small_line }
 import ./calendar
@@ -42,6 +43,19 @@ test "the week shows each unit, each blocked position and the totals" with test_
       == ["0 of 24 booked", "5 of 8 booked", "0 of 8 booked", "0 of 8 booked"]
     expect tab.texts(css(".day-off"))
       == ["Fri, Mar 5: Maintenance", "Sat, Mar 6: not a build day", "Sun, Mar 7: not a build day"]
+  })
+}
+
+test "each day shows its own limit, and today shows nothing as blocked" with test_tabs {
+  play(() => {
+    line = small_line()
+    _ = line.planner.send(ordering(line.icy, 4, 9))
+    change_limit(line.planner, line.ice_maker, 1, 4, march(3))
+    scenarios.wait(24h)
+    tab = line.planner.open_tab("/")
+    expect tab.texts(css(".lane-name")) == ["Ice maker 2 in 5", "Ice maker 1 in 4"]
+    expect read_drawing(tab, "Tue, Mar 2") == "ICE* ICE* . . . ICE* ICE* ."
+    expect read_drawing(tab, "Wed, Mar 3") == ".x .x . . . . . ."
   })
 }
 
