@@ -37,6 +37,8 @@ fieldset[name=code] { display: contents }
 .columns.top { align-items: start }
 .setup-panel { --gap: 1.25rem }
 .stats + .stack { margin-top: 2rem }
+.empty .row { margin-top: 0.75rem }
+.brand { white-space: nowrap }
 .list:empty { display: none }
 .field-pair.short-first { grid-template-columns: 7rem 1fr }
 
@@ -47,4 +49,9 @@ fieldset[name=code] { display: contents }
 .day h2 a { color: inherit; text-decoration: none }
 .day h2 a:hover { text-decoration: underline }
 
-@media print { .screen-only { display: none } }
+/* A planner's five links don't fit a tablet with their icons. */
+@media (48rem <= width < 64rem) {
+  .shell > header nav svg, .account-link .wide-only { display: none }
+}
+
+@media print { .screen-only, .shell > header .row { display: none } }

@@ -10,7 +10,15 @@ import ./order
 import ./state { State }
 import ./stretch
 
-pub data Week { today: Date, first: Date, last: Date, has_models: Bool, days: List<Drawing> }
+// `horizon` is the last day that takes orders.
+pub data Week {
+  today: Date,
+  horizon: Date,
+  first: Date,
+  last: Date,
+  has_models: Bool,
+  days: List<Drawing>,
+}
 
 // Gives seven days, which begin with today unless `from` says otherwise.
 export query week(user: User, now: Now, db: State, from: Date?) -> Week {
@@ -18,7 +26,14 @@ export query week(user: User, now: Now, db: State, from: Date?) -> Week {
   first = from else today
   last = dates.add_days(first, 6)
   drawn = drawings.draw(db, user, today, stretch.around(db, first, last), first.through(last))
-  Week { today, first, last, has_models: db.models.size() > 0, days: drawn }
+  Week {
+    today,
+    horizon: days.horizon(today),
+    first,
+    last,
+    has_models: db.models.size() > 0,
+    days: drawn,
+  }
 }
 
 // `previous` and `next` are the nearest build days.

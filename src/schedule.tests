@@ -81,6 +81,10 @@ test "the schedule follows other people's orders, and pages by week" with test_t
     expect tab.texts(css(".stats dd")) == ["0 of 40", "40", "0"]
     tab.click("Earlier")
     expect tab.is_visible("3 of 8 booked")
+
+    // The 180 days end on Saturday, August 28.
+    tab.visit("/?from=2027-08-26")
+    expect tab.texts(css(".stats dd")) == ["0 of 40", "16", "0"]
   })
 }
 

@@ -41,7 +41,8 @@ view WeekView(week: Week) {
 view WeekFigures(week: Week) {
   live columns = week.days.flat_map(day => day.columns)
   live booked = @columns.count(column => column.unit is not none)
-  live open = @columns.count(column => column.unit is none and column.date > week.today)
+  live open =
+    @columns.count(column => column.unit is none and week.today < column.date <= week.horizon)
   live mine = @columns.count(column => column.unit?.is_mine == true)
 
   <dl class="stats">

@@ -26,7 +26,7 @@
 .lane-name span { flex: 1; overflow: hidden; text-overflow: ellipsis }
 .lane-name small { color: var(--muted-foreground); font-size: 0.75rem; font-variant-numeric: tabular-nums }
 
-.position { display: flex; flex: 1 0 1.5rem; flex-direction: column; width: 1.5rem; max-width: 3rem; padding-inline: 2px }
+.position { display: flex; flex: 1 0 1.25rem; flex-direction: column; width: 1.25rem; max-width: 3rem; padding-inline: 2px }
 .position-number { height: var(--number-height); color: var(--muted-foreground); font-size: 0.6875rem; line-height: 1.2; text-align: center }
 .neighbor > * { opacity: 0.45 }
 .position + .day-start { margin-inline-start: 3px; border-inline-start: 2px solid var(--foreground); padding-inline-start: 4px }

@@ -73,6 +73,7 @@ view Fridge(unit: DrawnUnit, label: Str, featured: Int?) {
     aria-label={label}
     on.pointerenter={@pointed_at = unit.order_number}
     on.pointerleave={@pointed_at = none}
+    on.pointerup={@pointed_at = none}
   >
     <span>{unit.model_code}</span>
   </a>
