@@ -24,6 +24,7 @@ The line:
 - An order's units go in the earliest open positions that work, from tomorrow on. It's placed whole or not at all.
 - An order is promised no later than its shipping date. If that can't be done, its seller is told which feature is in the way, or that the line is full.
 - A promise is never changed. No later order, and nothing that the planner changes, moves a unit or makes it late, even when two arrive together.
+- A day that has begun keeps its positions and its limits.
 - An order can't be canceled once the day of its first unit has begun, and a canceled order stays canceled.
 
 ## Other rules that a user would notice
@@ -35,6 +36,8 @@ The line:
 - A run is held to the limit that's in force on the day where it begins.
 - A change to a limit, a model or the calendar is refused if the units that are already promised wouldn't fit it.
 - A model's features apply to all of its units, including those that have been ordered or built.
+- The line can be closed for up to two months at a time. Closing an empty day is refused if the days on each side would then break a limit.
+- If the open positions are too few whatever the features, the refusal says that and names none. Otherwise it names each feature that would make the order late by itself, or else those that do together.
 - A retired model can't be ordered, and its orders are still built. A feature can be removed only while no model has it.
 - Canceling an order opens its positions for later orders. Other orders don't move up.
 - A quote holds no positions. If someone else orders first, the promise can be later than the quote, but never later than the shipping date.
