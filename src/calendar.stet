@@ -62,12 +62,15 @@ export mutation close(
   promises.check_kept(db, today)
 }
 
+// Even empty positions can break a limit, since the runs that begin in them are held to that day's.
 export mutation reopen(_: Staff, now: Now, edit db: State, date: Date) {
-  if date <= days.today(db, now) {
+  today = days.today(db, now)
+  if date <= today {
     fail calls.invalid("It's too late to reopen {dates.short(date)}.")
   }
 
   db.closures.remove(date)
+  promises.check_kept(db, today)
 }
 
 export query time_zones(_: Staff) -> List<Text> { tzdata.names() }

@@ -69,6 +69,24 @@ test "empty positions can't be taken away if that would crowd a station" {
   })
 }
 
+test "a closed day can't be reopened if its own limit would then be broken" {
+  play(() => {
+    line = small_line()
+    line.planner.send(Server.calendar.close(march(2), none, "Snow"))
+    change_limit(line.planner, line.ice_maker, 1, 5, march(2))
+    change_limit(line.planner, line.ice_maker, 2, 5, march(3))
+    expect places_of(line.planner, line.planner.send(ordering(line.icy, 2, 9)).number)
+      == [(3, 1), (3, 2)]
+
+    expect line.planner.send(Server.calendar.reopen(march(2))) fails e
+      and e.message
+        == "Ice maker would be over 1 in any 5, with 2 promised units from position 6 on Tue, Mar 2 to position 2 on Wed, Mar 3."
+
+    change_limit(line.planner, line.ice_maker, 2, 5, march(2))
+    line.planner.send(Server.calendar.reopen(march(2)))
+  })
+}
+
 test "a day that has begun isn't reopened by moving the plant west" {
   play(() => {
     line = small_line()
