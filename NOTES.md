@@ -3,6 +3,7 @@
 ## Open questions about the brief
 Each has been decided for now, as it says.
 
+- **May a model's features change once it's being built?** No, since that would rewrite the days that have begun. The planner retires it and adds a new model, which can have its code if the old one is given another. So a feature that a built model has can never be removed. The alternative is for a model's features to change from a date, as a limit does.
 - **Is an open position still a position?** Yes. The line keeps moving, so an empty carrier counts in a run, as a unit with no features.
 - **Does a run cross a weekend or a holiday?** Yes. The last position of one build day is next to the first of the next, however long the line stood still.
 - **May a new order move units that are already placed?** No, not even within their promise. So an order can be refused that a complete reshuffle could have fitted.
@@ -24,7 +25,7 @@ The line:
 - An order's units go in the earliest open positions that work, from tomorrow on. It's placed whole or not at all.
 - An order is promised no later than its shipping date. If that can't be done, its seller is told which feature is in the way, or that the line is full.
 - A promise is never changed. No later order, and nothing that the planner changes, moves a unit or makes it late, even when two arrive together.
-- A day that has begun keeps its positions and its limits.
+- A day that has begun keeps its positions and its limits, and its units keep their features.
 - An order can't be canceled once the day of its first unit has begun, and a canceled order stays canceled.
 
 ## Other rules that a user would notice
@@ -35,7 +36,7 @@ The line:
 - A new limit, or a new number of units or set of build days, starts on a date that the planner picks, from tomorrow on. It replaces any that was to start on or after that date.
 - A run is held to the limit that's in force on the day where it begins.
 - A change to a limit, a model or the calendar is refused if the units that are already promised wouldn't fit it.
-- A model's features apply to all of its units, including those that have been ordered or built.
+- A model's features apply to all of its units, including those that have been ordered. They can change only until the day of its first unit begins.
 - The line can be closed for up to two months at a time. Closing an empty day is refused if the days on each side would then break a limit. Reopening a day is refused if a run that begins on it would be over that day's limit.
 - If the open positions are too few whatever the features, the refusal says that and names none. Otherwise it names each feature that would make the order late by itself, or else those that do together.
 - A retired model can't be ordered, and its orders are still built. A feature can be removed only while no model has it.

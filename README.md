@@ -33,7 +33,7 @@ Checked on every change, which isn't saved if it fails:
 - Every run that reaches today or later is within its limits, across days too.
 - Every unit that's still to be built has a position that the line builds, and has it to itself.
 - An order's units are built by its promised date, which is no later than its shipping date.
-- A day that has begun keeps its positions and its limits.
+- A day that has begun keeps its positions and its limits, and its units keep their features.
 
 Only tested: which feature is named, who may open which order, and everything that the page shows. The tests include orders that race, lost replies, crashes and midnight. test/busy_line.py runs a line of 500 units a day through the built server. Each order rereads the plan, which took about 25 ms on average while booking 50,000 units.
 

@@ -57,8 +57,15 @@ export mutation update(
 ) -> Details {
   saved = db.models.get(id) else fail calls.not_found("There's no such model.")
   model = checked_model(db, id, change.over(Details(saved)))
+  today = days.today(db, now)
+  if model.feature_ids != saved.feature_ids and db.has_begun_building(id, today) {
+    fail calls.invalid(
+      "Building of {saved.code} has begun, so its features can't change. Add a new model, and retire this one."
+    )
+  }
+
   db.models.put(id, model)
-  promises.check_kept(db, days.today(db, now))
+  promises.check_kept(db, today)
   Details(model)
 }
 

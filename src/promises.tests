@@ -1,11 +1,11 @@
 // What happens when a planner changes a line that already has orders.
 import tasks
 import server/scenarios
-import ./account { joined }
+import ./account { joined, signed_in }
 import ./calendar { build_daily, move_plant }
 import ./features { change_limit }
 import ./main { march, play }
-import ./models { edit_model }
+import ./models { add_model, edit_model }
 import ./orders { ordering, places_of, small_line }
 
 with scenarios
@@ -37,6 +37,37 @@ test "a model can't gain a feature that its promised units have no room for" {
     _ = line.planner.send(ordering(line.plain, 2, 9))
     edit_model(line.planner, line.plain, it => it.feature_ids = [copy line.ice_maker])
     expect places_of(line.planner, line.planner.send(ordering(line.icy, 1, 9)).number) == [(2, 6)]
+  })
+}
+
+test "a model can't gain or lose a feature once the day of one of its units has begun" {
+  play(() => {
+    line = small_line()
+    _ = (line.planner.send(ordering(line.plain, 8, 9)), line.planner.send(ordering(line.icy, 1, 9)))
+
+    // ICE's unit is built on Wednesday. By Monday, no run through either day reaches today.
+    scenarios.wait(each(48h, 168h))
+    planner = signed_in("admin")
+    expect edit_model(planner, line.plain, it => it.feature_ids = [copy line.ice_maker]) fails e
+      and e.message
+        == "Building of BASE has begun, so its features can't change. Add a new model, and retire this one."
+    expect edit_model(planner, line.icy, it => it.feature_ids = []) fails e
+      and e.message.starts_with("Building of ICE has begun")
+
+    edit_model(planner, line.icy, it => { (it.code, it.is_retired) = ("ICE-1", true) })
+    _ = add_model(planner, "ICE", [])
+  })
+}
+
+test "a model's features can change if its only order for a past day was canceled" {
+  play(() => {
+    line = small_line()
+    _ = line.planner.send(ordering(line.plain, 8, 9))
+    line.planner.send(Server.orders.cancel(1001))
+    scenarios.wait(48h)
+    expect edit_model(line.planner, line.plain, it => it.feature_ids = [
+      copy line.ice_maker,
+    ]) succeeds
   })
 }
 

@@ -22,6 +22,13 @@ pub State is saved_state.Stored {
     keeps_past = is_same_line or has_same_past(before, after, tx.now)
     tx.guard_rule("a day that has begun keeps its positions and its limits", keeps_past)
 
+    keeps_features = after.models.all_changes(before.models, (id, old_model, new_model) => {
+      (some(was), some(model)) = (old_model, new_model) else return true
+      model.feature_ids == was.feature_ids or not before.has_begun_building(id, today)
+    })
+
+    tx.guard_rule("a unit keeps its features once its day has begun", keeps_features)
+
     in_own_name = orders.all_new_values(before.orders, it => it.seller_id, id => id == tx.user_id)
     kept_own_name = tx.keeps_rule("nobody orders in someone else's name", in_own_name)
     proved require kept_own_name

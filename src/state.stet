@@ -62,6 +62,13 @@ pub type State {
 
 pub State is store.Tables
 
+// Whether this model has a unit on a day that has begun.
+pub fn State.has_begun_building(self, model_id: Str, today: Date) -> Bool {
+  @orders.all().values().any(order => {
+    order.model_id == model_id and order.cancellation is none and order.has_started(today)
+  })
+}
+
 pub const database = saved_state.Database<State>.new()
 
 // Users sign in with an email address that they've shown is theirs. Their session is in a cookie.

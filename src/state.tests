@@ -86,6 +86,14 @@ test "a day that has begun keeps its positions and its limits" {
   expect broken_rule("pat", db => db.time_zone = "Pacific/Honolulu") == rule
 }
 
+test "a unit keeps its features once its day has begun" {
+  rule = "a unit keeps its features once its day has begun"
+  expect broken_rule("pat", db => db.models.put("plain", model_with(["ice"]))) == rule
+  expect broken_rule("pat", db => db.models.put("icy", model_with([]))) is none
+  retired = Model { ..model_with([]), is_retired: true }
+  expect broken_rule("pat", db => db.models.put("plain", retired)) is none
+}
+
 test "nobody orders in someone else's name" {
   expect broken_by_order(order_at("bo", "icy", 2, [1])) is none
   expect broken_by_order(order_at("ann", "icy", 2, [1])) == "nobody orders in someone else's name"
@@ -130,7 +138,15 @@ test "every unit has a position" {
 
 test "a planner can't change the line out from under an order" {
   expect broken_rule("pat", db => tighten_from(edit db, 2)) == cant_be_built
-  expect broken_rule("pat", db => db.models.put("plain", model_with(["ice"]))) == cant_be_built
+  expect broken_rule("pat", db => {
+    db.features.put("screen", Feature {
+      ..ice_maker,
+      limits: Timeline { first: Limit { most: 1, span: 2 } },
+    })
+
+    db.models.put("icy", model_with(["ice", "screen"]))
+  }) == cant_be_built
+
   expect broken_rule("pat", db => db.closures.put(march(5), "Snow")) == cant_be_built
   expect broken_rule("pat", db => build_from(edit db, 2, 23)) == cant_be_built
 }
