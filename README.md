@@ -25,7 +25,7 @@ Proved for any row of positions (src/sequence.stet):
 - No position that works is passed over, and no other placement of that order would finish sooner.
 - The search for a run that's over its limit finds one whenever there is one.
 
-Laying the days, models and limits out as that row is only tested, against a plain planner on generated histories (src/conflicts.tests).
+Laying the days, models and limits out as that row is only tested, against a plain planner on generated histories (src/histories.tests).
 
 It's also proved that the one function that can read a saved customer does so only for its seller, a planner or an admin. That no reply gives a customer away is tested.
 

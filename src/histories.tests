@@ -1,0 +1,240 @@
+// Plays generated histories through the real server, and compares each answer with the plain
+// planner's. A change that only `State.rules` stopped would answer 500, and fail here.
+import calls { CallError }
+import time { Date }
+import server/scenarios { TestClient }
+import ../share/dates
+import ./account { signed_in }
+import ./calendar { build_daily }
+import ./features { add_feature, change_limit }
+import ./main { march, play }
+import ./models { add_model, edit_model }
+import ./order_form
+import ./orders
+import ./plain_planner { Blame, FeatureNumber, ModelNumber, Place, Plain, Small, Spacing, Step }
+import ./plain_planner { feature_count }
+import ./quotes { Request }
+import ./schedule
+
+with scenarios
+
+// The ids are in the order of the plain planner's features and models.
+data Game {
+  planner: TestClient,
+  plain: Plain,
+  feature_ids: List<Text>,
+  model_ids: List<Text>,
+  last_number: Int = 1000,
+}
+
+fn date_of(day: Int) -> Date { dates.add_days(march(1), day) }
+fn day_of(date: Date) -> Int { time.days_between(march(1), date) }
+
+fn new_game() -> Game {
+  (planner, plain) = (signed_in("admin"), Plain {})
+  build_daily(planner, plain.units[1], date_of(1))
+  feature_ids = List.filled_by(feature_count, feature => {
+    add_feature(planner, "F{feature}", plain.limits[feature][0].most, plain.limits[feature][0].span)
+  })
+
+  model_ids = List.filled_by(plain.models.size, model => {
+    add_model(planner, "M{model}", plain.models[model].map(feature => copy feature_ids[feature]))
+  })
+
+  Game { planner, plain, feature_ids, model_ids }
+}
+
+// Returns none if the call was accepted. Any answer but that or a plain refusal fails the test.
+fn refusal_of(call: fn() fails CallError) -> Text? {
+  call() catch e {
+    expect e.kind is :invalid
+    return e.message
+  }
+
+  none
+}
+
+fn Game.take(edit self, step: Step) {
+  today = @plain.today
+  match step {
+    :order(model, quantity, days) => @order(model, quantity, today + days)
+    :cancel(back) => @cancel(@last_number + 1 - back)
+    :wait(days) => {
+      // Most waits are for a day, and the longest leaves every run behind.
+      count = [1, 1, 1, 1, 2, 7][days - 1]
+      scenarios.wait(24h * count, jumps: 1)
+      @plain.today += count
+      @planner = signed_in("admin")
+    }
+    :close(days) => {
+      refusal =
+        refusal_of(() => @planner.send(Server.calendar.close(date_of(today + days), none, "Snow")))
+      expect (refusal is none) == @plain.try_to(it => it.closed.add(today + days))
+    }
+    :reopen(which) => @reopen(which)
+    :set_pace(units, days) => @set_pace(units, today + days)
+    :set_limit(feature, most, span, days) => {
+      @set_limit(feature, Spacing { most: min(most, span), span: span + 1 }, today + days)
+    }
+    :refit(model, feature) => @refit(model, feature)
+  }
+}
+
+fn Game.order(edit self, model: Int, quantity: Int, last_day: Int) {
+  request = Request { model_id: @model_ids[model], quantity, ship_by: date_of(last_day) }
+  places = @plain.find_places(@plain.models[model], quantity, @plain.today + 180)
+  in_time = places.count(place => place.0 <= last_day)
+  earliest = places.get(quantity - 1).map(place => date_of(place.0))
+  quote = @planner.send(Server.order_form.quote(request)) else panic("the form is filled in")
+  if in_time == quantity {
+    promise = @planner.send(Server.orders.place(request, "Acme"))
+    @last_number += 1
+    expect promise.number == @last_number and promise.date == earliest
+    expect quote.outcome == :promised(promise.date)
+    @plain.book(places, promise.number, model)
+    return
+  }
+
+  :missed(miss) = quote.outcome else panic("an order that doesn't fit was quoted a date")
+  blames = @plain.blames(@plain.models[model], quantity, last_day)
+  expect blames.map(blame => @in_words(blame, last_day)).has(miss.reason)
+  expect miss.in_time == in_time and miss.earliest == earliest
+
+  offer = match earliest {
+    some(date) => "The earliest date for this order is {dates.short(date)}."
+    none => "This order can't be built in the next 180 days."
+  }
+
+  expect refusal_of(() => { _ = @planner.send(Server.orders.place(request, "Acme")) })
+    == "{miss.reason} {offer}"
+}
+
+fn Game.in_words(self, blame: Blame, last_day: Int) -> Text {
+  by = "by {dates.short(date_of(last_day))}"
+  match blame {
+    :full(0) => "The line has no open positions {by}."
+    :full(1) => "The line has only 1 open position {by}."
+    :full(count) => "The line has only {count} open positions {by}."
+    :alone([feature]) => "{@names([feature], last_day)} is in the way."
+    :alone(several) => "{@names(several, last_day)} are each in the way."
+    :together(several) => "{@names(several, last_day)} are in the way together."
+  }
+}
+
+fn Game.names(self, numbers: [Int], day: Int) -> Text {
+  names = numbers.map(feature => {
+    Spacing { most, span } = @plain.limits[feature][day]
+    "F{feature} ({most} in any {span})"
+  })
+
+  names.join(" and ")
+}
+
+fn Game.cancel(edit self, number: Int) {
+  if number <= 1000 { return }
+  expect (refusal_of(() => @planner.send(Server.orders.cancel(number))) is none)
+    == @plain.cancel(number)
+}
+
+fn Game.reopen(edit self, which: Int) {
+  coming =
+    List.filled_by(6, ahead => @plain.today + 1 + ahead).filter(day => @plain.closed.has(day))
+  day = if coming.is_empty() { @plain.today + which } else { coming[(which - 1) % coming.size] }
+  refusal = refusal_of(() => @planner.send(Server.calendar.reopen(date_of(day))))
+  expect (refusal is none) == @plain.try_to(it => { _ = it.closed.swap_remove(day) })
+}
+
+fn Game.set_pace(edit self, units: Int, from: Int) {
+  refusal = refusal_of(() => build_daily(@planner, units, date_of(from)))
+  expect (refusal is none) == @plain.try_to(it => it.units[from..].fill(units))
+  if refusal is some(message) { expect @offers_later_start(message) }
+}
+
+fn Game.set_limit(edit self, feature: Int, limit: Spacing, from: Int) {
+  refusal = refusal_of(() => {
+    change_limit(@planner, @feature_ids[feature], limit.most, limit.span, date_of(from))
+  })
+
+  expect (refusal is none) == @plain.try_to(it => it.limits[feature][from..].fill(limit))
+  if refusal is some(message) { expect @offers_later_start(message) }
+}
+
+fn Game.offers_later_start(self, message: Str) -> Bool {
+  last = dates.short(date_of(@plain.last_booked_day()))
+  message.ends_with("Nothing is booked after {last}, so any later start will work.")
+}
+
+// Gives the model this feature, or takes it off.
+fn Game.refit(edit self, model: Int, feature: Int) {
+  fitted = [0, 1, 2].filter(each => @plain.models[model].has(each) != (each == feature))
+  ids = fitted.map(each => copy @feature_ids[each])
+  refusal = refusal_of(() => edit_model(@planner, @model_ids[model], it => it.feature_ids = ids))
+  expect (refusal is none)
+    == (not @plain.has_built(model) and @plain.try_to(it => it.models[model] = fitted))
+}
+
+// Compares each position that's drawn, from the first day on, with the plain planner's.
+fn Game.check_schedule(self) {
+  week_count = max(@plain.today, @plain.last_booked_day()) / 7 + 1
+  var drawn = List<(Place, Int?, List<Bool>)>()
+  for week in 0..week_count {
+    for drawing in @planner.send(Server.schedule.week(date_of(week * 7))).days {
+      for column in drawing.columns {
+        place = (day_of(column.date), column.position)
+        drawn.push((place, column.unit?.order_number, column.marks.map(mark => mark is :fitted)))
+      }
+    }
+  }
+
+  expect drawn == @plain.row(week_count * 7 - 1).map(place => {
+    fitted = List.filled_by(feature_count, feature => @plain.is_fitted(place, feature))
+    (place, @plain.booked.get(place)?.number, fitted)
+  })
+}
+
+fn play_history(steps: [Step]) {
+  play(() => {
+    var game = new_game()
+    for step in steps { game.take(step) }
+    game.check_schedule()
+  })
+}
+
+// An order comes before each step, so that the planner's changes have something to run into.
+test "orders are placed, and changes refused, just as a plain planner would" (
+  rounds: [(ModelNumber, Small, Small, Step); 40],
+) {
+  set_time_limit(120s)
+  play_history(rounds.flat_map(((model, quantity, days, other)) => [
+    Step.order(model, quantity, days),
+    other,
+  ]))
+}
+
+// The histories above seldom close a day that has a limit of its own, and then book the next one.
+test "a closed day is reopened only if its own limit would be kept" (
+  rounds: [(Small, Small, ModelNumber, Small); 4],
+) {
+  set_time_limit(120s)
+  play_history(rounds.flat_map(((most, span, model, quantity)) => [
+    Step.close(1),
+    :set_limit(0, most, span, 1),
+    :set_limit(0, 2, 4, 2),
+    :order(1, quantity, 6),
+    :order(model, quantity, 6),
+    :reopen(1),
+    :wait(6),
+  ]))
+}
+
+test "features that each leave room, but not in the same place, are named together" {
+  play(() => {
+    var game = new_game()
+
+    // Tuesday is left with F1, open, taken, open, and Wednesday begins with F2.
+    for model in [2, 0, 0, 0, 3] { game.order(model, 1, 2) }
+    for number in [1002, 1004] { game.cancel(number) }
+    expect game.plain.blames([0, 1, 2], 1, 1) == [:together([1, 2])]
+    game.order(5, 1, 1)
+  })
+}

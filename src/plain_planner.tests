@@ -1,0 +1,141 @@
+// A slow, plain planner that's written from NOTES.md, for tests to compare the real one with. It
+// shares no code with that. Days are numbered from Monday, March 1, which is day 0.
+
+// A day, and a position on it.
+pub type Place = (Int, Int)
+
+// `most` fitted units in any `span` positions.
+pub data Spacing { most: Int, span: Int }
+
+pub data Booking { number: Int, model: Int }
+
+pub const feature_count = 3
+const day_count = 500  // No history's horizon gets that far.
+
+// There's an item for each day in `units`, and in each feature's `limits`. `models` has each one's
+// features. Saturdays and Sundays are never build days.
+pub data Plain {
+  today: Int = 0,
+  units: List<Int> = [24] + List.filled(day_count - 1, 4),
+  closed: Set<Int> = Set(),
+  limits: List<List<Spacing>> = [
+    List.filled(day_count, Spacing { most: 2, span: 5 }),
+    List.filled(day_count, Spacing { most: 1, span: 3 }),
+    List.filled(day_count, Spacing { most: 1, span: 2 }),
+  ],
+  models: List<List<Int>> = [[], [0], [1], [2], [1, 2], [0, 1, 2]],
+  booked: Map<Place, Booking> = Map(),
+}
+
+// Every position from the first day through `last_day`.
+pub fn Plain.row(self, last_day: Int) -> List<Place> {
+  var row = List<Place>()
+  for day in 0..=last_day {
+    if day % 7 >= 5 or @closed.has(day) { continue }
+    for position in 1..=@units[day] { row.push((day, position)) }
+  }
+
+  row
+}
+
+pub fn Plain.last_booked_day(self) -> Int { @booked.keys().map(place => place.0).max() else 0 }
+
+pub fn Plain.is_fitted(self, place: Place, feature: Int) -> Bool {
+  @booked.get(place) is some(unit) and @models[unit.model].has(feature)
+}
+
+// Looks at every unit and every run, however long ago it was built.
+pub fn Plain.is_valid(self) -> Bool {
+  row = @row(@last_booked_day())
+  if row.count(place => @booked.has(place)) < @booked.size { return false }
+  for feature in 0..feature_count {
+    fitted = row.map(place => @is_fitted(place, feature))
+    for start, (day, _) in row {
+      Spacing { most, span } = @limits[feature][day]
+      if fitted[start..min(start + span, row.size)].count(it => it) > most { return false }
+    }
+  }
+
+  true
+}
+
+// Where units with these features would go, by `last_day`. This tries each position in turn, and
+// checks the whole line after each.
+pub fn Plain.find_places(self, features: [Int], quantity: Int, last_day: Int) -> List<Place> {
+  var trial = copy self, places = List<Place>()
+  trial.models.push(features)
+  for place in @row(last_day) {
+    if places.size == quantity { break }
+    if place.0 <= @today or @booked.has(place) { continue }
+    trial.booked[place] = Booking { number: 0, model: @models.size }
+    if trial.is_valid() { places.push(place) } else { _ = trial.booked.swap_remove(place) }
+  }
+
+  places
+}
+
+pub type Blame = full(open_count: Int) | alone(List<Int>) | together(List<Int>)
+
+// Each right answer to why an order can't be built by `last_day`. There can be several, since
+// different sets of features may be too much together.
+pub fn Plain.blames(self, features: [Int], quantity: Int, last_day: Int) -> List<Blame> {
+  open_count = @row(last_day).count(place => place.0 > @today and not @booked.has(place))
+  if open_count < quantity { return [:full(open_count)] }
+
+  too_much =
+    subsets(features).filter(some_of => @find_places(some_of, quantity, last_day).size < quantity)
+  culprits = features.filter(feature => too_much.has([feature]))
+  if not culprits.is_empty() { return [:alone(culprits)] }
+
+  smallest = too_much.filter(set => subsets(set).all(part => part == set or not too_much.has(part)))
+  smallest.map(set => Blame.together(set))
+}
+
+fn subsets(items: [Int]) -> List<List<Int>> {
+  var found: List<List<Int>> = [[]]
+  for item in items { found = found + found.map(subset => subset + [item]) }
+  found
+}
+
+// ## Histories
+
+pub type Small = Int where 1 <= it <= 6
+pub type ModelNumber = Int where 0 <= it <= 5
+pub type FeatureNumber = Int where 0 <= it < feature_count
+
+// Each number of days counts from today. `back` counts back from the latest order, which is 1, and
+// `which` picks one of the closed days that are still to come.
+pub type Step =
+  | order(model: ModelNumber, quantity: Small, days: Small)
+  | cancel(back: Small)
+  | wait(days: Small)
+  | close(days: Small)
+  | reopen(which: Small)
+  | set_pace(units: Small, days: Small)
+  | set_limit(feature: FeatureNumber, most: Small, span: Small, days: Small)
+  | refit(model: ModelNumber, feature: FeatureNumber)
+
+pub fn Plain.book(edit self, places: [Place], number: Int, model: Int) {
+  for place in places { @booked[place] = Booking { number, model } }
+}
+
+// Makes a change, unless it would leave the line invalid. Returns whether it did.
+pub fn Plain.try_to(edit self, change: fn(edit Plain)) -> Bool {
+  var changed = copy self
+  change(edit changed)
+  if not changed.is_valid() { return false }
+  self = changed
+  true
+}
+
+// Returns false if the order has no units, or has begun.
+pub fn Plain.cancel(edit self, number: Int) -> Bool {
+  places = @booked.keys().filter(place => @booked[place].number == number)
+  if places.is_empty() or places.any(place => place.0 <= @today) { return false }
+  @booked.retain((_, unit) => unit.number != number)
+  true
+}
+
+pub fn Plain.has_built(self, model: Int) -> Bool {
+  @booked.any((place, unit) => unit.model == model and place.0 <= @today)
+}
