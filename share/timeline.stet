@@ -12,12 +12,31 @@ pub Change<T: Json> is Json
 pub Timeline<T: Json> is Json
 
 pub fn Timeline.on<T: Owned + Copy>(self, date: Date) -> T {
+  claim if every change in @changes { change.from > date } { identical(result, @first) }
+  claim every i, change in @changes {
+    if change.from <= date and every later in @changes[i + 1..] { later.from > date } {
+      identical(result, change.value)
+    }
+  }
+
   @changes.last_where(change => change.from <= date)?.value else @first
 }
 
 // Gives `value` to `from` and to every later date.
 pub fn Timeline.set_from<T: Owned + Copy + Equal>(edit self, from: Date, value: T) {
+  claim every date: Date {
+    @on(date) == if date < from { (old self).on(date) } else { value }
+  }
+
   @changes.retain(change => change.from < from)
+  prove every date: Date {
+    if date < from { @on(date) == (old self).on(date) }
+  }
+
+  prove every date: Date {
+    if date >= from { @on(date) == @on(from) }
+  }
+
   if @on(from) != value { @changes.push(Change { from, value }) }
 }
 
@@ -28,6 +47,10 @@ pub fn Timeline.since<T: Owned + Copy>(self, date: Date) -> Timeline<T> {
 
 // The values up to and including `date`, without the changes that come after it.
 pub fn Timeline.through<T: Owned + Copy>(self, date: Date) -> Timeline<T> {
+  claim every day: Date {
+    if day <= date { identical(result.on(day), @on(day)) }
+  }
+
   Timeline { first: @first, changes: @changes.filter(change => change.from <= date) }
 }
 

@@ -16,6 +16,11 @@ pub fn today(db: State, now: Moment) -> Date {
 pub fn horizon(today: Date) -> Date { dates.add_days(today, days_ahead) }
 
 pub fn positions_on(db: State, date: Date) -> Size {
+  spec pace_then = db.paces.on(date)
+  spec is_day_off = not pace_then.weekdays.any(day => Int(day) + 1 == date.weekday())
+  claim result
+    == if is_day_off or db.closures.row(date) is not none { 0 } else { pace_then.units_per_day }
+
   pace = db.paces.on(date)
   is_building = pace.weekdays.has(dates.weekday(date)) and not db.closures.has(date)
   if is_building { pace.units_per_day } else { 0 }

@@ -35,12 +35,24 @@ pub fn Order.has_started(self, today: Date) -> Bool {
   @slots.any(slot => slot.date <= today)
 }
 
-pub data OrderIndexes { seller: store.Index<Text>, slot: store.Index<(Date, Int)> }
+// Only `seller` has canceled orders. `day` has an order under each day on which it has a unit.
+pub data OrderIndexes {
+  seller: store.Index<Text>,
+  day: store.Index<Date>,
+  slot: store.Index<(Date, Int)>,
+}
 
 pub OrderIndexes is store.Indexes<Int, Order> {
   fn add_keys(edit self, _number: Int, order: Order) {
+    claim every date: Date {
+      @day.has(date)
+        == ((old @day).has(date)
+          or (order.cancellation is none and order.slots.any(slot => slot.date == date)))
+    }
+
     @seller.add(order.seller_id)
     if order.cancellation is not none { return }
+    for slot in order.slots { @day.add(slot.date) }
 
     // The store itself then refuses to put two units in one position.
     for slot in order.slots { @slot.add_unique((slot.date, slot.position)) }

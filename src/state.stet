@@ -11,6 +11,7 @@ import ../share/pace { Pace }
 import ../share/timeline { Timeline }
 import ./conflicts
 import ./days
+import ./line
 import ./order { Order, OrderIndexes }
 import ./roles { Role }
 

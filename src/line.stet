@@ -1,0 +1,67 @@
+// The brief's first rule, in terms of what's saved. Nothing here runs: it's what the proofs in
+// stretch.stet, conflicts.stet, quotes.stet and rules.stet are about.
+import ./days
+import ./order { Order, Slot }
+import ./state { State }
+
+// Whether the line builds this position.
+pub spec fn is_built(db: State, slot: Slot) -> Bool {
+  1 <= slot.position <= days.positions_on(db, slot.date)
+}
+
+pub spec fn is_before(a: Slot, b: Slot) -> Bool {
+  a.date < b.date or (a.date == b.date and a.position < b.position)
+}
+
+// Whether these are consecutive positions: the line builds each in turn, and nothing in between.
+pub spec fn is_run(db: State, slots: [Slot]) -> Bool {
+  every slot in slots { is_built(db, slot) }
+    and every i in 1..slots.size { is_next(db, slots[i - 1], slots[i]) }
+}
+
+pub spec fn is_next(db: State, a: Slot, b: Slot) -> Bool {
+  is_before(a, b) and every other: Slot {
+    not (is_built(db, other) and is_before(a, other) and is_before(other, b))
+  }
+}
+
+// Whether this order has a unit in this position.
+pub spec fn holds(db: State, number: Int, slot: Slot) -> Bool {
+  db.orders.row(number) is some(order) and order.cancellation is none and order.slots.has(slot)
+}
+
+pub spec fn is_open(db: State, slot: Slot) -> Bool {
+  every number: Int { not holds(db, number, slot) }
+}
+
+pub spec fn has_feature(db: State, model_id: Str, feature_id: Str) -> Bool {
+  db.models.row(model_id) is some(model) and model.feature_ids.has(feature_id)
+}
+
+// Whether there's a unit with this feature in this position.
+pub spec fn is_fitted(db: State, feature_id: Str, slot: Slot) -> Bool {
+  any number: Int {
+    holds(db, number, slot)
+      and db.orders.row(number) is some(order)
+      and has_feature(db, order.model_id, feature_id)
+  }
+}
+
+// A run is held to the limit of the day on which it begins.
+pub spec fn is_overloaded(db: State, feature_id: Str, run: [Slot]) -> Bool {
+  feature = db.features.row(feature_id) else return false
+  if run.size == 0 { return false }
+  limit = feature.limits.on(run[0].date)
+  is_run(db, run)
+    and run.size <= limit.span
+    and run.count(slot => is_fitted(db, feature_id, slot)) > limit.most
+}
+
+pub spec fn is_sound(db: State) -> Bool {
+  every feature_id: Text, run: List<Slot> { not is_overloaded(db, feature_id, run) }
+    and every number: Int, slot: Slot {
+      if holds(db, number, slot) { is_built(db, slot) }
+    }
+}
+
+pub proof fn a_new_line_is_sound() { claim is_sound(State {}) }
