@@ -1,5 +1,6 @@
 // The brief's first rule, in terms of what's saved. Nothing here runs: it's what the proofs in
 // stretch.stet, conflicts.stet, quotes.stet and rules.stet are about.
+import time { Date }
 import ./days
 import ./order { Order, Slot }
 import ./state { State }
@@ -62,6 +63,37 @@ pub spec fn is_sound(db: State) -> Bool {
     and every number: Int, slot: Slot {
       if holds(db, number, slot) { is_built(db, slot) }
     }
+}
+
+// The same as `is_sound`, for just the units that are built on `today` or later.
+pub spec fn has_positions_from(db: State, today: Date) -> Bool {
+  every number: Int, slot: Slot {
+    if holds(db, number, slot) and slot.date >= today { is_built(db, slot) }
+  }
+}
+
+pub spec fn keeps_limits_from(db: State, today: Date) -> Bool {
+  every feature_id: Text, run: List<Slot> {
+    if is_overloaded(db, feature_id, run) {
+      every slot in run { slot.date < today or is_open(db, slot) }
+    }
+  }
+}
+
+// Whether every run that touches these days is within this feature's limit.
+pub spec fn keeps_limit_on(db: State, feature_id: Text, first: Date, last: Date) -> Bool {
+  every run: List<Slot> {
+    if any slot in run { first <= slot.date <= last } { not is_overloaded(db, feature_id, run) }
+  }
+}
+
+pub proof fn run_is_in_order(db: State, run: [Slot]) {
+  require is_run(db, run)
+  claim every i in 0..run.size, j in 0..run.size {
+    if i < j { is_before(run[i], run[j]) }
+  }
+
+  if run.size > 1 { run_is_in_order(db, run[..run.size - 1]) }
 }
 
 pub proof fn a_new_line_is_sound() { claim is_sound(State {}) }

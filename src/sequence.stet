@@ -39,6 +39,10 @@ fn Lane.spare(self, start: Size) -> Int {
 // Returns the start of the first run that's over its limit. Runs that end before `from` are
 // history, and are left out.
 pub fn Lane.first_overload(self, from: Size) -> Size? {
+  claim if result is some(start) {
+    start < @cells.size and @load(start) > @cells[start].limit.most
+  }
+
   claim (result is none) == every start in 0..@cells.size {
     @run_end(start) <= from or @load(start) <= @cells[start].limit.most
   }

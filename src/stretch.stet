@@ -31,9 +31,16 @@ pub spec fn Position.is_as_saved(self, db: State) -> Bool {
   }
 }
 
+pub spec fn Stretch.is_in_order(self) -> Bool {
+  every i in 0..@positions.size, j in 0..@positions.size {
+    if i < j { line.is_before(@positions[i].slot, @positions[j].slot) }
+  }
+}
+
 // Whether these are consecutive positions of the line, each with what's saved for it.
 pub spec fn Stretch.is_as_saved(self, db: State) -> Bool {
   line.is_run(db, @positions.map(position => position.slot))
+    and @is_in_order()
     and every position in @positions { position.is_as_saved(db) }
 }
 
@@ -162,11 +169,19 @@ fn fill_in(edit day: List<Position>, date: Date, slots: [Slot], unit: Unit) {
 
 // The index of the first position on `date`, or where it would be if that day had any.
 pub fn Stretch.start_of(self, date: Date) -> Size {
+  claim if @is_in_order() {
+    every at, position in @positions { (at < result) == (position.slot.date < date) }
+  }
+
   @positions.partition_point(position => position.slot.date < date)
 }
 
 // The index just after the last position on `date`.
 pub fn Stretch.end_of(self, date: Date) -> Size {
+  claim if @is_in_order() {
+    every at, position in @positions { (at < result) == (position.slot.date <= date) }
+  }
+
   @positions.partition_point(position => position.slot.date <= date)
 }
 

@@ -234,3 +234,26 @@ proof fn agrees_after(db: State, positions: [Position], run: [Slot], at: Int, i:
     prove positions[at + count].slot == run[i + count]
   }
 }
+
+// A lane has as many fitted units in a run as the saved orders do.
+pub proof fn counts_agree(
+  db: State,
+  stretch: Stretch,
+  feature_id: Text,
+  lane: Lane,
+  run: [Slot],
+  start: Int,
+) {
+  require stretch.is_as_saved(db)
+    and stretch.is_lane_of(db, feature_id, lane)
+    and stretch.has_run_at(run, start)
+  claim run.count(slot => line.is_fitted(db, feature_id, slot))
+    == lane.cells[start..start + run.size].count(cell => cell.is_fitted)
+
+  if run.size > 0 {
+    last = run.size - 1
+    counts_agree(db, stretch, feature_id, lane, run[..last], start)
+    prove stretch.positions[start + last].is_as_saved(db)
+    prove line.is_fitted(db, feature_id, run[last]) == lane.cells[start + last].is_fitted
+  }
+}
