@@ -13,7 +13,12 @@ pub fn today(db: State, now: Moment) -> Date {
 }
 
 // The last day that can have orders.
-pub fn horizon(today: Date) -> Date { dates.add_days(today, days_ahead) }
+pub fn horizon(today: Date) -> Date {
+  claim result >= today
+  claim if today.year < 9999 { time.days_between(today, result) == 180 }
+
+  dates.add_days(today, days_ahead)
+}
 
 pub fn positions_on(db: State, date: Date) -> Size {
   spec pace_then = db.paces.on(date)

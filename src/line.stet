@@ -58,6 +58,30 @@ pub spec fn is_overloaded(db: State, feature_id: Str, run: [Slot]) -> Bool {
     and run.count(slot => is_fitted(db, feature_id, slot)) > limit.most
 }
 
+// Whether a unit of this model in each of `added` would keep every run that gets one within its
+// limits.
+pub spec fn has_room(db: State, model_id: Str, added: [Slot]) -> Bool {
+  every feature_id: Text, run: List<Slot> {
+    if has_feature(db, model_id, feature_id)
+        and db.features.row(feature_id) is some(feature)
+        and is_run(db, run)
+        and any slot in run { added.has(slot) } {
+      limit = feature.limits.on(run[0].date)
+      run.size > limit.span
+        or run.count(slot => is_fitted(db, feature_id, slot) or added.has(slot)) <= limit.most
+    }
+  }
+}
+
+// Whether an order could be given these positions today.
+pub spec fn can_take(db: State, today: Date, model_id: Str, slots: [Slot]) -> Bool {
+  every slot in slots {
+    is_built(db, slot) and is_open(db, slot) and today < slot.date <= days.horizon(today)
+  }
+    and every i in 1..slots.size { is_before(slots[i - 1], slots[i]) }
+    and has_room(db, model_id, slots)
+}
+
 pub spec fn is_sound(db: State) -> Bool {
   every feature_id: Text, run: List<Slot> { not is_overloaded(db, feature_id, run) }
     and every number: Int, slot: Slot {

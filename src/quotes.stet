@@ -1,14 +1,19 @@
 // Where an order's units would go, or why they can't be built in time.
+part quotes_proofs
+
 import calls
 import time { Date }
 import ../share/dates
 import ./days
+import ./line
 import ./obstacles
 import ./obstacles { Obstacle }
 import ./order { Slot }
 import ./sequence
+import ./sequence { Lane }
 import ./state { Model, State }
 import ./stretch
+import ./stretch { Stretch }
 
 pub type Quantity = Int where 1 <= it <= 20, "Order from 1 to 20 units."
 
@@ -27,6 +32,25 @@ pub fn Answer.last_day(self) -> Date {
 }
 
 pub fn answer(db: State, today: Date, request: Request) -> Answer {
+  claim succeeds
+    == (request.ship_by > today and db.models.row(request.model_id)?.is_retired == false)
+  claim if succeeds {
+    result.slots.size <= request.quantity
+      and line.can_take(db, today, request.model_id, result.slots)
+  }
+
+  claim if succeeds {
+    (result.miss is none)
+      == (result.slots.size == request.quantity
+        and every slot in result.slots { slot.date <= request.ship_by })
+  }
+
+  claim if succeeds and result.miss is some(miss) {
+    miss.in_time == result.slots.count(slot => slot.date <= request.ship_by)
+      and miss.earliest
+        == if result.slots.size == request.quantity { result.slots.last()?.date } else { none }
+  }
+
   model = model_on_sale(db, request.model_id)
   days.check_is_ahead(request.ship_by, today, "ship_by")
   horizon = days.horizon(today)
@@ -34,8 +58,7 @@ pub fn answer(db: State, today: Date, request: Request) -> Answer {
 
   ahead = stretch.around(db, today, horizon)
   lanes = model.feature_ids.map(id => ahead.lane(db, id))
-  placed = sequence.place(ahead.openings(after: today, through: horizon), lanes, request.quantity)
-  slots = placed.map(at => ahead.positions[at].slot)
+  slots = earliest_slots(db, today, request, ahead, lanes)
   in_time = slots.count(slot => slot.date <= deadline)
   if in_time == request.quantity { return Answer { slots, miss: none } }
 
@@ -44,6 +67,23 @@ pub fn answer(db: State, today: Date, request: Request) -> Answer {
   reason = describe(db, model, obstacle, deadline, is_open.count(it => it))
   earliest = slots.get(request.quantity - 1)?.date
   Answer { slots, miss: Miss { reason, in_time, earliest } }
+}
+
+fn earliest_slots(
+  db: State,
+  today: Date,
+  request: Request,
+  ahead: Stretch,
+  lanes: [Lane],
+) -> List<Slot> {
+  proved require is_laid_out(db, today, request.model_id, ahead, lanes)
+  claim result.size <= request.quantity and line.can_take(db, today, request.model_id, result)
+
+  is_open = ahead.openings(after: today, through: days.horizon(today))
+  placed = sequence.place(is_open, lanes, request.quantity)
+  slots = placed.map(at => ahead.positions[at].slot)
+  proof keeps_limits(db, today, request.model_id, ahead, lanes, placed, slots)
+  slots
 }
 
 fn model_on_sale(db: State, id: Str) -> Model {

@@ -54,7 +54,7 @@ pub fn Lane.first_overload(self, from: Size) -> Size? {
   none
 }
 
-spec fn count_before(positions: [Size], end: Int) -> Int {
+pub spec fn count_before(positions: [Size], end: Int) -> Int {
   positions.count(position => position < end)
 }
 
@@ -75,7 +75,7 @@ pub fn Lane.has_room(self, placed: [Size], at: Size) -> Bool {
 }
 
 // Whether adding fitted units at `positions` keeps every run that gets one within its limit.
-spec fn Lane.allows(self, positions: [Size]) -> Bool {
+pub spec fn Lane.allows(self, positions: [Size]) -> Bool {
   every start in 0..@cells.size {
     added = count_before(positions, @run_end(start)) - count_before(positions, start)
     added == 0 or @load(start) + added <= @cells[start].limit.most
@@ -192,7 +192,7 @@ proof fn stays_ahead(
   }
 }
 
-proof fn counts_grow(positions: [Size]) {
+pub proof fn counts_grow(positions: [Size]) {
   claim every low: Int, high: Int {
     if low <= high {
       count_before(positions, low) <= count_before(positions, high)

@@ -194,6 +194,11 @@ pub fn Stretch.pencil_in(edit self, slots: [Slot], unit: Unit) {
 
 // Whether each position is open and on one of these days.
 pub fn Stretch.openings(self, after: Date, through: Date) -> List<Bool> {
+  claim result.size == @positions.size
+  claim every at, position in @positions {
+    result[at] == (position.unit is none and after < position.slot.date <= through)
+  }
+
   @positions.map(position => position.unit is none and after < position.slot.date <= through)
 }
 
