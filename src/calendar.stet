@@ -7,6 +7,7 @@ import ../share/dates { Weekday }
 import ../share/pace { Pace }
 import ../share/timeline { Timeline }
 import ./days
+import ./line
 import ./promises
 import ./state { State }
 
@@ -33,6 +34,10 @@ export mutation set_pace(
   pace: Pace,
   from: Date,
 ) {
+  claim if succeeds and line.is_sound(old db) { line.is_sound(db) } by {
+    line.checked_change_is_sound(old db, db, days.today(old db, now))
+  }
+
   today = days.today(db, now)
   seen.check_unchanged(db.paces.since(today))
   days.check_is_ahead(from, today, "from")
@@ -51,6 +56,10 @@ export mutation close(
   last: Date?,
   reason: Reason,
 ) {
+  claim if succeeds and line.is_sound(old db) { line.is_sound(db) } by {
+    line.checked_change_is_sound(old db, db, days.today(old db, now))
+  }
+
   today = days.today(db, now)
   days.check_is_ahead(first, today, "first")
   end = last else first
@@ -64,6 +73,10 @@ export mutation close(
 
 // Even empty positions can break a limit, since the runs that begin in them are held to that day's.
 export mutation reopen(_: Staff, now: Now, edit db: State, date: Date) {
+  claim if succeeds and line.is_sound(old db) { line.is_sound(db) } by {
+    line.checked_change_is_sound(old db, db, days.today(old db, now))
+  }
+
   today = days.today(db, now)
   if date <= today {
     fail calls.invalid("It's too late to reopen {dates.short(date)}.")

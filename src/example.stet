@@ -4,9 +4,14 @@ import calls
 import server/backend { Staff, Tx }
 import ../share/limits { Limit }
 import ../share/timeline { Timeline }
+import ./line
 import ./state { Feature, FeatureName, Model, ModelCode, ModelName, State }
 
 export mutation load(_: Staff, edit db: State, edit tx: Tx) {
+  claim if succeeds and line.is_sound(old db) { line.is_sound(db) } by {
+    line.light_change_is_sound(old db, db)
+  }
+
   if db.features.size() > 0 or db.models.size() > 0 {
     fail calls.invalid("The example can only be loaded into a line with no features or models.")
   }

@@ -7,6 +7,7 @@ import server/backend { Now, Staff, Tx }
 import ../share/limits { Limit }
 import ../share/timeline { Timeline }
 import ./days
+import ./line
 import ./promises
 import ./state { Feature, State }
 
@@ -58,6 +59,10 @@ export mutation add(
   name: FeatureName,
   limit: Limit,
 ) -> Text {
+  claim if succeeds and line.is_sound(old db) { line.is_sound(db) } by {
+    line.light_change_is_sound(old db, db)
+  }
+
   id = tx.new_id()
   check_name_is_free(db, id, name)
   feature = Feature { name, color: least_used_color(db), limits: Timeline { first: limit } }
@@ -71,6 +76,10 @@ export mutation rename(
   id: Text,
   change: Edit<FeatureName>,
 ) -> FeatureName {
+  claim if succeeds and line.is_sound(old db) { line.is_sound(db) } by {
+    line.light_change_is_sound(old db, db)
+  }
+
   saved = saved_feature(db, id)
   name = change.over(saved.name)
   check_name_is_free(db, id, name)
@@ -88,6 +97,10 @@ export mutation set_limit(
   limit: Limit,
   from: Date,
 ) {
+  claim if succeeds and line.is_sound(old db) { line.is_sound(db) } by {
+    line.checked_change_is_sound(old db, db, days.today(old db, now))
+  }
+
   today = days.today(db, now)
   var feature = saved_feature(db, id)
   seen.check_unchanged(feature.limits.since(today))
@@ -98,6 +111,10 @@ export mutation set_limit(
 }
 
 export mutation remove(_: Staff, edit db: State, id: Text) {
+  claim if succeeds and line.is_sound(old db) { line.is_sound(db) } by {
+    line.light_change_is_sound(old db, db)
+  }
+
   codes = models_with(db, id)
   if not codes.is_empty() { fail calls.invalid("Take it off {codes.join(", ")} first.") }
   db.features.remove(id)

@@ -1,5 +1,7 @@
 // The brief's first rule, in terms of what's saved. Nothing here runs: it's what the proofs in
 // stretch.stet, conflicts.stet, quotes.stet and rules.stet are about.
+part line_proofs
+
 import time { Date }
 import ./days
 import ./order { Order, Slot }
@@ -82,10 +84,22 @@ pub spec fn can_take(db: State, today: Date, model_id: Str, slots: [Slot]) -> Bo
     and has_room(db, model_id, slots)
 }
 
+// Every run is within its limits, and every unit has a position, on every day that there is.
 pub spec fn is_sound(db: State) -> Bool {
   every feature_id: Text, run: List<Slot> { not is_overloaded(db, feature_id, run) }
     and every number: Int, slot: Slot {
       if holds(db, number, slot) { is_built(db, slot) }
+    }
+    and is_linked(db)
+}
+
+// Every order's model exists, and so does each of its features. A missing one would have no limit.
+pub spec fn is_linked(db: State) -> Bool {
+  every number: Int {
+    if db.orders.row(number) is some(order) { db.models.row(order.model_id) is not none }
+  }
+    and every model_id: Text, feature_id: Text {
+      if has_feature(db, model_id, feature_id) { db.features.row(feature_id) is not none }
     }
 }
 
@@ -110,14 +124,3 @@ pub spec fn keeps_limit_on(db: State, feature_id: Text, first: Date, last: Date)
     if any slot in run { first <= slot.date <= last } { not is_overloaded(db, feature_id, run) }
   }
 }
-
-pub proof fn run_is_in_order(db: State, run: [Slot]) {
-  require is_run(db, run)
-  claim every i in 0..run.size, j in 0..run.size {
-    if i < j { is_before(run[i], run[j]) }
-  }
-
-  if run.size > 1 { run_is_in_order(db, run[..run.size - 1]) }
-}
-
-pub proof fn a_new_line_is_sound() { claim is_sound(State {}) }

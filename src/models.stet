@@ -7,6 +7,7 @@ import server/backend { Now, Staff, Tx }
 import ./days
 import ./features
 import ./features { Tag }
+import ./line
 import ./promises
 import ./state { Model, ModelCode, ModelName, State }
 
@@ -43,6 +44,10 @@ pub fn listed(db: State) -> List<ListedModel> {
 }
 
 export mutation add(_: Staff, edit db: State, edit tx: Tx, details: Details) -> Text {
+  claim if succeeds and line.is_sound(old db) { line.is_sound(db) } by {
+    line.light_change_is_sound(old db, db)
+  }
+
   id = tx.new_id()
   db.models.insert(id, checked_model(db, id, details))
   id
@@ -55,6 +60,10 @@ export mutation update(
   id: Text,
   change: Edit<Details>,
 ) -> Details {
+  claim if succeeds and line.is_sound(old db) { line.is_sound(db) } by {
+    line.checked_change_is_sound(old db, db, days.today(old db, now))
+  }
+
   saved = db.models.get(id) else fail calls.not_found("There's no such model.")
   model = checked_model(db, id, change.over(Details(saved)))
   today = days.today(db, now)

@@ -7,6 +7,7 @@ import server/private_rows { Private }
 import ../share/dates
 import ./access
 import ./days
+import ./line
 import ./order { Cancellation, Order }
 import ./quotes
 import ./quotes { Miss, Request }
@@ -25,6 +26,10 @@ export mutation place(
   request: Request,
   customer: CustomerName,
 ) -> Promise {
+  claim if succeeds and line.is_sound(old db) { line.is_sound(db) } by {
+    line.new_order_is_sound(old db, db, days.today(old db, tx.now), result.number)
+  }
+
   answer = quotes.answer(db, days.today(db, tx.now), request)
   if answer.miss is some(miss) { fail calls.invalid(refusal(miss)) }
 
@@ -51,6 +56,10 @@ fn refusal(miss: Miss) -> Text {
 }
 
 export mutation cancel(user: User, edit db: State, edit tx: Tx, number: Int) {
+  claim if succeeds and line.is_sound(old db) { line.is_sound(db) } by {
+    line.light_change_is_sound(old db, db)
+  }
+
   var saved = access.order(db, user, number)
   if access.cancel_refusal(saved, days.today(db, tx.now)) is some(reason) {
     fail calls.invalid(reason)

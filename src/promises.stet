@@ -5,16 +5,29 @@ import time { Date }
 import ../share/dates
 import ./conflicts
 import ./conflicts { Conflict }
+import ./line
 import ./order { Slot }
 import ./state { State }
 
 // Call this once the change has been made to `db`. A refusal undoes it.
 pub fn check_kept(db: State, today: Date) {
+  claim if succeeds {
+    line.has_positions_from(db, today) and line.keeps_limits_from(db, today)
+  }
+
+  claim if line.is_sound(db) { succeeds }
+
   if conflicts.find(db, today) is some(conflict) { fail calls.invalid(describe(conflict)) }
 }
 
 // The same for a change that starts on a date, which could start later instead.
 pub fn check_kept_or_suggest_later(db: State, today: Date) {
+  claim if succeeds {
+    line.has_positions_from(db, today) and line.keeps_limits_from(db, today)
+  }
+
+  claim if line.is_sound(db) { succeeds }
+
   conflict = conflicts.find(db, today) else return
   last = conflicts.last_booked_day(db) else today
   fail calls.invalid(

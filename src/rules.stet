@@ -67,6 +67,14 @@ pub State is saved_state.Stored {
     is_same_plan = is_same_line and orders.all_changes(before.orders, (_, _, _) => false)
     can_be_built = is_same_plan or conflicts.find(after, today) is none
     tx.guard_rule("every unit has a position, and every run is within its limits", can_be_built)
+
+    // Every mutation keeps that true of all days, past ones too, so none is left for the check
+    // above to stop. This isn't a `keeps_rule`, since it rests on the line's having been sound
+    // before.
+    if not tx.skips_proof {
+      proof line.untouched_is_sound(before, after)
+      proved require if line.is_sound(before) { line.is_sound(after) and can_be_built }
+    }
   }
 
   // These are true of all the rows, and a release tests them on the rows that it starts with.
