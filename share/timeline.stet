@@ -28,6 +28,12 @@ pub fn Timeline.set_from<T: Owned + Copy + Equal>(edit self, from: Date, value: 
     @on(date) == if date < from { (old self).on(date) } else { value }
   }
 
+  claim every date: Date {
+    if date < from { identical(@through(date), (old self).through(date)) }
+  } by {
+    drops_only_later(old @changes, from, date)
+  }
+
   @changes.retain(change => change.from < from)
   prove every date: Date {
     if date < from { @on(date) == (old self).on(date) }
@@ -38,6 +44,16 @@ pub fn Timeline.set_from<T: Owned + Copy + Equal>(edit self, from: Date, value: 
   }
 
   if @on(from) != value { @changes.push(Change { from, value }) }
+}
+
+proof fn drops_only_later<T: Owned + Copy>(changes: [Change<T>], from: Date, date: Date) {
+  require date < from
+  claim identical(
+    changes.filter(change => change.from < from).filter(change => change.from <= date),
+    changes.filter(change => change.from <= date),
+  )
+
+  if changes.size > 0 { drops_only_later(changes[..changes.size - 1], from, date) }
 }
 
 // The value on `date`, and the changes that are still to come.

@@ -13,21 +13,26 @@ pub State is saved_state.Stored {
     today = days.today(before, tx.now)
 
     only_own_name = names.all_changes(before.names, (member_id, _, _) => member_id == tx.user_id)
-    tx.guard_rule("only a planner can set someone else's name", only_own_name or is_planner)
+    kept_names =
+      tx.keeps_rule("only a planner can set someone else's name", only_own_name or is_planner)
+    proved require kept_names
 
     is_same_line = has_same_line(before, after)
     kept_line = tx.keeps_rule("only a planner can change the line", is_same_line or is_planner)
     proved require kept_line
 
     keeps_past = is_same_line or has_same_past(before, after, tx.now)
-    tx.guard_rule("a day that has begun keeps its positions and its limits", keeps_past)
+    kept_past = tx.keeps_rule("a day that has begun keeps its positions and its limits", keeps_past)
+    proved require kept_past
 
     keeps_features = after.models.all_changes(before.models, (id, old_model, new_model) => {
       (some(was), some(model)) = (old_model, new_model) else return true
       model.feature_ids == was.feature_ids or not before.has_begun_building(id, today)
     })
 
-    tx.guard_rule("a unit keeps its features once its day has begun", keeps_features)
+    kept_features =
+      tx.keeps_rule("a unit keeps its features once its day has begun", keeps_features)
+    proved require kept_features
 
     in_own_name = orders.all_new_values(before.orders, it => it.seller_id, id => id == tx.user_id)
     kept_own_name = tx.keeps_rule("nobody orders in someone else's name", in_own_name)
@@ -61,7 +66,9 @@ pub State is saved_state.Stored {
       old_row is none and new_row?.owner == orders.get(number)?.seller_id
     })
 
-    tx.guard_rule("a customer belongs to the order's seller, and never changes", stays_private)
+    kept_private =
+      tx.keeps_rule("a customer belongs to the order's seller, and never changes", stays_private)
+    proved require kept_private
 
     // This reads the whole plan, so a change that can't affect it, such as a sign-in, skips it.
     is_same_plan = is_same_line and orders.all_changes(before.orders, (_, _, _) => false)

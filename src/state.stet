@@ -12,7 +12,7 @@ import ../share/timeline { Timeline }
 import ./conflicts
 import ./days
 import ./line
-import ./order { Order, OrderIndexes }
+import ./order { Order, OrderIndexes, Slot }
 import ./roles { Role }
 
 // A form shows the message that follows each `where`.
@@ -65,6 +65,12 @@ pub State is store.Tables
 
 // Whether this model has a unit on a day that has begun.
 pub fn State.has_begun_building(self, model_id: Str, today: Date) -> Bool {
+  claim result == any number: Int, slot: Slot {
+    line.holds(self, number, slot)
+      and slot.date <= today
+      and @orders.row(number)?.model_id == model_id
+  }
+
   @orders.all().values().any(order => {
     order.model_id == model_id and order.cancellation is none and order.has_started(today)
   })
