@@ -31,6 +31,15 @@ pub fn Answer.last_day(self) -> Date {
   @slots.last()?.date else panic("an order that fits has at least one unit")
 }
 
+// Whether no other placement of this order has more of its units built by any date.
+pub spec fn is_soonest(db: State, today: Date, request: Request, slots: [Slot]) -> Bool {
+  every other: List<Slot>, date: Date {
+    if other.size <= request.quantity and line.can_take(db, today, request.model_id, other) {
+      other.count(slot => slot.date <= date) <= slots.count(slot => slot.date <= date)
+    }
+  }
+}
+
 pub fn answer(db: State, today: Date, request: Request) -> Answer {
   claim succeeds
     == (request.ship_by > today and db.models.row(request.model_id)?.is_retired == false)
@@ -45,10 +54,24 @@ pub fn answer(db: State, today: Date, request: Request) -> Answer {
         and every slot in result.slots { slot.date <= request.ship_by })
   }
 
+  claim if succeeds { is_soonest(db, today, request, result.slots) }
   claim if succeeds and result.miss is some(miss) {
     miss.in_time == result.slots.count(slot => slot.date <= request.ship_by)
       and miss.earliest
         == if result.slots.size == request.quantity { result.slots.last()?.date } else { none }
+  }
+
+  // Nobody is turned away, or offered a later date, when the line could have built their order.
+  claim if succeeds and result.miss is some(miss) {
+    every other: List<Slot> {
+      if other.size == request.quantity and line.can_take(db, today, request.model_id, other) {
+        miss.earliest is some(earliest)
+          and request.ship_by < earliest
+          and any slot in other { earliest <= slot.date }
+      }
+    }
+  } by {
+    is_refused_rightly(db, today, request, result.slots)
   }
 
   model = model_on_sale(db, request.model_id)
@@ -78,11 +101,20 @@ fn earliest_slots(
 ) -> List<Slot> {
   proved require is_laid_out(db, today, request.model_id, ahead, lanes)
   claim result.size <= request.quantity and line.can_take(db, today, request.model_id, result)
+  claim is_soonest(db, today, request, result)
 
   is_open = ahead.openings(after: today, through: days.horizon(today))
   placed = sequence.place(is_open, lanes, request.quantity)
   slots = placed.map(at => ahead.positions[at].slot)
   proof keeps_limits(db, today, request.model_id, ahead, lanes, placed, slots)
+  prove every other: List<Slot>, date: Date {
+    if other.size <= request.quantity and line.can_take(db, today, request.model_id, other) {
+      other.count(slot => slot.date <= date) <= slots.count(slot => slot.date <= date)
+    }
+  } by {
+    is_no_sooner(db, today, request, ahead, lanes, is_open, placed, slots, other, date)
+  }
+
   slots
 }
 

@@ -144,7 +144,7 @@ proof fn stays_settled(is_open: [Bool], lanes: [Lane], placed: [Size], at: Size)
 // order that `place` can't finish by some position couldn't be finished by then in any other way.
 
 // Whether `positions` has only open positions, none of them twice, and keeps every limit.
-spec fn works(is_open: [Bool], lanes: [Lane], positions: [Size]) -> Bool {
+pub spec fn works(is_open: [Bool], lanes: [Lane], positions: [Size]) -> Bool {
   every at in 0..is_open.size {
     count_before(positions, at + 1) - count_before(positions, at) <= Int(is_open[at])
   } and every lane in lanes { lane.allows(positions) }
@@ -204,4 +204,17 @@ pub proof fn counts_grow(positions: [Size]) {
   }
 
   if positions.size > 0 { counts_grow(positions[..positions.size - 1]) }
+}
+
+pub proof fn counts_once(positions: [Size]) {
+  require every i in 1..positions.size { positions[i - 1] < positions[i] }
+  claim every at: Size {
+    count_before(positions, at + 1) - count_before(positions, at) == Int(positions.has(at))
+  }
+
+  if positions.size > 0 {
+    last = positions.size - 1
+    counts_once(positions[..last])
+    prove every i in 0..last { positions[i] < positions[last] }
+  }
 }
