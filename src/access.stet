@@ -17,6 +17,11 @@ pub fn may_handle(user: User, seller_id: Str) -> Bool { seller_id == user.id or 
 
 // The schedule shows everyone which orders exist, so a refusal needn't hide that.
 pub fn order(db: State, user: User, number: Int) -> Order {
+  claim succeeds
+    == (db.orders.row(number) is some(saved)
+      and (saved.seller_id == user.id or user.role >= Role.planner.rank()))
+  claim if succeeds { db.orders.row(number) == result }
+
   saved = db.orders.get(number) else fail calls.not_found("There's no order {number}.")
   if not may_handle(user, saved.seller_id) {
     fail calls.forbidden("That's someone else's order. You can open and cancel only your own.")
@@ -27,6 +32,12 @@ pub fn order(db: State, user: User, number: Int) -> Order {
 
 // The numbers of the orders that `user` may open.
 pub fn order_numbers(db: State, user: User) -> List<Int> {
+  claim every number: Int {
+    result.has(number)
+      == (db.orders.row(number) is some(saved)
+        and (saved.seller_id == user.id or user.role >= Role.planner.rank()))
+  }
+
   if is_planner(user) { return db.orders.all().keys() }
   db.orders.all_with_key(it => it.seller, user.id).keys()
 }

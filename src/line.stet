@@ -84,13 +84,21 @@ pub spec fn can_take(db: State, today: Date, model_id: Str, slots: [Slot]) -> Bo
     and has_room(db, model_id, slots)
 }
 
-// Every run is within its limits, and every unit has a position, on every day that there is.
+// Every run is within its limits, and every unit has a position to itself, on every day that there
+// is.
 pub spec fn is_sound(db: State) -> Bool {
   every feature_id: Text, run: List<Slot> { not is_overloaded(db, feature_id, run) }
     and every number: Int, slot: Slot {
       if holds(db, number, slot) { is_built(db, slot) }
     }
+    and is_never_double_booked(db)
     and is_linked(db)
+}
+
+pub spec fn is_never_double_booked(db: State) -> Bool {
+  every a: Int, b: Int, slot: Slot {
+    if holds(db, a, slot) and holds(db, b, slot) { a == b }
+  }
 }
 
 // Every order's model exists, and so does each of its features. A missing one would have no limit.

@@ -41,6 +41,7 @@ pub spec fn has_same_past(before: State, after: State, today: Date) -> Bool {
 
 pub proof fn checked_change_is_sound(before: State, after: State, today: Date) {
   require is_sound(before) and is_linked(after) and has_same_past(before, after, today)
+  require identical(after.orders, before.orders)
   require has_positions_from(after, today) and keeps_limits_from(after, today)
   claim is_sound(after)
 

@@ -44,6 +44,10 @@ pub data OrderIndexes {
 
 pub OrderIndexes is store.Indexes<Int, Order> {
   fn add_keys(edit self, _number: Int, order: Order) {
+    claim every id: Text {
+      @seller.has(id) == ((old @seller).has(id) or id == order.seller_id)
+    }
+
     claim every date: Date {
       @day.has(date)
         == ((old @day).has(date)

@@ -8,9 +8,10 @@ import ../share/dates
 import ./access
 import ./days
 import ./line
-import ./order { Cancellation, Order }
+import ./order { Cancellation, Order, Slot }
 import ./quotes
 import ./quotes { Miss, Request }
+import ./roles { Role }
 import ./state { Customer, CustomerName, State }
 
 const first_number = 1001
@@ -28,6 +29,31 @@ export mutation place(
 ) -> Promise {
   claim if succeeds and line.is_sound(old db) { line.is_sound(db) } by {
     line.new_order_is_sound(old db, db, days.today(old db, tx.now), result.number)
+  }
+
+  // The order is saved as it was asked for, in the earliest positions, and its seller is told the
+  // day of its last unit.
+  spec today = days.today(old db, (old tx).now)
+  claim if succeeds {
+    db.orders.row(result.number) is some(order)
+      and (order.model_id, order.slots.size, order.ship_by)
+        == (request.model_id, request.quantity, request.ship_by)
+      and order.cancellation is none
+      and result.date == order.promised
+      and order.promised == order.slots.last()?.date
+      and result.date <= request.ship_by
+      and line.can_take(old db, today, request.model_id, order.slots)
+      and quotes.is_soonest(old db, today, request, order.slots)
+  }
+
+  // It's never refused if the model is on sale and the line could build it in time.
+  claim every slots: List<Slot> {
+    if (old db).models.row(request.model_id)?.is_retired == false
+        and slots.size == request.quantity
+        and line.can_take(old db, today, request.model_id, slots)
+        and every slot in slots { slot.date <= request.ship_by } {
+      succeeds
+    }
   }
 
   answer = quotes.answer(db, days.today(db, tx.now), request)
@@ -58,6 +84,16 @@ fn refusal(miss: Miss) -> Text {
 export mutation cancel(user: User, edit db: State, edit tx: Tx, number: Int) {
   claim if succeeds and line.is_sound(old db) { line.is_sound(db) } by {
     line.light_change_is_sound(old db, db)
+  }
+
+  claim succeeds
+    == ((old db).orders.row(number) is some(order)
+      and (order.seller_id == user.id or user.role >= Role.planner.rank())
+      and order.cancellation is none
+      and every slot in order.slots { slot.date > days.today(old db, tx.now) })
+  claim if succeeds {
+    db.orders.row(number)?.cancellation?.user_id == tx.user_id
+      and db.orders.differs_only_at(old db.orders, number)
   }
 
   var saved = access.order(db, user, number)
