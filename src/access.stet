@@ -30,8 +30,13 @@ pub fn order(db: State, user: User, number: Int) -> Order {
   saved
 }
 
-// The numbers of the orders that `user` may open.
-pub fn order_numbers(db: State, user: User) -> List<Int> {
+// The orders that `user` may open, with their numbers.
+pub fn orders(db: State, user: User) -> List<(Int, Order)> {
+  order_numbers(db, user)
+    .map(number => (number, db.orders.get(number) else panic("it was just listed")))
+}
+
+fn order_numbers(db: State, user: User) -> List<Int> {
   claim every number: Int {
     result.has(number)
       == (db.orders.row(number) is some(saved)

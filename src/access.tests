@@ -1,15 +1,20 @@
+import calls { Edit, Seen }
 import server/access_test
 import server/scenarios { anonymous }
 import server/two_worlds
+import ../share/limits { Limit }
+import ../share/timeline { Timeline }
 import ./account { joined, signed_in }
 import ./features { add_feature, change_limit }
 import ./main { march, play }
-import ./models { add_model }
+import ./models { Details, add_model }
 import ./order_form
 import ./orders { ordering, small_line }
 import ./people { invited }
 import ./quotes { Request }
 import ./order_book
+import ./calendar
+import ./example
 
 // This fails if a user can see or change what's another's, or use what's only for staff. It finds
 // each export by itself. What everyone is meant to see is listed here.
@@ -29,13 +34,35 @@ test "each route keeps users apart" with scenarios {
 test "only a planner can tell what a member's email address is" with scenarios {
   set_time_limit(5m)
   two_worlds.run(play, worlds => {
-    (admin, (bo, _)) = (signed_in("admin"), invited("bo"))
+    (line, (bo, _)) = (small_line(), invited("bo"))
+    admin = line.planner
     _ = worlds.secretly_either(
       owner: admin,
-      outsiders: [bo, anonymous()],
+      outsiders: [copy bo, anonymous()],
       () => admin.post_call(Server.people.invite("Ann", "ann@example.com", :sales)),
       () => admin.post_call(Server.people.invite("Ann", "amy@example.com", :sales)),
     )
+
+    // The test can't make up arguments for these.
+    (limit, details) = (Limit { most: 2, span: 5 }, Details { code: "BASE", name: "Model BASE" })
+    request = Request { model_id: line.icy, quantity: 2, ship_by: march(9) }
+    for outsider in [bo, anonymous()] {
+      _ = outsider.post_call(Server.order_form.quote(request))
+      _ = outsider.post_call(
+        Server.calendar.set_time_zone(Edit.of(some("UTC"), some("Asia/Tokyo")))
+      )
+      _ = outsider.post_call(Server.example.load())
+      _ = outsider.post_call(Server.features.add("Screen", limit))
+      _ = outsider.post_call(
+        Server.features.set_limit(
+          line.ice_maker,
+          Seen.of(Timeline { first: limit }),
+          limit,
+          march(8),
+        )
+      )
+      _ = outsider.post_call(Server.models.update(line.plain, Edit.of(details, details)))
+    }
   })
 }
 

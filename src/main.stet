@@ -13,12 +13,22 @@ import server/http
 import server/private_rows
 import server/saved_state
 import ./access
+import ./order_book
 import ./people
+import ./privacy
 import ./routes
 import ./state { database }
 
 // Only access.open_customer can look inside a saved customer.
 claim never uses private_rows.read_as except [access.open_customer]
+
+// Only these two queries use it, so no change can copy a customer. privacy.stet covers them both.
+claim never uses access.open_customer except [
+  order_book.list,
+  order_book.get,
+  privacy.opening_an_order_tells_nothing,
+  privacy.listing_orders_tells_nothing,
+]
 
 fn main() {
   system.private_file_modes()  // so that this machine's other users can't read what it saves

@@ -48,10 +48,13 @@ pub data Details {
 
 export query list(user: User, now: Now, db: State, query: Query) -> ServerPage<Summary> {
   today = days.today(db, now)
-  var found = access.order_numbers(db, user).map(number => {
-    summarize(db, user, today, number, access.order(db, user, number))
-  })
+  visible =
+    access.orders(db, user).map(((number, saved)) => summarize(db, user, today, number, saved))
 
+  search(visible, query)
+}
+
+fn search(take found: List<Summary>, query: Query) -> ServerPage<Summary> {
   (words, statuses) = (query.search_words(), query.filter_values("status"))
   found.retain(order => statuses.is_empty() or statuses.has(order.status.name))
   found.retain(order => words.all(word => order.mentions(word)))
