@@ -142,3 +142,24 @@ test "of an order and a closure that race for one day, exactly one wins" {
     })
   })
 }
+
+// Whichever comes second would put two ice makers in a run that allows one.
+test "of an order and a reopening that race, exactly one wins" {
+  play(() => {
+    (line, ann) = (small_line(), joined("ann"))
+    build_daily(line.planner, 2, march(2))
+    line.planner.send(Server.calendar.close(march(2), none, "Snow"))
+    change_limit(line.planner, line.ice_maker, 1, 5, march(2))
+    change_limit(line.planner, line.ice_maker, 2, 5, march(3))
+    simulate(only: [], () => {
+      statuses = tasks.map_index(2, i => {
+        if i == 0 { return ann.post_call(ordering(line.icy, 2, 3)).status() }
+        line.planner.post_call(Server.calendar.reopen(march(2))).status()
+      })
+
+      expect statuses.count(status => status == 400) == 1
+      expect statuses.count(status => status < 300) == 1
+      if statuses[0] < 300 { expect places_of(ann, 1001) == [(3, 1), (3, 2)] }
+    })
+  })
+}

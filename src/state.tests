@@ -136,6 +136,23 @@ test "every unit has a position" {
   expect broken_by_order(order_at("bo", "plain", 6, [1])) == cant_be_built
 }
 
+test "the store refuses two units in one position, unless the first was canceled" {
+  db = sample_state()
+  expect db.orders.has_conflict(4, order_at("bo", "plain", 5, [24]))
+  expect not db.orders.has_conflict(4, order_at("bo", "plain", 9, [1]))
+}
+
+// An earlier release let a model gain a feature after its units were built.
+test "a run that's long been over its limit doesn't stop new orders" {
+  var before = sample_state()
+  before.models.put("plain", model_with(["ice"]))
+  var after = copy before
+  var tx = saved_state.fake_tx("bo", march(8).start_of_day(), Role.sales.rank())
+  after.orders.put(4, order_at("bo", "icy", 9, [1]))
+  saved_state.run_rules(before, after, edit tx)
+  expect tx.broken_rule is none
+}
+
 test "a planner can't change the line out from under an order" {
   expect broken_rule("pat", db => tighten_from(edit db, 2)) == cant_be_built
   expect broken_rule("pat", db => {
