@@ -5,10 +5,10 @@ import ../share/limits { Limit }
 import ./days
 import ./line
 import ./order { Slot }
+import ./sequence { Lane }
 import ./state { State }
 import ./stretch
 import ./stretch { Stretch }
-import ./sequence { Lane }
 
 // A run that has `load` fitted units, which is more than its limit allows.
 pub data Overload { feature_name: Text, limit: Limit, load: Int, first: Slot, last: Slot }
