@@ -14,28 +14,36 @@ Admins give roles, and can demote or disable each other. `stet run --watch` and 
 
 ## What's proved, checked and tested
 
-Proved for every mutation (src/rules.stet):
+Proved for every mutation, including any that's added later (src/rules.stet):
+- Every run of consecutive positions keeps each feature's limit, across days, weekends and closures, and on past days too. Every unit has a position that the line builds, and no other order has it. src/line.stet says that in terms of the saved tables.
+- No mutation gets as far as the last check of those rules, which would answer 500. It either keeps them, or has refused the change itself.
 - An order's positions and promised date never change, and it's never removed. So no later order can move it.
+- A day that has begun keeps its positions and its limits, and its units keep their features. No order is placed or canceled for it.
 - Nobody orders in someone else's name, and sales staff cancel only their own orders.
-- No order is placed or canceled once the day of its first unit has begun. Working out the plant's date is only tested.
 - Only planners and admins change the features, the models and the calendar.
 
-Proved for any row of positions (src/sequence.stet):
-- An order's units go only in open positions, and no run that gets one goes over a limit.
-- No position that works is passed over, and no other placement of that order would finish sooner.
-- The search for a run that's over its limit finds one whenever there is one.
+The first two are proved of a new line, and of each change to a line that kept them. Data from an earlier release can have a past run that's over its limit, since that release let a built model gain a feature. The proof says nothing about such a line, but the check below still guards it from today on.
 
-Laying the days, models and limits out as that row is only tested, against a plain planner on generated histories (src/histories.tests).
+Proved of an order (src/orders.stet, src/quotes.stet and src/access.stet):
+- It's accepted if its model is on sale and there's any way to build it by its shipping date, within the 180 days, without moving a unit.
+- It's saved with the model and quantity that were asked for, and no other placement would be sooner. Its promised date is the day of its last unit, and no later than its shipping date.
+- If it doesn't fit, the date that's worked out for it is the earliest that would.
+- Its seller, planners and admins can open it, and can cancel it once, until the day of its first unit. Nobody else can do either.
 
-It's also proved that the one function that can read a saved customer does so only for its seller, a planner or an admin. That no reply gives a customer away is tested.
+Proved for any row of positions (src/obstacles.stet): the line is called full just when the order wouldn't fit even with no features. Otherwise the features that are blamed are all those that would each make it late, or if none would, some that do together, with none to spare. Choosing the positions that are in time for that, and putting the answer into words, are only tested.
+
+Proved of customers (src/privacy.stet and src/main.stet): only opening an order and listing orders can read a saved customer, and neither reply, nor its refusal, depends on the customer of another seller, unless the caller is a planner or an admin. That no other reply gives away a customer or an email address is only tested.
+
+Where the proofs stop:
+- They take the plant's date as given. Working it out from the clock and the time zone is only tested.
+- They say nothing about a call that panics, which saves nothing and answers 500.
+- They trust Stet's store, which saves changes one at a time, and its sign-in.
 
 Checked on every change, which isn't saved if it fails:
-- Every run that reaches today or later is within its limits, across days too.
-- Every unit that's still to be built has a position that the line builds, and has it to itself.
-- An order's units are built by its promised date, which is no later than its shipping date.
-- A day that has begun keeps its positions and its limits, and its units keep their features.
+- The rules in the first list, on any data. For limits and positions that covers the units from today on, and the check is proved to miss no conflict among them (src/conflicts.stet).
+- An order's model exists, and so do that model's features. A release also checks that on the data that it starts with.
 
-Only tested: which feature is named, who may open which order, and everything that the page shows. The tests include orders that race, lost replies, crashes and midnight. test/busy_line.py runs a line of 500 units a day through the built server. Each order rereads the plan, which took about 25 ms on average while booking 50,000 units.
+Only tested: that a planner's change is accepted whenever it's fair, and saved as it was asked for; the words of each refusal; the drawings; accounts and roles; and everything that the page shows. src/histories.tests plays generated orders and planners' changes through the real server, and compares the answers, the features that are named, the dates that are offered and the drawn schedule with a plain planner's. Other tests have orders that race, lost replies, crashes and midnight. test/busy_line.py runs a line of 500 units a day through the built server. Each order rereads the plan and glances at every earlier order, which took about 20 ms on average while booking 50,000 units.
 
     stet prove --thorough
     stet test --thorough --scripts
@@ -44,6 +52,7 @@ Only tested: which feature is named, who may open which order, and everything th
 
 - src/state.stet and src/order.stet are what's saved, src/rules.stet guards it, and src/access.stet says who may see an order.
 - An order goes from src/orders.stet to src/quotes.stet, which lays out the line with src/stretch.stet and places the units with src/sequence.stet. If they don't fit, src/obstacles.stet finds out why.
+- src/line.stet, src/privacy.stet and the files that end in _proofs.stet are only for the prover.
 - site/src/ has a file for each screen, and share/ has what both sides use.
 - After changing a saved type, run `stet accept`.
 
