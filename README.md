@@ -24,7 +24,7 @@ Proved for every mutation, including any that's added later (src/rules.stet):
 
 The first two are proved of a new line, and of each change to a line that kept them. Data from an earlier release can have a past run that's over its limit, since that release let a built model gain a feature. The proof says nothing about such a line, but the check below still guards it from today on.
 
-Proved of an order (src/orders.stet, src/quotes.stet and src/access.stet):
+Proved of an order (src/orders.stet, src/quotes.stet and src/order_book.stet):
 - It's accepted if its model is on sale and there's any way to build it by its shipping date, within the 180 days, without moving a unit.
 - It's saved with the model and quantity that were asked for, and no other placement would be sooner. Its promised date is the day of its last unit, and no later than its shipping date.
 - If it doesn't fit, the date that's worked out for it is the earliest that would.
@@ -32,7 +32,7 @@ Proved of an order (src/orders.stet, src/quotes.stet and src/access.stet):
 
 Proved for any row of positions (src/obstacles.stet): the line is called full just when the order wouldn't fit even with no features. Otherwise the features that are blamed are all those that would each make it late, or if none would, some that do together, with none to spare. Choosing the positions that are in time for that, and putting the answer into words, are only tested.
 
-Proved of customers (src/privacy.stet and src/main.stet): only opening an order and listing orders can read a saved customer, and neither reply, nor its refusal, depends on the customer of another seller, unless the caller is a planner or an admin. That no other reply gives away a customer or an email address is only tested.
+Proved of customers (src/privacy.stet and src/main.stet): only opening an order and listing orders can look inside a saved customer, and neither reply, nor its refusal, depends on the customer of another seller, unless the caller is a planner or an admin. That no other reply gives away a customer or an email address is only tested.
 
 Where the proofs stop:
 - They take the plant's date as given. Working it out from the clock and the time zone is only tested.

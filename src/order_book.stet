@@ -11,6 +11,7 @@ import ./days
 import ./features
 import ./features { Tag }
 import ./order { Order }
+import ./roles { Role }
 import ./state { Model, State }
 
 pub table Status | label: Str {
@@ -82,6 +83,10 @@ fn sort(edit orders: List<Summary>, field: Str) {
 }
 
 export query get(user: User, now: Now, db: State, number: Int) -> Details {
+  claim succeeds
+    == (db.orders.row(number) is some(asked)
+      and (asked.seller_id == user.id or user.role >= Role.planner.rank()))
+
   saved = access.order(db, user, number)
   (today, model) = (days.today(db, now), model_of(db, saved))
   Details {

@@ -7,6 +7,7 @@ import ./days
 import ./drawings
 import ./drawings { Drawing }
 import ./order
+import ./roles { Role }
 import ./state { State }
 import ./stretch
 
@@ -52,6 +53,10 @@ export query day(user: User, now: Now, db: State, date: Date) -> Day {
 // Gives the days on which an order is built. A canceled one has none, since its positions may have
 // gone to others.
 export query days_of_order(user: User, now: Now, db: State, number: Int) -> List<Drawing> {
+  claim succeeds
+    == (db.orders.row(number) is some(asked)
+      and (asked.seller_id == user.id or user.role >= Role.planner.rank()))
+
   saved = access.order(db, user, number)
   if saved.cancellation is not none { return [] }
   line = stretch.around(db, saved.slots[0].date, saved.promised)
