@@ -84,6 +84,31 @@ test "a quote follows other people's orders" with test_tabs {
   })
 }
 
+test "an open quote is taken back when its model is retired" with test_tabs {
+  play(() => {
+    (line, tab) = (small_line(), joined("ann").open_tab("/new-order"))
+    fill_in(tab, 2, 9)
+    edit_model(line.planner, line.icy, model => model.is_retired = true)
+    wait(15s)
+    expect quote_in(tab) == ["ICE has been retired, so it can't be ordered."]
+    expect tab.count(css(".sequence")) == 0
+    tab.click("BASE")
+    expect quote_in(tab)[..2] == ["Can be promised for", "Tue, Mar 2"]
+  })
+}
+
+test "an open quote is taken back when its shipping date begins" with test_tabs {
+  play(() => {
+    (_, ann) = (small_line(), joined("ann"))
+    wait(14h + 58m)
+    tab = ann.open_tab("/new-order")
+    fill_in(tab, 2, 2)
+    expect quote_in(tab)[..2] == ["Can be promised for", "Tue, Mar 2"]
+    wait(4m)
+    expect quote_in(tab) == ["Choose a date after today, which is Tue, Mar 2."]
+  })
+}
+
 test "a seller who is overtaken is told of the later date, or of the refusal" with test_tabs {
   play(() => {
     (line, bo, tab) = (small_line(), joined("bo"), joined("ann").open_tab("/new-order"))
