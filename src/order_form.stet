@@ -4,6 +4,7 @@ import server/backend { Now, User }
 import ./days
 import ./drawings
 import ./drawings { Drawing }
+import ./line
 import ./models
 import ./models { ListedModel }
 import ./order
@@ -29,6 +30,23 @@ pub data Quote { request: Request, outcome: Outcome, order_number: Int, days: Li
 
 // `request` is none until the form has been filled in.
 export query quote(user: User, now: Now, db: State, request: Request?) -> Quote? {
+  // If a query fails when it's run again, the page goes on showing its last result.
+  claim succeeds
+
+  // It promises a date only to an order that could be placed now, and whose last unit would be
+  // built on that date.
+  claim if succeeds and result?.outcome is some(:promised(date)) {
+    request is some(wanted)
+      and db.models.row(wanted.model_id)?.is_retired == false
+      and date <= wanted.ship_by
+      and any slots: List<Slot> {
+        slots.size == wanted.quantity
+          and slots.last()?.date == date
+          and line.can_take(db, days.today(db, now), wanted.model_id, slots)
+          and quotes.is_soonest(db, days.today(db, now), wanted, slots)
+      }
+  }
+
   asked = try request
   today = days.today(db, now)
   answer = quotes.answer(db, today, asked)
@@ -45,7 +63,7 @@ export query quote(user: User, now: Now, db: State, request: Request?) -> Quote?
 fn preview(db: State, user: User, today: Date, slots: [Slot], unit: Unit) -> List<Drawing> {
   dates = order.dates_of(slots)
   (some(first), some(last)) = (dates.first(), dates.last()) else return []
-  var line = stretch.around(db, first, last)
-  line.pencil_in(slots, unit)
-  drawings.draw(db, user, today, line, dates)
+  var penciled = stretch.around(db, first, last)
+  penciled.pencil_in(slots, unit)
+  drawings.draw(db, user, today, penciled, dates)
 }
