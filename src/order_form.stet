@@ -23,7 +23,8 @@ export query choices(_: User, now: Now, db: State) -> Choices {
   Choices { today: days.today(db, now), models: on_sale }
 }
 
-pub type Outcome = promised(Date) | missed(Miss)
+// `refused` is for a request that can't be planned at all, such as one for a retired model.
+pub type Outcome = promised(Date) | missed(Miss) | refused(reason: Text)
 
 // `days` has the units where they'd go, under `order_number`, even if that's too late.
 pub data Quote { request: Request, outcome: Outcome, order_number: Int, days: List<Drawing> }
@@ -49,8 +50,11 @@ export query quote(user: User, now: Now, db: State, request: Request?) -> Quote?
 
   asked = try request
   today = days.today(db, now)
-  answer = quotes.answer(db, today, asked)
   order_number = orders.next_number(db)
+  answer = quotes.answer(db, today, asked) catch refusal {
+    return Quote { request: asked, outcome: :refused(refusal.message), order_number, days: [] }
+  }
+
   unit = Unit { order_number, model_id: asked.model_id, seller_id: user.id }
   Quote {
     request: asked,

@@ -26,6 +26,7 @@ pub view QuotePanel(
           on.pick_quantity={on.pick_quantity(value)}
         />
       }
+      some(Quote { outcome: :refused(reason), .. }) => <p class="waiting">{reason}</p>
       none => <p class="waiting">
         {problem else "Enter from 1 to 20 units and a shipping date to get a quote."}
       </p>
