@@ -93,6 +93,30 @@ test "each feature that's in the way is named" {
     and two.reason == "Ice maker (2 in any 5) and screen (1 in any 4) are each in the way."
 }
 
+fn limit_from(edit db: State, day: Int, most: Int, span: Int) {
+  _ = db.features.update("ice", feature => feature.limits.set_from(march(day), Limit {
+    most,
+    span,
+  }))
+}
+
+test "a refusal shows the limit that's in the way, and not one that has replaced it" {
+  var db = sample_state()
+  db.paces.set_from(march(6), Pace { ..db.paces.first, units_per_day: 3 })
+  limit_from(edit db, 8, 5, 5)
+  expect ask(db, 5, "icy", 1, 8).miss?.reason == "Ice maker (2 in any 5) is in the way."
+}
+
+test "a refusal shows each limit that's in the way, in the order of their dates" {
+  var db = sample_state()
+  limit_from(edit db, 3, 1, 10)
+  limit_from(edit db, 4, 2, 5)
+  limit_from(edit db, 6, 3, 4)
+  expect ask(db, 1, "icy", 20, 3).miss?.reason
+    == "Ice maker (2 in any 5, then 1 in any 10) is in the way."
+  expect ask(db, 4, "icy", 20, 7).miss?.reason == "Ice maker (2 in any 5) is in the way."
+}
+
 test "nothing is placed beyond the horizon, however late the shipping date" {
   var db = State {}
   db.paces.first = Pace { units_per_day: 1, weekdays: [:tuesday] }

@@ -120,6 +120,17 @@ test "a day lists its units, and draws the ends of the days on each side" with t
   })
 }
 
+test "a day draws the unit that blocks it under the limit of the day before" with test_tabs {
+  play(() => {
+    line = small_line()
+    change_limit(line.planner, line.ice_maker, 1, 5, march(2))
+    change_limit(line.planner, line.ice_maker, 1, 2, march(3))
+    _ = (line.planner.send(ordering(line.plain, 5, 9)), line.planner.send(ordering(line.icy, 1, 9)))
+    expect read_drawing(line.planner.open_tab("/days/2027-03-03"), "Wed, Mar 3")
+      == "BASE ICE* .x .x " + ".x .x . . . . . . " + "."
+  })
+}
+
 test "a long day is folded into rows, and loses no position" with test_tabs {
   play(() => {
     line = small_line()
