@@ -6,6 +6,7 @@ import server/scenarios { TestClient }
 import ../share/dates
 import ./account { signed_in }
 import ./calendar { build_daily }
+import ./drawings { Column }
 import ./features { add_feature, change_limit }
 import ./main { march, play }
 import ./models { add_model, edit_model }
@@ -29,6 +30,7 @@ data Game {
 
 fn date_of(day: Int) -> Date { dates.add_days(march(1), day) }
 fn day_of(date: Date) -> Int { time.days_between(march(1), date) }
+fn place_of(column: Column) -> Place { (day_of(column.date), column.position) }
 
 fn new_game() -> Game {
   (planner, plain) = (signed_in("admin"), Plain {})
@@ -98,6 +100,7 @@ fn Game.order(edit self, model: Int, quantity: Int, last_day: Int) {
   :missed(miss) = quote.outcome else panic("an order that doesn't fit was quoted a date")
   blames = @plain.blames(@plain.models[model], quantity, last_day)
   expect blames.map(blame => @in_words(blame, last_day)).has(miss.reason)
+  expect @is_explained_by(miss.reason, @plain.models[model], quantity, last_day)
   expect miss.in_time == in_time and miss.earliest == earliest
 
   offer = match earliest {
@@ -107,6 +110,19 @@ fn Game.order(edit self, model: Int, quantity: Int, last_day: Int) {
 
   expect refusal_of(() => { _ = @planner.send(Server.orders.place(request, "Acme")) })
     == "{miss.reason} {offer}"
+}
+
+// Whether the order would still be late if the line had only the limits that `reason` shows.
+fn Game.is_explained_by(self, reason: Str, features: [Int], quantity: Int, last_day: Int) -> Bool {
+  var lifted = copy @plain
+  for feature in 0..feature_count {
+    shown = (reason.cut_text("F{feature} (").1 else "").cut(')').0
+    for edit limit in lifted.limits[feature] {
+      if not shown.contains(limit.label()) { limit = Spacing { most: 1, span: 1 } }
+    }
+  }
+
+  lifted.find_places(features, quantity, last_day).size < quantity
 }
 
 fn Game.in_words(self, blame: Blame, last_day: Int) -> Text {
@@ -122,12 +138,7 @@ fn Game.in_words(self, blame: Blame, last_day: Int) -> Text {
 }
 
 fn Game.names(self, numbers: [Int], day: Int) -> Text {
-  names = numbers.map(feature => {
-    Spacing { most, span } = @plain.limits[feature][day]
-    "F{feature} ({most} in any {span})"
-  })
-
-  names.join(" and ")
+  numbers.map(feature => "F{feature} ({@plain.limits[feature][day].label()})").join(" and ")
 }
 
 fn Game.cancel(edit self, number: Int) {
@@ -180,9 +191,14 @@ fn Game.check_schedule(self) {
   for week in 0..week_count {
     for drawing in @planner.send(Server.schedule.week(date_of(week * 7))).days {
       for column in drawing.columns {
-        place = (day_of(column.date), column.position)
-        drawn.push((place, column.unit?.order_number, column.marks.map(mark => mark is :fitted)))
+        fitted = column.marks.map(mark => mark is :fitted)
+        drawn.push((place_of(column), column.unit?.order_number, fitted))
       }
+
+      // The plain planner has no days before the first.
+      if day_of(drawing.date) == 0 { continue }
+      expect (drawing.lead_in + drawing.lead_out).map(column => place_of(column))
+        == @plain.neighbors(day_of(drawing.date))
     }
   }
 
@@ -225,6 +241,20 @@ test "a closed day is reopened only if its own limit would be kept" (
     :reopen(1),
     :wait(6),
   ]))
+}
+
+// Nor do they often refuse an order whose days have different limits.
+test "a refusal shows limits that explain it, however they change before the shipping date" (
+  limits: [(FeatureNumber, Small, Small); 4],
+) {
+  set_time_limit(120s)
+  var steps = List<Step>()
+  for i, (feature, most, span) in limits { steps.push(:set_limit(feature, most, span, i + 1)) }
+  for days in 1..=5 {
+    for model in 1..=5 { steps.push(:order(model, 6, days)) }
+  }
+
+  play_history(steps)
 }
 
 test "features that each leave room, but not in the same place, are named together" {

@@ -7,6 +7,8 @@ pub type Place = (Int, Int)
 // `most` fitted units in any `span` positions.
 pub data Spacing { most: Int, span: Int }
 
+pub fn Spacing.label(self) -> Text { "{@most} in any {@span}" }
+
 pub data Booking { number: Int, model: Int }
 
 pub const feature_count = 3
@@ -42,6 +44,21 @@ pub fn Plain.last_booked_day(self) -> Int { @booked.keys().map(place => place.0)
 
 pub fn Plain.is_fitted(self, place: Place, feature: Int) -> Bool {
   @booked.get(place) is some(unit) and @models[unit.model].has(feature)
+}
+
+// The positions of other days that share a run with one of this day's.
+pub fn Plain.neighbors(self, day: Int) -> List<Place> {
+  row = @row(day + 30)
+  var found = Set<Place>()
+  for limits in @limits {
+    for start, (first_day, _) in row {
+      run = row[start..min(start + limits[first_day].span, row.size)]
+      if not run.any(place => place.0 == day) { continue }
+      for place in run { found.add(place) }
+    }
+  }
+
+  row.filter(place => place.0 != day and found.has(place))
 }
 
 // Looks at every unit and every run, however long ago it was built.
