@@ -38,7 +38,7 @@ The line:
 - A change to a limit, a model or the calendar is refused if the units that are already promised wouldn't fit it.
 - A model's features apply to all of its units, including those that have been ordered. They can change only until the day of its first unit begins.
 - The line can be closed for up to two months at a time. Closing an empty day is refused if the days on each side would then break a limit. Reopening a day is refused if a run that begins on it would be over that day's limit.
-- If the open positions are too few whatever the features, the refusal says that and names none. Otherwise it names each feature that would make the order late by itself, or else those that do together. The limit that it shows is the one in force on the shipping date.
+- If the open positions are too few whatever the features, the refusal says that and names none. Otherwise it names each feature that would make the order late by itself, or else those that do together. It shows each limit that the order runs into, which may be an earlier day's, as in "2 in any 5, then 1 in any 4".
 - A retired model can't be ordered, and its orders are still built. A feature can be removed only while no model has it.
 - Canceling an order opens its positions for later orders. Other orders don't move up.
 - A quote holds no positions. If someone else orders first, the promise can be later than the quote, but never later than the shipping date.

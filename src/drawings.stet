@@ -1,7 +1,7 @@
 // A day's sequence as the page draws it: a row of positions, and under it a lane for each feature.
 import time { Date }
 import server/backend { User }
-import ../share/limits { Limit }
+import ../share/limits { Limit, max_span }
 import ./access
 import ./account
 import ./features { Tag }
@@ -50,20 +50,32 @@ pub fn draw(db: State, user: User, today: Date, line: Stretch, dates: [Date]) ->
     }
   })
 
-  dates.map(date => cut_out(db, date, columns, line.start_of(date), line.end_of(date)))
+  dates.map(date => {
+    (start, end) = (line.start_of(date), line.end_of(date))
+    (low, high) = reach_of_runs(lanes, start, end)
+    Drawing {
+      date,
+      closed_for: db.closures.get(date),
+      lanes: lanes_on(db, date),
+      lead_in: columns[low..start],
+      columns: columns[start..end],
+      lead_out: columns[end..high],
+    }
+  })
 }
 
-fn cut_out(db: State, date: Date, columns: [Column], start: Size, end: Size) -> Drawing {
-  lanes = lanes_on(db, date)
-  reach = if start == end { 0 } else { (lanes.map(lane => Int(lane.limit.span)).max() else 1) - 1 }
-  Drawing {
-    date,
-    closed_for: db.closures.get(date),
-    lanes,
-    lead_in: columns[max(0, start - reach)..start],
-    columns: columns[start..end],
-    lead_out: columns[end..min(end + reach, columns.size)],
+// Widens `start..end` to the whole of each run that has one of those positions. A run's length
+// comes from the day on which it begins, which may be an earlier one.
+fn reach_of_runs(lanes: [Lane], start: Size, end: Size) -> (Size, Size) {
+  var low = start, high = end
+  if start == end { return (low, high) }
+  for lane in lanes {
+    for at in max(0, start - max_span)..end {
+      if lane.run_end(at) > start { (low, high) = (min(low, at), max(high, lane.run_end(at))) }
+    }
   }
+
+  (low, high)
 }
 
 fn lanes_on(db: State, date: Date) -> List<DrawnLane> {

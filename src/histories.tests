@@ -99,7 +99,7 @@ fn Game.order(edit self, model: Int, quantity: Int, last_day: Int) {
 
   :missed(miss) = quote.outcome else panic("an order that doesn't fit was quoted a date")
   blames = @plain.blames(@plain.models[model], quantity, last_day)
-  expect blames.map(blame => @in_words(blame, last_day)).has(miss.reason)
+  expect blames.map(blame => @in_words(blame, quantity, last_day)).has(miss.reason)
   expect @is_explained_by(miss.reason, @plain.models[model], quantity, last_day)
   expect miss.in_time == in_time and miss.earliest == earliest
 
@@ -125,20 +125,29 @@ fn Game.is_explained_by(self, reason: Str, features: [Int], quantity: Int, last_
   lifted.find_places(features, quantity, last_day).size < quantity
 }
 
-fn Game.in_words(self, blame: Blame, last_day: Int) -> Text {
+fn Game.in_words(self, blame: Blame, quantity: Int, last_day: Int) -> Text {
   by = "by {dates.short(date_of(last_day))}"
   match blame {
     :full(0) => "The line has no open positions {by}."
     :full(1) => "The line has only 1 open position {by}."
     :full(count) => "The line has only {count} open positions {by}."
-    :alone([feature]) => "{@names([feature], last_day)} is in the way."
-    :alone(several) => "{@names(several, last_day)} are each in the way."
-    :together(several) => "{@names(several, last_day)} are in the way together."
+    :alone([feature]) => "{@names([feature], quantity, last_day)} is in the way."
+    :alone(several) => {
+      names = several.map(feature => @names([feature], quantity, last_day))
+      "{names.join(" and ")} are each in the way."
+    }
+    :together(several) => "{@names(several, quantity, last_day)} are in the way together."
   }
 }
 
-fn Game.names(self, numbers: [Int], day: Int) -> Text {
-  numbers.map(feature => "F{feature} ({@plain.limits[feature][day].label()})").join(" and ")
+fn Game.names(self, numbers: [Int], quantity: Int, last_day: Int) -> Text {
+  places = @plain.find_places(numbers, quantity, last_day)
+  names = numbers.map(feature => {
+    labels = @plain.limits_reached(feature, places, last_day).map(limit => limit.label())
+    "F{feature} ({labels.join(", then ")})"
+  })
+
+  names.join(" and ")
 }
 
 fn Game.cancel(edit self, number: Int) {

@@ -108,6 +108,25 @@ pub fn Plain.blames(self, features: [Int], quantity: Int, last_day: Int) -> List
   smallest.map(set => Blame.together(set))
 }
 
+// The limits that would be broken by one more unit with this feature, besides those in `places`, in
+// any open position by `last_day`.
+pub fn Plain.limits_reached(self, feature: Int, places: [Place], last_day: Int) -> List<Spacing> {
+  row = @row(last_day + 30)
+  var broken = List<Spacing>()
+  for start, (day, _) in row {
+    limit = @limits[feature][day]
+    run = row[start..min(start + limit.span, row.size)]
+    load = run.count(place => @is_fitted(place, feature) or places.has(place))
+    could_take_one = run.any(place => {
+      @today < place.0 <= last_day and not @booked.has(place) and not places.has(place)
+    })
+
+    if could_take_one and load + 1 > limit.most and not broken.has(limit) { broken.push(limit) }
+  }
+
+  broken
+}
+
 fn subsets(items: [Int]) -> List<List<Int>> {
   var found: List<List<Int>> = [[]]
   for item in items { found = found + found.map(subset => subset + [item]) }

@@ -7,7 +7,6 @@ import ../share/dates
 import ./days
 import ./line
 import ./obstacles
-import ./obstacles { Obstacle }
 import ./order { Slot }
 import ./sequence
 import ./sequence { Lane }
@@ -86,8 +85,7 @@ pub fn answer(db: State, today: Date, request: Request) -> Answer {
   if in_time == request.quantity { return Answer { slots, miss: none } }
 
   is_open = ahead.openings(after: today, through: deadline)
-  obstacle = obstacles.find(is_open, lanes, request.quantity)
-  reason = describe(db, model, obstacle, deadline, is_open.count(it => it))
+  reason = explain(db, model, request.quantity, deadline, is_open, lanes)
   earliest = slots.get(request.quantity - 1)?.date
   Answer { slots, miss: Miss { reason, in_time, earliest } }
 }
@@ -127,21 +125,46 @@ fn model_on_sale(db: State, id: Str) -> Model {
   model
 }
 
-fn describe(db: State, model: Model, obstacle: Obstacle, deadline: Date, open_count: Int) -> Text {
-  match obstacle {
+// `is_open` has the positions that would be in time, which are those up to `deadline`.
+fn explain(
+  db: State,
+  model: Model,
+  quantity: Size,
+  deadline: Date,
+  is_open: [Bool],
+  lanes: [Lane],
+) -> Text {
+  require every lane in lanes { lane.cells.size == is_open.size }
+
+  open_count = is_open.count(it => it)
+  match obstacles.find(is_open, lanes, quantity) {
     :full if open_count == 0 => "The line has no open positions by {dates.short(deadline)}."
     :full => "The line has only {open_count.with_noun("open position", "open positions")} by {dates.short(deadline)}."
-    :alone(lanes) if lanes.size == 1 => "{name_features(db, model, lanes, deadline)} is in the way."
-    :alone(lanes) => "{name_features(db, model, lanes, deadline)} are each in the way."
-    :together(lanes) => "{name_features(db, model, lanes, deadline)} are in the way together."
+    :alone(named) => {
+      names = named.map(index => name_features(db, model, quantity, is_open, lanes, [index]))
+      "{names.join(" and ")} {if named.size == 1 { "is" } else { "are each" }} in the way."
+    }
+    :together(named) =>
+      "{name_features(db, model, quantity, is_open, lanes, named)} are in the way together."
   }
 }
 
-// As in "Ice maker (2 in any 5) and Touchscreen (1 in any 4)".
-fn name_features(db: State, model: Model, lanes: [Size], date: Date) -> Text {
-  names = lanes.map(index => {
+// As in "Ice maker (2 in any 5) and Touchscreen (1 in any 4, then 1 in any 6)". A limit can change
+// from day to day, so this shows those that the order reaches when it has just the `named`
+// features.
+fn name_features(
+  db: State,
+  model: Model,
+  quantity: Size,
+  is_open: [Bool],
+  lanes: [Lane],
+  named: [Size],
+) -> Text {
+  placed = sequence.place(is_open, named.map(index => copy lanes[index]), quantity)
+  names = named.map(index => {
     feature = db.features.get(model.feature_ids[index]) else panic("a model's features exist")
-    "{feature.name} ({feature.limits.on(date).label()})"
+    limits = lanes[index].limits_reached(is_open, placed).map(limit => limit.label())
+    "{feature.name} ({limits.join(", then ")})"
   })
 
   names.join(" and ")

@@ -74,6 +74,22 @@ pub fn Lane.has_room(self, placed: [Size], at: Size) -> Bool {
   true
 }
 
+// The limits of the runs that have an open position left, but no room for another fitted unit once
+// those in `placed` are in. Each is given once, in the order of the row.
+pub fn Lane.limits_reached(self, is_open: [Bool], placed: [Size]) -> List<Limit> {
+  require is_open.size == @cells.size
+
+  var reached = List<Limit>()
+  for start, cell in @cells {
+    if reached.has(cell.limit) { continue }
+    end = @run_end(start)
+    added = placed.count(position => start <= position < end)
+    if @spare(start) <= added < is_open[start..end].count(it => it) { reached.push(cell.limit) }
+  }
+
+  reached
+}
+
 // Whether adding fitted units at `positions` keeps every run that gets one within its limit.
 pub spec fn Lane.allows(self, positions: [Size]) -> Bool {
   every start in 0..@cells.size {
