@@ -1,10 +1,12 @@
 import test_tabs { BrowserTab, css }
 import server/scenarios { becomes_true, wait }
 import ./account { joined }
-import ./main { play }
+import ./calendar { build_daily }
+import ./features { change_limit }
+import ./main { march, play }
 import ./models { edit_model }
 import ./order_book
-import ./orders { ordering, small_line }
+import ./orders { Line, ordering, small_line }
 import ./schedule { read_drawing }
 
 with scenarios
@@ -58,6 +60,27 @@ test "an order that won't fit names the feature, and offers a later date or fewe
     expect quote_in(tab) == ["Can be promised for", date, "That's the shipping date."]
     tab.click("Place the order")
     expect tab.is_visible("Order 1001 is promised for {date}.")
+  })
+}
+
+// Only 13 units of ICE fit in the 180 days, which end on Saturday, August 28.
+fn slow_line() -> Line {
+  line = small_line()
+  build_daily(line.planner, 1, march(2))
+  change_limit(line.planner, line.ice_maker, 1, 10, march(2))
+  line
+}
+
+test "an order for next year is told that the line isn't planned that far" with test_tabs {
+  play(() => {
+    tab = slow_line().planner.open_tab("/new-order")
+    fill_in(tab, 20, 9)
+    tab.type("Ship by", "2028-03-09")
+    expect quote_in(tab) == [
+      "Can't be built by Sat, Aug 28",
+      "Ice maker (1 in any 10) is in the way.",
+      "The line isn't planned beyond that day yet.",
+    ]
   })
 }
 
