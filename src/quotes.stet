@@ -18,9 +18,9 @@ pub type Quantity = Int where 1 <= it <= 20, "Order from 1 to 20 units."
 
 pub data Request { model_id: Text, quantity: Quantity, ship_by: Date }
 
-// `in_time` is how many of the units could be built by the shipping date. `earliest` is the first
-// shipping date that would work for them all, if there's one within the horizon.
-pub data Miss { reason: Text, in_time: Int, earliest: Date? }
+// The order can't be built by `deadline`, though `in_time` of its units could. `earliest` is the
+// first shipping date that would work for them all, if there's one within the horizon.
+pub data Miss { deadline: Date, reason: Text, in_time: Int, earliest: Date? }
 
 // `slots` are the earliest that the units could have. `miss` is none if there's one for each unit,
 // and they're all in time.
@@ -60,6 +60,13 @@ pub fn answer(db: State, today: Date, request: Request) -> Answer {
         == if result.slots.size == request.quantity { result.slots.last()?.date } else { none }
   }
 
+  // A refusal speaks for the shipping date if it can, and never for a day that isn't planned yet.
+  claim if succeeds and result.miss is some(miss) {
+    miss.deadline <= days.horizon(today)
+      and (miss.deadline == request.ship_by
+        or miss.deadline == days.horizon(today) < request.ship_by)
+  }
+
   // Nobody is turned away, or offered a later date, when the line could have built their order.
   claim if succeeds and result.miss is some(miss) {
     every other: List<Slot> {
@@ -87,7 +94,7 @@ pub fn answer(db: State, today: Date, request: Request) -> Answer {
   is_open = ahead.openings(after: today, through: deadline)
   reason = explain(db, model, request.quantity, deadline, is_open, lanes)
   earliest = slots.get(request.quantity - 1)?.date
-  Answer { slots, miss: Miss { reason, in_time, earliest } }
+  Answer { slots, miss: Miss { deadline: request.ship_by, reason, in_time, earliest } }
 }
 
 fn earliest_slots(

@@ -26,8 +26,12 @@ test "a run reaches forward into the next day, past the shipping date" {
   db.orders.insert(4, order_at("ann", "plain", 2, List.filled_by(20, index => index + 1)))
   db.orders.insert(5, order_at("ann", "icy", 3, [1, 2]))
   expect ask(db, 1, "icy", 1, 2) == fits_at([(2, 21)])
-  expect ask(db, 1, "icy", 2, 2).miss
-    == Miss { reason: "Ice maker (2 in any 5) is in the way.", in_time: 1, earliest: march(3) }
+  expect ask(db, 1, "icy", 2, 2).miss == Miss {
+    deadline: march(2),
+    reason: "Ice maker (2 in any 5) is in the way.",
+    in_time: 1,
+    earliest: march(3),
+  }
 }
 
 test "a run can cover several short days, and skips one that's closed" {
@@ -46,8 +50,12 @@ test "the longest run reaches back through weeks of short days" {
 
   // Twenty build days from March 8 end on Friday, April 2.
   earliest = Date { year: 2027, month: 4, day: 5 }
-  expect ask(db, 30, "icy", 1, 31).miss
-    == Miss { reason: "Ice maker (1 in any 20) is in the way.", in_time: 0, earliest }
+  expect ask(db, 30, "icy", 1, 31).miss == Miss {
+    deadline: march(31),
+    reason: "Ice maker (1 in any 20) is in the way.",
+    in_time: 0,
+    earliest,
+  }
 }
 
 test "a run is held to the limit of the day on which it begins" {
@@ -62,6 +70,7 @@ test "a run is held to the limit of the day on which it begins" {
 
 test "a line that's full says so, and blames no feature" {
   expect ask(sample_state(), 5, "icy", 1, 7).miss == Miss {
+    deadline: march(7),
     reason: "The line has no open positions by Sun, Mar 7.",
     in_time: 0,
     earliest: march(8),
@@ -70,6 +79,7 @@ test "a line that's full says so, and blames no feature" {
   var db = sample_state()
   db.orders.insert(4, order_at("ann", "plain", 2, List.filled_by(23, index => index + 1)))
   expect ask(db, 1, "plain", 2, 2).miss == Miss {
+    deadline: march(2),
     reason: "The line has only 1 open position by Tue, Mar 2.",
     in_time: 1,
     earliest: march(3),

@@ -52,7 +52,7 @@ view Promised(date: Date, request: Request) {
 
 view Missed(miss: Miss, request: Request, on.pick_date: Date, on.pick_quantity: Quantity) {
   <div class="answer misses">
-    <p>"Can't be built by {dates.short(request.ship_by)}"</p>
+    <p>"Can't be built by {dates.short(miss.deadline)}"</p>
     <p class="reason">{miss.reason}</p>
     <div class="row">
       if miss.earliest is some(date) {
