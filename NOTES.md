@@ -31,7 +31,7 @@ The line:
 ## Other rules that a user would notice
 - A new line builds 24 units a day, Monday to Friday, on UTC, until the planner says otherwise. It can build up to 500 a day.
 - "Today" is the date at the plant. Today's sequence is on the floor already, so it takes no new orders.
-- The line is planned 180 days ahead. A shipping date may be later than that, but the units have to fit within it.
+- The line is planned 180 days ahead. A shipping date may be later than that, but the units have to fit within it. If they don't, the seller is told how far the line is planned.
 - A limit is from 1 in 2 up to 20 in 20.
 - A new limit, or a new number of units or set of build days, starts on a date that the planner picks, from tomorrow on. It replaces any that was to start on or after that date.
 - A run is held to the limit that's in force on the day where it begins.

@@ -94,7 +94,7 @@ pub fn answer(db: State, today: Date, request: Request) -> Answer {
   is_open = ahead.openings(after: today, through: deadline)
   reason = explain(db, model, request.quantity, deadline, is_open, lanes)
   earliest = slots.get(request.quantity - 1)?.date
-  Answer { slots, miss: Miss { deadline: request.ship_by, reason, in_time, earliest } }
+  Answer { slots, miss: Miss { deadline, reason, in_time, earliest } }
 }
 
 fn earliest_slots(
