@@ -1,4 +1,5 @@
 import test_tabs { css }
+import server/scenarios
 import server/scenarios { TestClient }
 import ./account { joined, signed_in }
 import ./features { add_feature }
@@ -70,5 +71,24 @@ test "a planner adds a model, and then changes its features and retires it" with
     tab.click("Retired, so it can't be ordered")
     tab.click("Save")
     expect tab.texts(css("tbody tr"))[1] == "FD28 French door Ice maker Screen Retired Edit"
+  })
+}
+
+test "a model can still be saved after a feature that was ticked has been removed" with test_tabs {
+  play(() => {
+    planner = signed_in("admin")
+    (screen, _) = (add_feature(planner, "Screen", 1, 4), add_model(planner, "TF18", []))
+    tab = planner.open_tab("/line/models")
+    tab.click("Edit TF18")
+    tab.type("Name", "Top freezer")
+    tab.click("Screen")
+    planner.send(Server.features.remove(screen))
+    scenarios.wait(15s)
+
+    tab.click("Save")
+    expect tab.is_visible("One of those features has been removed.")
+    tab.click("A feature that has been removed")
+    tab.click("Save")
+    expect tab.texts(css("tbody tr")) == ["TF18 Top freezer No limited features On sale Edit"]
   })
 }
