@@ -92,3 +92,27 @@ test "a model can still be saved after a feature that was ticked has been remove
     expect tab.texts(css("tbody tr")) == ["TF18 Top freezer No limited features On sale Edit"]
   })
 }
+
+test "a model's form sends no feature that it doesn't show, whichever are removed" with test_tabs {
+  play(() => {
+    planner = signed_in("admin")
+    ids = ["Ice maker", "Screen"].map(name => add_feature(planner, name, 1, 4))
+    _ = add_model(planner, "TF18", [])
+    (opener, saver) = each(("Add a model", "Add"), ("Edit TF18", "Save"))
+    tab = planner.open_tab("/line/models")
+    tab.click(opener)
+    tab.type("Code", "FD28")
+    tab.type(css("dialog input[placeholder^=French]"), "French door")
+    tab.click("Ice maker")
+    tab.click("Screen")
+    for id in ids[each(0, 1)..] { planner.send(Server.features.remove(id)) }
+    scenarios.wait(15s)
+
+    for box in reverse 1..=tab.count(css("fieldset input")) {
+      tab.click(css("fieldset label:nth-of-type({box}) input"))
+    }
+
+    tab.click(saver)
+    expect tab.texts(css("tbody tr"))[0] == "FD28 French door No limited features On sale Edit"
+  })
+}
