@@ -104,6 +104,11 @@ view EditModelDialog(model: ListedModel, choices: List<ListedFeature>, on.close)
 }
 
 view ModelFields(edit model: Draft<Details>, choices: List<ListedFeature>) {
+  // Another planner can remove a feature that's ticked here, and it stays in the draft until its
+  // box is cleared.
+  live ticked = @model.feature_ids.value() else []
+  live removed = @ticked.filter(id => not choices.any(feature => feature.id == id))
+
   <div class="field-pair short-first">
     <Field label="Code" value={edit @model.code} placeholder="FD28" required autofocus/>
     <Field label="Name" value={edit @model.name} placeholder="French door, 28 cu ft" required/>
@@ -115,6 +120,12 @@ view ModelFields(edit model: Draft<Details>, choices: List<ListedFeature>) {
       <label>
         <input type="checkbox" value={feature.id} checked={edit @model.feature_ids}/>
         <FeatureTag tag={Tag { id: feature.id, name: feature.name, color: feature.color }}/>
+      </label>
+    }
+    for id in @removed {
+      <label>
+        <input type="checkbox" value={id} checked={edit @model.feature_ids}/>
+        "A feature that has been removed"
       </label>
     }
   </fieldset>
