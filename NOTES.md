@@ -3,6 +3,11 @@
 ## Open questions about the brief
 Each has been decided for now, as it says.
 
+- **Which limit holds a run that crosses into a day with a tighter one?** The earlier day's. So if 4 in any 5 becomes 1 in any 5 on Wednesday, Tuesday can end with four ice makers, and Wednesday's second unit can have another. The alternative is to hold such a run to both limits, which is safer for the station, but refuses more orders, and some that are already promised might not fit it.
+- **May a model lose or gain a feature after it's been ordered?** Yes, until its first unit's day, and its sellers aren't told. So a customer who ordered an ice maker can get a unit without one. The alternative is to fix a model's features at its first order.
+- **May a change of time zone begin a day early?** Yes. Choosing a zone where it's already tomorrow makes tomorrow's sequence final at once, with no warning, so its orders can't be canceled. It can't be undone until that date begins in the old zone, and between zones that are 24 hours or more apart, only by way of a third. The alternative is to refuse any change of date once there are orders.
+- **How much of the line may one seller book?** All of it, since only the size of each order is limited. A planner can cancel their orders one by one, and disable them. The alternative is a cap for each seller.
+- **Should a past run that an earlier release left over its limit be repaired?** No. It's still drawn that way, and it doesn't get in the way of new orders.
 - **May a model's features change once it's being built?** No, since that would rewrite the days that have begun. The planner retires it and adds a new model, which can have its code if the old one is given another. So a feature that a built model has can never be removed. The alternative is for a model's features to change from a date, as a limit does.
 - **Is an open position still a position?** Yes. The line keeps moving, so an empty carrier counts in a run, as a unit with no features.
 - **Does a run cross a weekend or a holiday?** Yes. The last position of one build day is next to the first of the next, however long the line stood still.
@@ -43,3 +48,4 @@ The line:
 - Canceling an order opens its positions for later orders. Other orders don't move up.
 - A quote holds no positions. If someone else orders first, the promise can be later than the quote, but never later than the shipping date.
 - Once there are orders, the plant can't move to a time zone where it's still an earlier date.
+- A quote that's on the screen follows the plan and the date, and is taken back if its order could no longer be placed.

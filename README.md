@@ -15,22 +15,23 @@ Admins give roles, and can demote or disable each other. `stet run --watch` and 
 ## What's proved, checked and tested
 
 Proved for every mutation, including any that's added later (src/rules.stet):
-- Every run of consecutive positions keeps each feature's limit, across days, weekends and closures, and on past days too. Every unit has a position that the line builds, and no other order has it. src/line.stet says that in terms of the saved tables.
+- Every run of consecutive positions keeps each feature's limit, across days, weekends and closures, and on past days too. If a limit changes during a run, that's the limit of the day on which the run begins. Every unit has a position that the line builds, and no other order has it. src/line.stet says that in terms of the saved tables.
 - No mutation gets as far as the last check of those rules, which would answer 500. It either keeps them, or has refused the change itself.
 - An order's positions and promised date never change, and it's never removed. So no later order can move it.
-- A day that has begun keeps its positions and its limits, and its units keep their features. No order is placed or canceled for it.
+- A day that has begun keeps its positions and its limits, and its units keep their features. No order is placed or canceled for it. Until the first order, a change of time zone can take the plant back to the day before.
 - Nobody orders in someone else's name, and sales staff cancel only their own orders.
 - Only planners and admins change the features, the models and the calendar.
 
 The first two are proved of a new line, and of each change to a line that kept them. Data from an earlier release can have a past run that's over its limit, since that release let a built model gain a feature. The proof says nothing about such a line, but the check below still guards it from today on.
 
-Proved of an order (src/orders.stet, src/quotes.stet and src/order_book.stet):
+Proved of an order (src/orders.stet, src/quotes.stet, src/order_form.stet and src/order_book.stet):
 - It's accepted if its model is on sale and there's any way to build it by its shipping date, within the 180 days, without moving a unit.
 - It's saved with the model and quantity that were asked for, and no other placement would be sooner. Its promised date is the day of its last unit, and no later than its shipping date.
-- If it doesn't fit, the date that's worked out for it is the earliest that would.
+- If it doesn't fit, the date that's worked out for it is the earliest that would, and it isn't called impossible for any day beyond the 180.
+- A quote promises a date only if the order could be placed for that date at that moment.
 - Its seller, planners and admins can open it, and can cancel it once, until the day of its first unit. Nobody else can do either.
 
-Proved for any row of positions (src/obstacles.stet): the line is called full just when the order wouldn't fit even with no features. Otherwise the features that are blamed are all those that would each make it late, or if none would, some that do together, with none to spare. Choosing the positions that are in time for that, and putting the answer into words, are only tested.
+Proved for any row of positions (src/obstacles.stet): the line is called full just when the order wouldn't fit even with no features. Otherwise the features that are blamed are all those that would each make it late, or if none would, some that do together, with none to spare. Choosing the positions that are in time for that, choosing which of a feature's limits to show, and putting the answer into words are only tested.
 
 Proved of customers (src/privacy.stet and src/main.stet): only opening an order and listing orders can look inside a saved customer, and neither reply, nor its refusal, depends on the customer of another seller, unless the caller is a planner or an admin. That no other reply gives away a customer or an email address is only tested.
 
@@ -43,7 +44,7 @@ Checked on every change, which isn't saved if it fails:
 - The rules in the first list, on any data. For limits and positions that covers the units from today on, and the check is proved to miss no conflict among them (src/conflicts.stet).
 - An order's model exists, and so do that model's features. A release also checks that on the data that it starts with.
 
-Only tested: that a planner's change is accepted whenever it's fair, and saved as it was asked for; the words of each refusal; the drawings; accounts and roles; and everything that the page shows. src/histories.tests plays generated orders and planners' changes through the real server, and compares the answers, the features that are named, the dates that are offered and the drawn schedule with a plain planner's. Other tests have orders that race, lost replies, crashes and midnight. test/busy_line.py runs a line of 500 units a day through the built server. Each order rereads the plan and glances at every earlier order, which took about 20 ms on average while booking 50,000 units.
+Only tested: that a planner's change is accepted whenever it's fair, and saved as it was asked for; that an order's customer is saved as it was typed; the words of each refusal; the drawings; accounts and roles; and everything that the page shows. src/histories.tests plays generated orders and planners' changes through the real server, and compares the answers, the features and limits that are named, the dates that are offered and the drawn schedule with a plain planner's. Other tests have orders that race, lost replies, crashes and midnight. test/busy_line.py runs a line of 500 units a day through the built server. Each order rereads the plan and glances at every earlier order, which took about 20 ms on average while booking 50,000 units.
 
     stet prove --thorough
     stet test --thorough --scripts
