@@ -27,7 +27,7 @@ The first two are proved of a new line, and of each change to a line that kept t
 Proved of an order (src/orders.stet, src/quotes.stet, src/order_form.stet and src/order_book.stet):
 - It's accepted if its model is on sale and there's any way to build it by its shipping date, within the 180 days, without moving a unit.
 - It's saved with the model and quantity that were asked for, and no other placement would be sooner. Its promised date is the day of its last unit, and no later than its shipping date.
-- If it doesn't fit, the date that's worked out for it is the earliest that would, and it isn't called impossible for any day beyond the 180.
+- If it doesn't fit, the date that's worked out for it is the earliest that would. The date that it's said to miss is never beyond the 180 days.
 - A quote promises a date only if the order could be placed for that date at that moment.
 - Its seller, planners and admins can open it, and can cancel it once, until the day of its first unit. Nobody else can do either.
 
