@@ -3,16 +3,19 @@
 ## Open questions about the brief
 Each has been decided for now, as it says.
 
-- **Which limit holds a run that crosses into a day with a tighter one?** The earlier day's. So if 4 in any 5 becomes 1 in any 5 on Wednesday, Tuesday can end with four ice makers, and Wednesday's second unit can have another. The alternative is to hold such a run to both limits, which is safer for the station, but refuses more orders, and some that are already promised might not fit it.
-- **May a model lose or gain a feature after it's been ordered?** Yes, until its first unit's day, and its sellers aren't told. So a customer who ordered an ice maker can get a unit without one. The alternative is to fix a model's features at its first order.
-- **May a change of time zone begin a day early?** Yes. Choosing a zone where it's already tomorrow makes tomorrow's sequence final at once, with no warning, so its orders can't be canceled. It can't be undone until that date begins in the old zone, and between zones that are 24 hours or more apart, only by way of a third. The alternative is to refuse any change of date once there are orders.
-- **How much of the line may one seller book?** All of it, since only the size of each order is limited. A planner can cancel their orders one by one, and disable them. The alternative is a cap for each seller.
+- **Which days does a quote that needs room draw?** The new order's, and every day on which a moved order would lose or gain a position. The alternative is to draw only the new order's.
+- **Is an order that can wait only until tomorrow marked as able to move?** No, since no new order can have an earlier shipping date, and so nothing can move it.
+
+The owner has settled these:
+- **Which limit holds a run that crosses into a day with a tighter one?** The earlier day's. So if 4 in any 5 becomes 1 in any 5 on Wednesday, Tuesday can end with four ice makers, and Wednesday's second unit can have another.
+- **May a model lose or gain a feature after it's been ordered?** Yes, until its first unit's day, and its sellers aren't told. So a customer who ordered an ice maker can get a unit without one.
+- **May a change of time zone begin a day early?** Yes. Choosing a zone where it's already tomorrow makes tomorrow's sequence final at once, with no warning, so its orders can't be canceled. It can't be undone until that date begins in the old zone, and between zones that are 24 hours or more apart, only by way of a third.
+- **How much of the line may one seller book?** All of it, since only the size of each order is limited. A planner can cancel their orders one by one, and disable them.
 - **Should a past run that an earlier release left over its limit be repaired?** No. It's still drawn that way, and it doesn't get in the way of new orders.
-- **May a model's features change once it's being built?** No, since that would rewrite the days that have begun. The planner retires it and adds a new model, which can have its code if the old one is given another. So a feature that a built model has can never be removed. The alternative is for a model's features to change from a date, as a limit does.
+- **May a model's features change once it's being built?** No, since that would rewrite the days that have begun. The planner retires it and adds a new model, which can have its code if the old one is given another. So a feature that a built model has can never be removed.
 - **Is an open position still a position?** Yes. The line keeps moving, so an empty carrier counts in a run, as a unit with no features.
 - **Does a run cross a weekend or a holiday?** Yes. The last position of one build day is next to the first of the next, however long the line stood still.
-- **May a new order move units that are already placed?** No, not even within their promise. So an order can be refused that a complete reshuffle could have fitted.
-- **What's the promised date?** The day on which the order's last unit is built. A unit can ship on the day that it's built.
+- **What's a firm order's promised date?** The day on which the order's last unit is built. A unit can ship on the day that it's built.
 - **How small is a small quantity?** From 1 to 20 units of one model.
 - **May the planner cancel someone's order?** Yes, since someone has to when its seller has left. The order then says who canceled it.
 
@@ -25,11 +28,13 @@ Who may see and do what:
 - Only admins give roles.
 
 The line:
-- No run of consecutive positions has more fitted units than a feature's limit allows, even if it crosses from one day to the next.
+- No run of consecutive positions has more fitted units than a feature's limit allows, even if it crosses from one day to the next, and even after a move.
 - A position holds at most one unit, and every unit is in a position that the line builds.
 - An order's units go in the earliest open positions that work, from tomorrow on. It's placed whole or not at all.
 - An order is promised no later than its shipping date. If that can't be done, its seller is told which feature is in the way, or that the line is full.
-- A promise is never changed. No later order, and nothing that the planner changes, moves a unit or makes it late, even when two arrive together.
+- A promised date never changes, and every unit is built by it, even when orders arrive together.
+- An order moves only if it's movable, and only for an accepted order that would otherwise have been refused. It keeps its model and quantity. A firm order never moves, and nothing that the planner changes moves a unit.
+- An order is movable if it can wait, isn't canceled, its first unit's day hasn't begun, and its promised date is later than the new order's shipping date. It doesn't matter whose it is.
 - A day that has begun keeps its positions and its limits, and its units keep their features.
 - An order can't be canceled once the day of its first unit has begun, and a canceled order stays canceled.
 
@@ -43,9 +48,25 @@ The line:
 - A change to a limit, a model or the calendar is refused if the units that are already promised wouldn't fit it.
 - A model's features apply to all of its units, including those that have been ordered. They can change only until the day of its first unit begins.
 - The line can be closed for up to two months at a time. Closing an empty day is refused if the days on each side would then break a limit. Reopening a day is refused if a run that begins on it would be over that day's limit.
-- If the open positions are too few whatever the features, the refusal says that and names none. Otherwise it names each feature that would make the order late by itself, or else those that do together. It shows each limit that the order runs into, which may be an earlier day's, as in "2 in any 5, then 1 in any 4".
+- If the open positions are too few whatever the features, the refusal says that and names none. Otherwise it names each feature that would make the order late by itself, or else those that do together, as in "A, B and C". It shows each limit that the order runs into, which may be an earlier day's, as in "2 in any 5, then 1 in any 4".
 - A retired model can't be ordered, and its orders are still built. A feature can be removed only while no model has it.
-- Canceling an order opens its positions for later orders. Other orders don't move up.
-- A quote holds no positions. If someone else orders first, the promise can be later than the quote, but never later than the shipping date.
+- Canceling an order opens its positions for later orders. Other orders don't move up, and those that made room for it don't move back.
+- A quote holds no positions, and moves no order. If someone else orders first, the promise can be later than the quote, but never later than the shipping date.
 - Once there are orders, the plant can't move to a time zone where it's still an earlier date.
 - A quote that's on the screen follows the plan and the date, and is taken back if its order could no longer be placed.
+- A long customer name wraps on a phone, even if it has no spaces.
+
+Orders that can wait:
+- An order is firm unless its seller ticks "Can wait until its shipping date", and that can't be changed later. Orders that were saved before there was a choice are firm.
+- One that can wait is placed like any other, but is promised for its shipping date. Its quote and its confirmation also give the day of its last unit.
+- Room is made only when a new order, of either kind, doesn't fit the open positions by its shipping date:
+  1. Movable orders are lifted off the line, whole and one at a time, until it fits. The latest promise goes first, and of equal promises the newest order.
+  2. It takes the earliest open positions that work.
+  3. In the reverse order, each lifted order gets its old positions back, if they're all open and every limit is kept. It hasn't moved.
+  4. The rest, in that same order, take the earliest open positions that work, from tomorrow on, by their promised date and within the 180 days. They have moved, perhaps to sooner positions.
+- If step 1 or step 4 fails, the order is refused and nothing moves. Its reason, and the date and the smaller quantity that are offered, are worked out with nothing lifted.
+- A quote that needs room names the orders that would move, and draws the days as they would be. The confirmation names those that did move.
+- The list of orders and an order's page show whether it can wait, and the day of its last unit. The page lists each move: its date at the plant, the order that it was for, and the day of the last unit before and after.
+- The drawings mark the units that can still move with a shape, which their legend explains.
+- An order's status, and the deadlines for canceling it and for changing its model's features, go by where its units are now.
+- A quote or an order is answered within a second, even if it's refused, on a line of 500 a day that's booked solid for 180 days.
