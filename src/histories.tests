@@ -134,7 +134,7 @@ fn Game.in_words(self, blame: Blame, quantity: Int, last_day: Int) -> Text {
     :alone([feature]) => "{@names([feature], quantity, last_day)} is in the way."
     :alone(several) => {
       names = several.map(feature => @names([feature], quantity, last_day))
-      "{names.join(" and ")} are each in the way."
+      "{in_a_list(names)} are each in the way."
     }
     :together(several) => "{@names(several, quantity, last_day)} are in the way together."
   }
@@ -147,7 +147,12 @@ fn Game.names(self, numbers: [Int], quantity: Int, last_day: Int) -> Text {
     "F{feature} ({labels.join(", then ")})"
   })
 
-  names.join(" and ")
+  in_a_list(names)
+}
+
+// The line has only three features.
+fn in_a_list(names: [Text]) -> Text {
+  if names is [a, b, c] { "{a}, {b} and {c}" } else { names.join(" and ") }
 }
 
 fn Game.cancel(edit self, number: Int) {

@@ -4,6 +4,7 @@ part quotes_proofs
 import calls
 import time { Date }
 import ../share/dates
+import ../share/words
 import ./days
 import ./line
 import ./obstacles
@@ -149,7 +150,7 @@ fn explain(
     :full => "The line has only {open_count.with_noun("open position", "open positions")} by {dates.short(deadline)}."
     :alone(named) => {
       names = named.map(index => name_features(db, model, quantity, is_open, lanes, [index]))
-      "{names.join(" and ")} {if named.size == 1 { "is" } else { "are each" }} in the way."
+      "{words.listed(names)} {if named.size == 1 { "is" } else { "are each" }} in the way."
     }
     :together(named) =>
       "{name_features(db, model, quantity, is_open, lanes, named)} are in the way together."
@@ -174,5 +175,5 @@ fn name_features(
     "{feature.name} ({limits.join(", then ")})"
   })
 
-  names.join(" and ")
+  words.listed(names)
 }

@@ -101,6 +101,10 @@ test "each feature that's in the way is named" {
     and one.reason == "screen (1 in any 4) is in the way."
   expect ask(db, 1, "icy", 11, 2).miss is some(two)
     and two.reason == "Ice maker (2 in any 5) and screen (1 in any 4) are each in the way."
+
+  _ = db.features.update("loose", feature => { feature.limits.first = Limit { most: 1, span: 3 } })
+  expect ask(db, 1, "icy", 11, 2).miss?.reason
+    == "Ice maker (2 in any 5), loose (1 in any 3) and screen (1 in any 4) are each in the way."
 }
 
 fn limit_from(edit db: State, day: Int, most: Int, span: Int) {
