@@ -42,6 +42,9 @@ fieldset[name=code] { display: contents }
 .list:empty { display: none }
 .field-pair.short-first { grid-template-columns: 7rem 1fr }
 
+/* These show a customer's name, which may be long and have no spaces. */
+hgroup p, dialog h2, td.wrap { overflow-wrap: anywhere }
+
 .day { --gap: 0.5rem; padding: 0.875rem 1rem }
 .day h2 { margin: 0; font-size: 1rem }
 .day .row { --gap: 0.625rem }
