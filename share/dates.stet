@@ -26,6 +26,11 @@ pub fn short(date: Date) -> Text { "{weekday(date).short()}, {month_and_day(date
 // As in "Tue, Mar 2, 2027".
 pub fn full(date: Date) -> Text { "{short(date)}, {date.year}" }
 
+// Gives the year only if it isn't that of `other`, which is shown next to it.
+pub fn beside(date: Date, other: Date) -> Text {
+  if date.year == other.year { short(date) } else { full(date) }
+}
+
 // This stops at the ends of the calendar, since an address can name any date.
 pub fn add_days(date: Date, days: Int) -> Date { date.plus_days(days) else date }
 

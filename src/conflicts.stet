@@ -136,8 +136,8 @@ pub fn last_booked_day(db: State) -> Date? {
       }
     }
 
-    (is_canceled, promised) = row.read(order => (order.cancellation is not none, order.promised))
-    if not is_canceled { latest = max(latest else promised, promised) }
+    (is_canceled, day) = row.read(order => (order.cancellation is not none, order.last_day()))
+    if not is_canceled { latest = max(latest else day, day) }
   }
 
   latest

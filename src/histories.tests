@@ -92,7 +92,7 @@ fn Game.order(edit self, model: Int, quantity: Int, last_day: Int) {
     promise = @planner.send(Server.orders.place(request, "Acme"))
     @last_number += 1
     expect promise.number == @last_number and promise.date == earliest
-    expect quote.outcome == :promised(promise.date)
+    expect quote.outcome == :promised(promise)
     @plain.book(places, promise.number, model)
     return
   }

@@ -27,12 +27,21 @@ pub data Order {
   ship_by: Date,
   placed_at: Moment,
   cancellation: Cancellation? = none,
+  can_wait: Bool = false,  // Otherwise it's firm.
 } where not slots.is_empty() and slots.all(slot => slot.date <= promised) and promised <= ship_by
 
 pub fn Order.has_started(self, today: Date) -> Bool {
   claim result == any slot in @slots { slot.date <= today }
 
   @slots.any(slot => slot.date <= today)
+}
+
+// The day of its last unit, which may be long before its promised date if it can wait.
+pub fn Order.last_day(self) -> Date {
+  claim every slot in @slots { slot.date <= result }
+  claim any slot in @slots { slot.date == result }
+
+  @slots.max_by(slot => slot.date)?.date else panic("an order has at least one unit")
 }
 
 // Only `seller` has canceled orders. `day` has an order under each day on which it has a unit.

@@ -28,7 +28,9 @@ pub data Summary {
   model_code: Text,
   quantity: Int,
   promised: Date,
+  last_day: Date,
   ship_by: Date,
+  can_wait: Bool,
   status: Status,
 }
 
@@ -76,7 +78,9 @@ fn sort(edit orders: List<Summary>, field: Str) {
     "model_code" => text_order.sort_by(edit orders, order => order.model_code)
     "quantity" => orders.sort_by(order => order.quantity)
     "promised" => orders.sort_by(order => order.promised)
+    "last_day" => orders.sort_by(order => order.last_day)
     "ship_by" => orders.sort_by(order => order.ship_by)
+    "can_wait" => orders.sort_by(order => order.can_wait)
     "status" => orders.sort_by(order => Int(order.status))
     else => orders.sort_by(order => order.number)
   }
@@ -108,7 +112,9 @@ fn summarize(db: State, user: User, today: Date, number: Int, saved: Order) -> S
     model_code: model_of(db, saved).code,
     quantity: saved.slots.size,
     promised: saved.promised,
+    last_day: saved.last_day(),
     ship_by: saved.ship_by,
+    can_wait: saved.can_wait,
     status: status_of(saved, today),
   }
 }
@@ -119,7 +125,7 @@ fn model_of(db: State, saved: Order) -> Model {
 
 fn status_of(saved: Order, today: Date) -> Status {
   if saved.cancellation is not none { return :canceled }
-  if saved.promised < today { return :built }
+  if saved.last_day() < today { return :built }
   if saved.has_started(today) { :building } else { :scheduled }
 }
 

@@ -20,8 +20,8 @@ test "sales staff list their own orders, and a planner everyone's" with test_tab
     ann.send(Server.orders.cancel(1003))
 
     expect ann.open_tab("/orders").texts(css("tbody tr")) == [
-      "1003 Acme BASE 2 Tue, Mar 2, 2027 Fri, Mar 5, 2027 Canceled",
-      "1001 Harbor Hotels ICE 5 Wed, Mar 3, 2027 Tue, Mar 9, 2027 Scheduled",
+      "1003 Acme BASE 2 Tue, Mar 2, 2027 Tue, Mar 2, 2027 Fri, Mar 5, 2027 No Canceled",
+      "1001 Harbor Hotels ICE 5 Wed, Mar 3, 2027 Wed, Mar 3, 2027 Tue, Mar 9, 2027 No Scheduled",
     ]
     expect numbers_in(ann.open_tab("/orders?search=summit")).is_empty()
 
@@ -36,6 +36,25 @@ test "sales staff list their own orders, and a planner everyone's" with test_tab
   })
 }
 
+test "the list shows which orders can wait, and sorts by that or by their last units"
+    with test_tabs {
+  play(() => {
+    (line, ann) = (small_line(), joined("ann"))
+    _ = ann.send(ordering(line.icy, 5, 9, can_wait: true))
+    _ = ann.send(ordering(line.plain, 1, 12, can_wait: true))
+    _ = ann.send(ordering(line.icy, 4, 5))
+    tab = ann.open_tab("/orders")
+    tab.click("Last unit")
+    expect tab.texts(css("tbody tr")) == [
+      "1002 Acme BASE 1 Fri, Mar 12, 2027 Tue, Mar 2, 2027 Fri, Mar 12, 2027 Yes Scheduled",
+      "1001 Acme ICE 5 Tue, Mar 9, 2027 Wed, Mar 3, 2027 Tue, Mar 9, 2027 Yes Scheduled",
+      "1003 Acme ICE 4 Thu, Mar 4, 2027 Thu, Mar 4, 2027 Fri, Mar 5, 2027 No Scheduled",
+    ]
+    tab.click("Can wait")
+    expect numbers_in(tab) == ["1003", "1001", "1002"]
+  })
+}
+
 test "an order's page shows its promise, and picks out its units" with test_tabs {
   play(() => {
     (line, ann) = (small_line(), joined("ann"))
@@ -46,6 +65,8 @@ test "an order's page shows its promise, and picks out its units" with test_tabs
     expect tab.texts(css(".stats dd")) == [
       "Wed, Mar 3",
       "To ship by Tue, Mar 9, 2027",
+      "Wed, Mar 3",
+      "Firm, so it never moves",
       "5 × ICE",
       "Ice maker",
       "Scheduled",

@@ -10,6 +10,7 @@ import ./models { ListedModel }
 import ./order
 import ./order { Slot }
 import ./orders
+import ./orders { Promise }
 import ./quotes
 import ./quotes { Miss, Request }
 import ./state { State }
@@ -24,7 +25,7 @@ export query choices(_: User, now: Now, db: State) -> Choices {
 }
 
 // `refused` is for a request that can't be planned at all, such as one for a retired model.
-pub type Outcome = promised(Date) | missed(Miss) | refused(reason: Text)
+pub type Outcome = promised(Promise) | missed(Miss) | refused(reason: Text)
 
 // `days` has the units where they'd go, under `order_number`, even if that's too late.
 pub data Quote { request: Request, outcome: Outcome, order_number: Int, days: List<Drawing> }
@@ -35,14 +36,15 @@ export query quote(user: User, now: Now, db: State, request: Request?) -> Quote?
   claim succeeds
 
   // It promises a date only to an order that could be placed now, and whose last unit would be
-  // built on that date.
-  claim if succeeds and result?.outcome is some(:promised(date)) {
+  // built on the day that it gives.
+  claim if succeeds and result?.outcome is some(:promised(Promise { date, last_day, .. })) {
     request is some(wanted)
       and db.models.row(wanted.model_id)?.is_retired == false
-      and date <= wanted.ship_by
+      and last_day <= wanted.ship_by
+      and date == if wanted.can_wait { wanted.ship_by } else { last_day }
       and any slots: List<Slot> {
         slots.size == wanted.quantity
-          and slots.last()?.date == date
+          and slots.last()?.date == last_day
           and line.can_take(db, days.today(db, now), wanted.model_id, slots)
           and quotes.is_soonest(db, days.today(db, now), wanted, slots)
       }
@@ -56,9 +58,16 @@ export query quote(user: User, now: Now, db: State, request: Request?) -> Quote?
   }
 
   unit = Unit { order_number, model_id: asked.model_id, seller_id: user.id }
+  outcome: Outcome = if answer.miss is some(miss) {
+    :missed(miss)
+  } else {
+    placed = asked.as_order(answer.slots, user.id, now)
+    :promised(Promise { number: order_number, date: placed.promised, last_day: placed.last_day() })
+  }
+
   Quote {
     request: asked,
-    outcome: if answer.miss is some(miss) { :missed(miss) } else { :promised(answer.last_day()) },
+    outcome,
     order_number,
     days: preview(db, user, today, answer.slots, unit),
   }

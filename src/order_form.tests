@@ -44,6 +44,38 @@ test "a seller sees the date and the positions, and then places the order" with 
   })
 }
 
+test "an order that can wait is quoted its shipping date, however far off, and its last unit's day"
+    with test_tabs {
+  play(() => {
+    (_, tab) = (small_line(), joined("ann").open_tab("/new-order"))
+    (ship_by, promised) = each(
+      ("2027-03-03", "Wed, Mar 3"),
+      ("2027-03-12", "Fri, Mar 12"),
+      ("9999-12-31", "Fri, Dec 31, 9999"),
+    )
+
+    box = "Can wait until its shipping date"
+    expect not tab.is_checked(box)
+    fill_in(tab, 5, 9)
+    tab.type("Ship by", ship_by)
+    tab.click(box)
+    expect quote_in(tab) == [
+      "Can be promised for",
+      promised,
+      "That's the shipping date. Its last unit would be planned for Wed, Mar 3.",
+    ]
+
+    tab.click("Place the order")
+    expect tab.is_visible(
+      "Order 1001 is promised for {promised}. Its last unit is planned for Wed, Mar 3."
+    )
+    facts = tab.texts(css(".stats dd"))
+    expect facts[0] == promised and facts[2..4] == ["Wed, Mar 3", box]
+    tab.click("New order")
+    expect not tab.is_checked(box)
+  })
+}
+
 test "an order that won't fit names the feature, and offers a later date or fewer units"
     with test_tabs {
   play(() => {

@@ -16,7 +16,8 @@ import ./state { Customer, CustomerName, State }
 
 const first_number = 1001
 
-pub data Promise { number: Int, date: Date }
+// `date` is the promised date, and `last_day` is the day of the last unit.
+pub data Promise { number: Int, date: Date, last_day: Date }
 
 // Orders are never removed, so no number is used twice.
 pub fn next_number(db: State) -> Int { first_number + db.orders.size() }
@@ -32,15 +33,16 @@ export mutation place(
   }
 
   // The order is saved as it was asked for, in the earliest positions, and its seller is told the
-  // day of its last unit.
+  // day of its last unit. That's its promised date too, unless it can wait.
   spec today = days.today(old db, (old tx).now)
   claim if succeeds {
     db.orders.row(result.number) is some(order)
-      and (order.model_id, order.slots.size, order.ship_by)
-        == (request.model_id, request.quantity, request.ship_by)
+      and (order.model_id, order.slots.size, order.ship_by, order.can_wait)
+        == (request.model_id, request.quantity, request.ship_by, request.can_wait)
       and order.cancellation is none
       and result.date == order.promised
-      and order.promised == order.slots.last()?.date
+      and result.last_day == order.slots.last()?.date
+      and result.date == if request.can_wait { request.ship_by } else { result.last_day }
       and result.date <= request.ship_by
       and line.can_take(old db, today, request.model_id, order.slots)
       and quotes.is_soonest(old db, today, request, order.slots)
@@ -59,19 +61,10 @@ export mutation place(
   answer = quotes.answer(db, days.today(db, tx.now), request)
   if answer.miss is some(miss) { fail calls.invalid(refusal(miss)) }
 
-  promised = answer.last_day()
-  number = next_number(db)
-  db.orders.insert(number, Order {
-    seller_id: tx.user_id,
-    model_id: request.model_id,
-    slots: answer.slots,
-    promised,
-    ship_by: request.ship_by,
-    placed_at: tx.now,
-  })
-
+  (number, placed) = (next_number(db), request.as_order(answer.slots, tx.user_id, tx.now))
+  db.orders.insert(number, placed)
   db.customers.insert(number, Private(tx.user_id, Customer { name: customer }))
-  Promise { number, date: promised }
+  Promise { number, date: placed.promised, last_day: placed.last_day() }
 }
 
 fn refusal(miss: Miss) -> Text {

@@ -27,8 +27,9 @@ pub fn ordering(
   quantity: Int,
   by_day: Int,
   customer: Str = "Acme",
+  can_wait: Bool = false,
 ) -> calls.ExportCall<Promise> {
-  Server.orders.place(Request { model_id, quantity, ship_by: march(by_day) }, customer)
+  Server.orders.place(Request { model_id, quantity, ship_by: march(by_day), can_wait }, customer)
 }
 
 // An order's units, each as a day in March and a position.
@@ -40,8 +41,10 @@ pub fn places_of(client: TestClient, number: Int) -> List<(Int, Int)> {
 test "an order is spaced out across days, and later orders fill the gaps" {
   play(() => {
     (line, ann) = (small_line(), joined("ann"))
-    expect ann.send(ordering(line.icy, 5, 9)) == Promise { number: 1001, date: march(3) }
-    expect ann.send(ordering(line.plain, 4, 2)) == Promise { number: 1002, date: march(2) }
+    expect ann.send(ordering(line.icy, 5, 9))
+      == Promise { number: 1001, date: march(3), last_day: march(3) }
+    expect ann.send(ordering(line.plain, 4, 2))
+      == Promise { number: 1002, date: march(2), last_day: march(2) }
     expect places_of(ann, 1001) == [(2, 1), (2, 2), (2, 6), (2, 7), (3, 3)]
     expect places_of(ann, 1002) == [(2, 3), (2, 4), (2, 5), (2, 8)]
   })
@@ -53,7 +56,8 @@ test "an order that would be late is refused whole, and names the feature" {
     expect ann.send(ordering(line.icy, 5, 2)) fails e
       and e.message
         == "Ice maker (2 in any 5) is in the way. The earliest date for this order is Wed, Mar 3."
-    expect ann.send(ordering(line.icy, 4, 2)) == Promise { number: 1001, date: march(2) }
+    expect ann.send(ordering(line.icy, 4, 2))
+      == Promise { number: 1001, date: march(2), last_day: march(2) }
   })
 }
 
@@ -135,6 +139,19 @@ test "an order can be canceled until midnight at the plant, and is then built" {
     expect ann.send(ordering(line.plain, 1, 2)) fails e and e.field == "ship_by"
 
     for status in [order_book.Status.building, :building, :built] {
+      expect ann.send(Server.order_book.get(1001)).summary.status == status
+      wait(24h)
+    }
+  })
+}
+
+test "an order that can wait is promised for its shipping date, and built when its units are" {
+  play(() => {
+    (line, ann) = (small_line(), joined("ann"))
+    expect ann.send(ordering(line.icy, 5, 31, can_wait: true))
+      == Promise { number: 1001, date: march(31), last_day: march(3) }
+    expect places_of(ann, 1001) == [(2, 1), (2, 2), (2, 6), (2, 7), (3, 3)]
+    for status in [order_book.Status.scheduled, :building, :building, :built] {
       expect ann.send(Server.order_book.get(1001)).summary.status == status
       wait(24h)
     }

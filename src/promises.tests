@@ -163,3 +163,12 @@ test "of an order and a reopening that race, exactly one wins" {
     })
   })
 }
+
+test "a later start is worked out from where the units are, and not from a promise that can wait" {
+  play(() => {
+    line = small_line()
+    _ = line.planner.send(ordering(line.plain, 8, 31, can_wait: true))
+    expect build_daily(line.planner, 7, march(2)) fails e
+      and e.message.ends_with("Nothing is booked after Tue, Mar 2, so any later start will work.")
+  })
+}

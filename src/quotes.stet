@@ -8,7 +8,7 @@ import ../share/words
 import ./days
 import ./line
 import ./obstacles
-import ./order { Slot }
+import ./order { Order, Slot }
 import ./sequence
 import ./sequence { Lane }
 import ./state { Model, State }
@@ -17,7 +17,7 @@ import ./stretch { Stretch }
 
 pub type Quantity = Int where 1 <= it <= 20, "Order from 1 to 20 units."
 
-pub data Request { model_id: Text, quantity: Quantity, ship_by: Date }
+pub data Request { model_id: Text, quantity: Quantity, ship_by: Date, can_wait: Bool = false }
 
 // The order can't be built by `deadline`, though `in_time` of its units could. `earliest` is the
 // first shipping date that would work for them all, if there's one within the horizon.
@@ -27,8 +27,18 @@ pub data Miss { deadline: Date, reason: Text, in_time: Int, earliest: Date? }
 // and they're all in time.
 pub data Answer { slots: List<Slot>, miss: Miss? }
 
-pub fn Answer.last_day(self) -> Date {
-  @slots.last()?.date else panic("an order that fits has at least one unit")
+// The order as it would be saved, with its units in `slots`.
+pub fn Request.as_order(self, slots: [Slot], seller_id: Str, now: Moment) -> Order {
+  last_day = slots.last()?.date else panic("an order that fits has at least one unit")
+  Order {
+    seller_id,
+    model_id: @model_id,
+    slots,
+    promised: if @can_wait { @ship_by } else { last_day },
+    ship_by: @ship_by,
+    placed_at: now,
+    can_wait: @can_wait,
+  }
 }
 
 // Whether no other placement of this order has more of its units built by any date.

@@ -59,6 +59,6 @@ export query days_of_order(user: User, now: Now, db: State, number: Int) -> List
 
   saved = access.order(db, user, number)
   if saved.cancellation is not none { return [] }
-  line = stretch.around(db, saved.slots[0].date, saved.promised)
+  line = stretch.around(db, saved.slots[0].date, saved.last_day())
   drawings.draw(db, user, days.today(db, now), line, order.dates_of(saved.slots))
 }

@@ -28,6 +28,7 @@ view OrderForm(choices: Choices) {
     new.model_id.set(choices.models.first()?.id else "")
     new.quantity.set(1)
     new.ship_by.set(dates.add_days(choices.today, 14))
+    new.can_wait.set(false)
   })
 
   live latest = Server.order_form.quote(@draft.value())
@@ -40,8 +41,9 @@ view OrderForm(choices: Choices) {
     key={1}
     on.submit={
       quoted = if @kept.is_stale { none } else { promised_by(@quote) }
+      can_wait = @draft.value()?.can_wait == true
       promise = await Server.orders.place(form)
-      announce(promise, quoted)
+      announce(promise, can_wait, quoted)
       router.push("/orders/{promise.number}")
     }
   >
@@ -59,6 +61,10 @@ view OrderForm(choices: Choices) {
         <Field label="Units" type="number" value={edit @draft.quantity} required/>
         <Field label="Ship by" type="date" value={edit @draft.ship_by} required/>
       </div>
+      <label>
+        <input type="checkbox" checked={edit @draft.can_wait}/>
+        "Can wait until its shipping date"
+      </label>
       <QuotePanel
         quote={@quote}
         problem={@latest.failure?.message}
@@ -101,20 +107,25 @@ view ModelChoice(model: ListedModel, edit chosen: Draft<Text>) {
 }
 
 fn promised_by(quote: Quote?) -> Date? {
-  if quote?.outcome is some(:promised(date)) { date } else { none }
+  if quote?.outcome is some(:promised(promise)) { promise.date } else { none }
 }
 
 // The seller may already have told their customer the quoted date, so a later one stays on the
 // screen until it's dismissed.
-fn announce(promise: orders.Promise, quoted: Date?) {
-  news = "Order {promise.number} is promised for {dates.short(promise.date)}"
+fn announce(promise: orders.Promise, can_wait: Bool, quoted: Date?) {
+  news = "Order {promise.number} is promised for {dates.beside(promise.date, promise.last_day)}"
+  var details = ""
+  if can_wait {
+    details.add(" Its last unit is planned for {dates.short(promise.last_day)}.")
+  }
+
   if quoted is some(expected) and expected < promise.date {
     toasts.show(
-      "{news}, and not {dates.short(expected)}. The schedule changed just before you ordered.",
+      "{news}, and not {dates.short(expected)}. The schedule changed just before you ordered.{details}",
       kind: :warning,
       duration: 0s,
     )
   } else {
-    toasts.show("{news}.", kind: :success)
+    toasts.show("{news}.{details}", kind: :success)
   }
 }

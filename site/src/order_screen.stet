@@ -39,8 +39,17 @@ view Facts(details: Details) {
       <dt>
         if @order.status is :canceled { "Was promised" } else { "Promised" }
       </dt>
-      <dd>{dates.short(@order.promised)}</dd>
+      <dd>{dates.beside(@order.promised, @order.last_day)}</dd>
       <dd>"To ship by {dates.full(@order.ship_by)}"</dd>
+    </div>
+    <div>
+      <dt>
+        if @order.status is :canceled { "Last unit was due" } else { "Last unit" }
+      </dt>
+      <dd>{dates.short(@order.last_day)}</dd>
+      <dd>
+        if @order.can_wait { "Can wait until its shipping date" } else { "Firm, so it never moves" }
+      </dd>
     </div>
     <div>
       <dt>{details.model_name}</dt>

@@ -58,7 +58,9 @@ fn columns(is_planner: Bool) -> List<data_table.Column> {
     data_table.column("model_code", "Model"),
     data_table.column("quantity", "Units"),
     data_table.column("promised", "Promised"),
+    data_table.column("last_day", "Last unit"),
     data_table.column("ship_by", "Ship by"),
+    data_table.column("can_wait", "Can wait"),
     data_table.column("status", "Status", options: statuses),
   ]
 }
@@ -71,7 +73,9 @@ view OrderCell(order: Summary, field: Str) {
     "model_code" => "{order.model_code}"
     "quantity" => "{order.quantity}"
     "promised" => "{dates.full(order.promised)}"
+    "last_day" => "{dates.full(order.last_day)}"
     "ship_by" => "{dates.full(order.ship_by)}"
+    "can_wait" => if order.can_wait { "Yes" } else { "No" }
     else => <span class="status {tone(order.status)}">{order.status.label}</span>
   }
 }

@@ -2,6 +2,7 @@
 import time { Date }
 import ../../share/dates
 import ../../src/order_form { Quote }
+import ../../src/orders { Promise }
 import ../../src/quotes { Miss, Quantity, Request }
 
 // `problem` is why there's no quote. A stale one is for what was typed a moment ago.
@@ -14,8 +15,8 @@ pub view QuotePanel(
 ) {
   <div class="quote" role="status" class.stale={is_stale and quote is not none}>
     match quote {
-      some(Quote { outcome: :promised(date), request, .. }) => <Promised
-        date={date}
+      some(Quote { outcome: :promised(promise), request, .. }) => <Promised
+        promise={promise}
         request={request}
       />
       some(Quote { outcome: :missed(miss), request, .. }) => {
@@ -34,14 +35,16 @@ pub view QuotePanel(
   </div>
 }
 
-view Promised(date: Date, request: Request) {
-  live spare = time.days_between(date, request.ship_by)
+view Promised(promise: Promise, request: Request) {
+  live spare = time.days_between(promise.date, request.ship_by)
 
   <div class="answer fits">
     <p>"Can be promised for"</p>
-    <p class="headline">{dates.short(date)}</p>
+    <p class="headline">{dates.beside(promise.date, promise.last_day)}</p>
     <p>
-      if @spare == 0 {
+      if request.can_wait {
+        "That's the shipping date. Its last unit would be planned for {dates.short(promise.last_day)}."
+      } else if @spare == 0 {
         "That's the shipping date."
       } else {
         "That's {@spare.with_noun("day", "days")} before the shipping date."
