@@ -1,5 +1,4 @@
-// An order as it's saved. Its units stay in the positions that it was given, so what it says here
-// is true for good.
+// An order as it's saved. Its promise is for good, and so are its positions unless it can wait.
 import time { Date }
 import server/store
 
@@ -18,6 +17,9 @@ pub fn dates_of(slots: [Slot]) -> List<Date> {
 
 pub data Cancellation { user_id: Text, at: Moment }
 
+// An order made room for order `for_number`. `from` and `to` are the days of its last unit.
+pub data Move { at: Moment, for_number: Int, from: Date, to: Date }
+
 // There's a slot for each unit, in the order that they're built.
 pub data Order {
   seller_id: Text,
@@ -28,6 +30,7 @@ pub data Order {
   placed_at: Moment,
   cancellation: Cancellation? = none,
   can_wait: Bool = false,  // Otherwise it's firm.
+  moves: List<Move> = [],
 } where not slots.is_empty() and slots.all(slot => slot.date <= promised) and promised <= ship_by
 
 pub fn Order.has_started(self, today: Date) -> Bool {
@@ -44,11 +47,24 @@ pub fn Order.last_day(self) -> Date {
   @slots.max_by(slot => slot.date)?.date else panic("an order has at least one unit")
 }
 
+// Whether it may be moved for a new order that has this shipping date.
+pub fn Order.is_movable(self, today: Date, ship_by: Date) -> Bool {
+  @can_wait and @cancellation is none and not @has_started(today) and @promised > ship_by
+}
+
+pub fn Order.moved_to(self, slots: [Slot], for_number: Int, at: Moment) -> Order {
+  var moved = Order { ..self, slots }
+  moved.moves.push(Move { at, for_number, from: @last_day(), to: moved.last_day() })
+  moved
+}
+
 // Only `seller` has canceled orders. `day` has an order under each day on which it has a unit.
+// `waits_until` has those that can wait, under their promised dates.
 pub data OrderIndexes {
   seller: store.Index<Text>,
   day: store.Index<Date>,
   slot: store.Index<(Date, Int)>,
+  waits_until: store.Index<Date>,
 }
 
 pub OrderIndexes is store.Indexes<Int, Order> {
@@ -66,6 +82,7 @@ pub OrderIndexes is store.Indexes<Int, Order> {
     @seller.add(order.seller_id)
     if order.cancellation is not none { return }
     for slot in order.slots { @day.add(slot.date) }
+    if order.can_wait { @waits_until.add(order.promised) }
 
     // The store itself then refuses to put two units in one position.
     for slot in order.slots { @slot.add_unique((slot.date, slot.position)) }

@@ -8,16 +8,18 @@ import ../share/dates
 import ./access
 import ./days
 import ./line
+import ./moves
 import ./order { Cancellation, Order, Slot }
 import ./quotes
-import ./quotes { Miss, Request }
+import ./quotes { Answer, Miss, Request }
 import ./roles { Role }
 import ./state { Customer, CustomerName, State }
 
 const first_number = 1001
 
-// `date` is the promised date, and `last_day` is the day of the last unit.
-pub data Promise { number: Int, date: Date, last_day: Date }
+// `date` is the promised date, and `last_day` is the day of the last unit. `moved` has the numbers
+// of the orders that made room.
+pub data Promise { number: Int, date: Date, last_day: Date, moved: List<Int> = [] }
 
 // Orders are never removed, so no number is used twice.
 pub fn next_number(db: State) -> Int { first_number + db.orders.size() }
@@ -59,12 +61,33 @@ export mutation place(
   }
 
   answer = quotes.answer(db, days.today(db, tx.now), request)
-  if answer.miss is some(miss) { fail calls.invalid(refusal(miss)) }
+  promise = book(edit db, request, answer, tx.user_id, tx.now) catch miss {
+    fail calls.invalid(refusal(miss))
+  }
 
-  (number, placed) = (next_number(db), request.as_order(answer.slots, tx.user_id, tx.now))
-  db.orders.insert(number, placed)
-  db.customers.insert(number, Private(tx.user_id, Customer { name: customer }))
-  Promise { number, date: placed.promised, last_day: placed.last_day() }
+  db.customers.insert(promise.number, Private(tx.user_id, Customer { name: customer }))
+  promise
+}
+
+// Saves the order where `answer` puts it, or else makes room for it. If it can't, this fails with
+// the answer's miss, and `db` mustn't be saved.
+pub fn book(
+  edit db: State,
+  request: Request,
+  answer: Answer,
+  seller_id: Str,
+  now: Moment,
+) -> Promise {
+  number = next_number(db)
+  var moved = List<Int>()
+  if answer.miss is some(miss) {
+    moved = moves.make_room(edit db, number, request, seller_id, now) else fail miss
+  } else {
+    db.orders.insert(number, request.as_order(answer.slots, seller_id, now))
+  }
+
+  placed = db.orders.get(number) else panic("it was just saved")
+  Promise { number, date: placed.promised, last_day: placed.last_day(), moved: moved.sorted() }
 }
 
 fn refusal(miss: Miss) -> Text {

@@ -61,7 +61,7 @@ test "an order that would be late is refused whole, and names the feature" {
   })
 }
 
-test "an urgent order doesn't push aside one that has time to spare" {
+test "an urgent order doesn't push aside a firm one that has time to spare" {
   play(() => {
     (line, ann, bo) = (small_line(), joined("ann"), joined("bo"))
     _ = ann.send(ordering(line.icy, 4, 31))

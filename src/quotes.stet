@@ -108,7 +108,7 @@ pub fn answer(db: State, today: Date, request: Request) -> Answer {
   Answer { slots, miss: Miss { deadline, reason, in_time, earliest } }
 }
 
-fn earliest_slots(
+pub fn earliest_slots(
   db: State,
   today: Date,
   request: Request,

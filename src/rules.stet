@@ -38,18 +38,35 @@ pub State is saved_state.Stored {
     kept_own_name = tx.keeps_rule("nobody orders in someone else's name", in_own_name)
     proved require kept_own_name
 
-    is_only_canceled = orders.all_changes(before.orders, (_, old_order, new_order) => {
+    keeps_terms = orders.all_changes(before.orders, (_, old_order, new_order) => {
       was = old_order else return true
+      now = new_order else return false
       was.cancellation is none
-        and new_order is some(now)
-        and now == Order { ..was, cancellation: now.cancellation }
+        and now.promised == was.promised
+        and now.slots.size == was.slots.size
+        and (now == Order { ..was, cancellation: now.cancellation }
+          or now == Order { ..was, slots: now.slots, moves: now.moves })
     })
 
     kept_promises =
-      tx.keeps_rule("an order is never changed, except to cancel it", is_only_canceled)
+      tx.keeps_rule("an order is never changed, except to cancel it or move it", keeps_terms)
     proved require kept_promises
 
-    only_own_orders = orders.all_old_rows(before.orders, order => order.seller_id == tx.user_id)
+    moves_fairly = orders.all_changes(before.orders, (_, old_order, new_order) => {
+      (some(was), some(now)) = (old_order, new_order) else return true
+      (now.slots == was.slots and now.moves == was.moves)
+        or is_fair_move(before, after, was, now, tx.now)
+    })
+
+    kept_moves =
+      tx.keeps_rule("only a movable order moves, for a new order that it names", moves_fairly)
+    proved require kept_moves
+
+    only_own_orders = orders.all_changes(before.orders, (_, old_order, new_order) => {
+      was = old_order else return true
+      was.seller_id == tx.user_id or new_order?.cancellation == was.cancellation
+    })
+
     kept_own_orders =
       tx.keeps_rule("sales staff cancel only their own orders", only_own_orders or is_planner)
     proved require kept_own_orders
@@ -103,6 +120,19 @@ pub State is saved_state.Stored {
     none_is_removed = models.all_changes(before.models, (_, _, model) => model is not none)
     checks.guard_rule("an order's model exists", model_exists and none_is_removed)
   }
+}
+
+// This doesn't ask `Order.is_movable`, or a mistake there would change the rule along with the
+// code.
+fn is_fair_move(before: State, after: State, was: Order, moved: Order, at: Moment) -> Bool {
+  for_number = moved.moves.last()?.for_number else return false
+  rush = after.orders.get(for_number) else return false
+  not before.orders.has(for_number)
+    and was.can_wait
+    and not was.has_started(days.today(before, at))
+    and was.promised > rush.ship_by
+    and moved.moves
+      == was.moves + [Move { at, for_number, from: was.last_day(), to: moved.last_day() }]
 }
 
 fn has_same_line(before: State, after: State) -> Bool {

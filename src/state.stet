@@ -12,7 +12,7 @@ import ../share/timeline { Timeline }
 import ./conflicts
 import ./days
 import ./line
-import ./order { Order, OrderIndexes, Slot }
+import ./order { Move, Order, OrderIndexes, Slot }
 import ./roles { Role }
 
 // A form shows the message that follows each `where`.

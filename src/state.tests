@@ -9,6 +9,7 @@ const ice_maker = Feature {
   limits: Timeline { first: Limit { most: 2, span: 5 } },
 }
 
+const monday_morning = march(1).start_of_day() + 9h
 const cant_be_built = "every unit has a position, and every run is within its limits"
 
 fn model_with(feature_ids: List<Text>) -> Model {
@@ -52,10 +53,12 @@ fn tighten_from(edit db: State, day: Int) {
 
 // Returns the rule that this edit breaks, if any. Pat is a planner, and the others are in sales.
 fn broken_rule(user_id: Str, make_edit: fn(edit State)) -> Text? {
-  before = sample_state()
+  broken_rule_in(sample_state(), user_id, make_edit)
+}
+
+fn broken_rule_in(before: State, user_id: Str, make_edit: fn(edit State)) -> Text? {
   role = if user_id == "pat" { Role.planner } else { Role.sales }
-  now = march(1).start_of_day() + 9h
-  var after = copy before, tx = saved_state.fake_tx(user_id, now, role.rank())
+  var after = copy before, tx = saved_state.fake_tx(user_id, monday_morning, role.rank())
   make_edit(edit after)
   saved_state.run_rules(before, after, edit tx)
   tx.broken_rule.map(rule => Text(rule.text()))
@@ -99,11 +102,53 @@ test "nobody orders in someone else's name" {
   expect broken_by_order(order_at("ann", "icy", 2, [1])) == "nobody orders in someone else's name"
 }
 
-test "an order is never changed, except to cancel it" {
-  (user_id, rule) = (each("ann", "pat"), "an order is never changed, except to cancel it")
+test "an order is never changed, except to cancel it or move it" {
+  (user_id, rule) =
+    (each("ann", "pat"), "an order is never changed, except to cancel it or move it")
   expect broken_rule(user_id, db => db.orders.put(2, order_at("ann", "icy", 8, [1, 2]))) == rule
   expect broken_rule(user_id, db => db.orders.put(3, order_at("ann", "icy", 9, [1]))) == rule
   expect broken_rule(user_id, db => db.orders.remove(2)) == rule
+  expect broken_rule(user_id, db => change_order(edit db, 2, it => it.can_wait = true)) == rule
+  expect broken_by_move(it => it.promised = march(30)) == rule
+  expect broken_by_move(it => it.model_id = "icy") == rule
+  expect broken_by_move(it => it.slots = it.slots[..1]) == rule
+}
+
+fn change_order(edit db: State, number: Int, change: fn(edit Order)) {
+  _ = db.orders.update(number, order => change(edit order))
+}
+
+fn broken_by_move(tamper: fn(edit Order)) -> Text? { broken_by_move_of(waiting, tamper) }
+
+const waiting = Order { ..order_at("ann", "plain", 2, [1, 2]), promised: march(31), can_wait: true }
+
+// Bo's new order 6 moves `was`, which is Ann's order 5, to the 3rd. `tamper` then changes hers.
+fn broken_by_move_of(was: Order, tamper: fn(edit Order), ship_by: Int = 2) -> Text? {
+  var before = sample_state()
+  before.orders.insert(5, was)
+  broken_rule_in(before, "bo", db => {
+    db.orders.put(5, was.moved_to(order_at("ann", "plain", 3, [1, 2]).slots, 6, monday_morning))
+    db.orders.put(6, Order { ..order_at("bo", "plain", 2, [1]), ship_by: march(ship_by) })
+    change_order(edit db, 5, tamper)
+  })
+}
+
+test "only a movable order moves, for a new order that it names" {
+  rule = "only a movable order moves, for a new order that it names"
+  expect broken_by_move_of(waiting, _ => {}, ship_by: each(2, 30)) is none
+  expect broken_by_move_of(waiting, _ => {}, ship_by: 31) == rule
+  expect broken_by_move_of(Order { ..waiting, can_wait: false }, _ => {}) == rule
+  begun = Order { ..waiting, slots: order_at("ann", "plain", 1, [8, 9]).slots }
+  expect broken_by_move_of(begun, _ => {}) == rule
+
+  expect broken_by_move(it => it.moves = []) == rule
+  expect broken_by_move(it => it.moves[0].to = march(4)) == rule
+  expect broken_by_move(it => it.moves[0].for_number = 7) == rule
+
+  // Order 2 is to ship by the 31st, but it isn't new.
+  april = Date { year: 2027, month: 4, day: 1 }
+  later = Order { ..waiting, promised: april, ship_by: april }
+  expect broken_by_move_of(later, it => it.moves[0].for_number = 2) == rule
 }
 
 test "sales staff cancel only their own orders" {

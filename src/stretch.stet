@@ -185,6 +185,16 @@ pub fn Stretch.end_of(self, date: Date) -> Size {
   @positions.partition_point(position => position.slot.date <= date)
 }
 
+// The index of `slot`, if the stretch has it.
+pub fn Stretch.find(self, slot: Slot) -> Size? {
+  at = @positions.partition_point(
+    it => (it.slot.date, it.slot.position) < (slot.date, slot.position)
+  )
+  if at < @positions.size and @positions[at].slot == slot { at } else { none }
+}
+
+pub fn Stretch.set_unit(edit self, at: Size, unit: Unit?) { @positions[at].unit = unit }
+
 // Puts `unit` in each of `slots`, to show how an order would look.
 pub fn Stretch.pencil_in(edit self, slots: [Slot], unit: Unit) {
   for edit position in @positions {
@@ -225,6 +235,6 @@ pub fn Stretch.lane(self, db: State, feature_id: Str) -> Lane {
   Lane { cells }
 }
 
-fn is_fitted(db: State, model_id: Str, feature_id: Str) -> Bool {
+pub fn is_fitted(db: State, model_id: Str, feature_id: Str) -> Bool {
   db.models.get(model_id) is some(model) and model.feature_ids.has(feature_id)
 }
