@@ -36,8 +36,16 @@ pub data Drawing {
   lead_out: List<Column>,
 }
 
-// `line` has to be a stretch around all of `dates`.
-pub fn draw(db: State, user: User, today: Date, line: Stretch, dates: [Date]) -> List<Drawing> {
+// `line` has to be a stretch around all of `dates`. `penciled` is an order that's only being
+// quoted, so there's none to open.
+pub fn draw(
+  db: State,
+  user: User,
+  today: Date,
+  line: Stretch,
+  dates: [Date],
+  penciled: Int? = none,
+) -> List<Drawing> {
   lanes = db.features.all().keys().map(id => line.lane(db, id))
   columns = List.filled_by(line.positions.size, at => {
     position = line.positions[at]
@@ -45,7 +53,7 @@ pub fn draw(db: State, user: User, today: Date, line: Stretch, dates: [Date]) ->
     Column {
       date: position.slot.date,
       position: position.slot.position,
-      unit: position.unit.map(unit => draw_unit(db, user, unit)),
+      unit: position.unit.map(unit => draw_unit(db, user, unit, penciled)),
       marks: lanes.map(lane => mark(lane, at, takes_orders)),
     }
   })
@@ -91,7 +99,7 @@ fn mark(lane: Lane, at: Size, takes_orders: Bool) -> Mark {
   if takes_orders and not lane.has_room([], at) { :blocked } else { :clear }
 }
 
-fn draw_unit(db: State, user: User, unit: Unit) -> DrawnUnit {
+fn draw_unit(db: State, user: User, unit: Unit, penciled: Int?) -> DrawnUnit {
   model = db.models.get(unit.model_id) else panic("an order's model exists")
   DrawnUnit {
     order_number: unit.order_number,
@@ -99,7 +107,6 @@ fn draw_unit(db: State, user: User, unit: Unit) -> DrawnUnit {
     model_name: model.name,
     seller: account.name_of(db, unit.seller_id),
     is_mine: unit.seller_id == user.id,
-    // A unit that's only penciled in has no order yet.
-    may_open: db.orders.has(unit.order_number) and access.may_handle(user, unit.seller_id),
+    may_open: unit.order_number != penciled and access.may_handle(user, unit.seller_id),
   }
 }

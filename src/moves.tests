@@ -10,7 +10,7 @@ import ./orders { Line, ordering, places_of, small_line }
 with scenarios
 
 // Tuesday, Wednesday and Thursday are March 2, 3 and 4.
-fn line_of_five() -> Line {
+pub fn line_of_five() -> Line {
   line = small_line()
   build_daily(line.planner, 5, march(2))
   line

@@ -27,7 +27,8 @@ export query choices(_: User, now: Now, db: State) -> Choices {
 // `refused` is for a request that can't be planned at all, such as one for a retired model.
 pub type Outcome = promised(Promise) | missed(Miss) | refused(reason: Text)
 
-// `days` has the units where they'd go, under `order_number`, even if that's too late.
+// `days` has the units where they'd go, under `order_number`, even if that's too late, and any
+// orders that would move for them.
 pub data Quote { request: Request, outcome: Outcome, order_number: Int, days: List<Drawing> }
 
 // `request` is none until the form has been filled in.
@@ -57,26 +58,40 @@ export query quote(user: User, now: Now, db: State, request: Request?) -> Quote?
     return Quote { request: asked, outcome: :refused(refusal.message), order_number, days: [] }
   }
 
-  unit = Unit { order_number, model_id: asked.model_id, seller_id: user.id }
-  outcome: Outcome = if answer.miss is some(miss) {
-    :missed(miss)
-  } else {
-    placed = asked.as_order(answer.slots, user.id, now)
-    :promised(Promise { number: order_number, date: placed.promised, last_day: placed.last_day() })
+  var trial = copy db
+
+  // allow(lost-edit): the order is tried on a copy, so that a quote is just what ordering would do.
+  promise = orders.book(edit trial, asked, answer, user.id, now) catch miss {
+    unit = Unit { order_number, model_id: asked.model_id, seller_id: user.id }
+    late_days = preview_late(db, user, today, answer.slots, unit)
+    return Quote { request: asked, outcome: :missed(miss), order_number, days: late_days }
   }
 
-  Quote {
-    request: asked,
-    outcome,
-    order_number,
-    days: preview(db, user, today, answer.slots, unit),
-  }
+  changed_days = preview(db, trial, user, today, promise)
+  Quote { request: asked, outcome: :promised(promise), order_number, days: changed_days }
 }
 
-fn preview(db: State, user: User, today: Date, slots: [Slot], unit: Unit) -> List<Drawing> {
+// Draws each day on which `trial`, which has the order, differs from `db`.
+fn preview(db: State, trial: State, user: User, today: Date, promise: Promise) -> List<Drawing> {
+  var changed = slots_of(trial, promise.number)
+  for number in promise.moved {
+    (before, after) = (slots_of(db, number), slots_of(trial, number))
+    changed.extend((before + after).filter(slot => before.has(slot) != after.has(slot)))
+  }
+
+  dates = order.dates_of(changed).sorted()
+  shown = stretch.around(trial, dates[0], dates[dates.size - 1])
+  drawings.draw(trial, user, today, shown, dates, penciled: promise.number)
+}
+
+fn slots_of(db: State, number: Int) -> List<Slot> {
+  db.orders.get(number)?.slots else panic("a promise names only orders that exist")
+}
+
+fn preview_late(db: State, user: User, today: Date, slots: [Slot], unit: Unit) -> List<Drawing> {
   dates = order.dates_of(slots)
   (some(first), some(last)) = (dates.first(), dates.last()) else return []
-  var penciled = stretch.around(db, first, last)
-  penciled.pencil_in(slots, unit)
-  drawings.draw(db, user, today, penciled, dates)
+  var shown = stretch.around(db, first, last)
+  shown.pencil_in(slots, unit)
+  drawings.draw(db, user, today, shown, dates, penciled: unit.order_number)
 }

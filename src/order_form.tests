@@ -5,6 +5,7 @@ import ./calendar { build_daily }
 import ./features { change_limit }
 import ./main { march, play }
 import ./models { edit_model }
+import ./moves { line_of_five }
 import ./order_book
 import ./orders { Line, ordering, small_line }
 import ./schedule { read_drawing }
@@ -73,6 +74,48 @@ test "an order that can wait is quoted its shipping date, however far off, and i
     expect facts[0] == promised and facts[2..4] == ["Wed, Mar 3", box]
     tab.click("New order")
     expect not tab.is_checked(box)
+  })
+}
+
+test "a quote that needs room names who would move and draws the result, but moves nothing"
+    with test_tabs {
+  play(() => {
+    (line, ann, bo) = (line_of_five(), joined("ann"), joined("bo"))
+    _ = ann.send(ordering(line.plain, 5, 12, can_wait: true))
+    week = bo.send(Server.schedule.week(none))
+    tab = bo.open_tab("/new-order")
+    fill_in(tab, 2, 2)
+    tab.click("BASE")
+    expect quote_in(tab) == [
+      "Can be promised for",
+      "Tue, Mar 2",
+      "That's the shipping date.",
+      "Order 1001 would move to make room.",
+    ]
+    expect tab.texts(css(".batch")) == ["Positions 1, 2", "Changes to make room"]
+    expect read_drawing(tab, "Wed, Mar 3") == "BASE BASE . . ."
+    expect tab.count(css(".fridge[href]")) == 0 and tab.count(css(".day .badge")) == 0
+    expect bo.send(Server.schedule.week(none)) == week
+
+    tab.click("Place the order")
+    expect tab.is_visible("Order 1002 is promised for Tue, Mar 2. Order 1001 moved to make room.")
+  })
+}
+
+test "a confirmation names the orders that did move, even if the quote named others"
+    with test_tabs {
+  play(() => {
+    (line, ann) = (line_of_five(), joined("ann"))
+    for _ in 0..5 { _ = ann.send(ordering(line.plain, 1, 12, can_wait: true)) }
+    tab = joined("bo").open_tab("/new-order")
+    fill_in(tab, 3, 2)
+    tab.click("BASE")
+    expect quote_in(tab)[3] == "Orders 1003, 1004 and 1005 would move to make room."
+    tab.set_network(:late_request(2s))
+    tab.click("Place the order")
+    _ = ann.send(ordering(line.plain, 1, 2))
+    news = "Order 1007 is promised for Tue, Mar 2. Orders 1002, 1003 and 1004 moved to make room."
+    expect becomes_true(15s, () => tab.is_visible(news))
   })
 }
 

@@ -12,7 +12,7 @@ import ../../src/quotes { Request }
 import ./feature_tags { FeatureTags }
 import ./first_steps { FirstSteps }
 import ./layout { Field, Shell }
-import ./quote_panel { QuotePanel }
+import ./quote_panel { QuotePanel, name_orders }
 import ./sequence_drawing { FeaturedDays }
 
 view NewOrderScreen() at "/new-order" in Shell {
@@ -111,12 +111,16 @@ fn promised_by(quote: Quote?) -> Date? {
 }
 
 // The seller may already have told their customer the quoted date, so a later one stays on the
-// screen until it's dismissed.
+// screen until it's dismissed. So do the orders that moved, which no other screen lists.
 fn announce(promise: orders.Promise, can_wait: Bool, quoted: Date?) {
   news = "Order {promise.number} is promised for {dates.beside(promise.date, promise.last_day)}"
   var details = ""
   if can_wait {
     details.add(" Its last unit is planned for {dates.short(promise.last_day)}.")
+  }
+
+  if not promise.moved.is_empty() {
+    details.add(" {name_orders(promise.moved)} moved to make room.")
   }
 
   if quoted is some(expected) and expected < promise.date {
@@ -126,6 +130,10 @@ fn announce(promise: orders.Promise, can_wait: Bool, quoted: Date?) {
       duration: 0s,
     )
   } else {
-    toasts.show("{news}.{details}", kind: :success)
+    toasts.show(
+      "{news}.{details}",
+      kind: :success,
+      duration: if promise.moved.is_empty() { 5s } else { 0s },
+    )
   }
 }

@@ -1,6 +1,7 @@
 // The date that an order would be promised, or what's in its way and what would work instead.
 import time { Date }
 import ../../share/dates
+import ../../share/words
 import ../../src/order_form { Quote }
 import ../../src/orders { Promise }
 import ../../src/quotes { Miss, Quantity, Request }
@@ -50,7 +51,16 @@ view Promised(promise: Promise, request: Request) {
         "That's {@spare.with_noun("day", "days")} before the shipping date."
       }
     </p>
+    if not promise.moved.is_empty() {
+      <p>"{name_orders(promise.moved)} would move to make room."</p>
+    }
   </div>
+}
+
+// As in "Orders 1001 and 1002".
+pub fn name_orders(numbers: [Int]) -> Text {
+  noun = if numbers.size == 1 { "Order" } else { "Orders" }
+  "{noun} {words.listed(numbers.map(number => "{number}"))}"
 }
 
 view Missed(miss: Miss, request: Request, on.pick_date: Date, on.pick_quantity: Quantity) {

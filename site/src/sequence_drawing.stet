@@ -109,7 +109,8 @@ pub fn tags_marked(column: Column, day: Drawing, wanted: Mark) -> List<Tag> {
   tags
 }
 
-// The days on which one order is built, with its units picked out.
+// The days on which one order is built, with its units picked out. A quote also has the days on
+// which other orders would move.
 pub view FeaturedDays(days: List<Drawing>, order_number: Int, ship_by: Date) {
   if not days.is_empty() {
     <div class="stack">
@@ -120,10 +121,14 @@ pub view FeaturedDays(days: List<Drawing>, order_number: Int, ship_by: Date) {
         <article class="card stack day">
           <div class="row">
             <h2><a href="/days/{day.date}">{dates.short(day.date)}</a></h2>
-            if day.date > ship_by { <span class="badge warning">"After the shipping date"</span> }
-            <span class="muted end batch">
-              "{noun} {own.map(column => "{column.position}").join(", ")}"
-            </span>
+            if own.is_empty() {
+              <span class="muted end batch">"Changes to make room"</span>
+            } else {
+              if day.date > ship_by { <span class="badge warning">"After the shipping date"</span> }
+              <span class="muted end batch">
+                "{noun} {own.map(column => "{column.position}").join(", ")}"
+              </span>
+            }
           </div>
           <SequenceDrawing day={day} featured={order_number}/>
         </article>
