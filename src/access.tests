@@ -73,8 +73,8 @@ test "sales staff can't tell who another's customer is" with scenarios {
     _ = worlds.secretly_either(
       owner: ann,
       outsiders: [copy bo, anonymous()],
-      () => ann.post_call(ordering(line.icy, 2, 9, customer: "Harbor Hotels")),
-      () => ann.post_call(ordering(line.icy, 2, 9, customer: "Summit Homes")),
+      () => ann.post_call(ordering(line.icy, 2, 9, customer: "Harbor Hotels", can_wait: true)),
+      () => ann.post_call(ordering(line.icy, 2, 9, customer: "Summit Homes", can_wait: true)),
     )
 
     // The test can't make up arguments for these.
@@ -85,6 +85,9 @@ test "sales staff can't tell who another's customer is" with scenarios {
     }))
 
     _ = bo.send(ordering(line.icy, 1, 9))
+    rush = Request { model_id: line.icy, quantity: 3, ship_by: march(2) }
+    _ = bo.send(Server.order_form.quote(rush))
+    expect bo.send(Server.orders.place(rush, "Acme")).moved == [1001]
     _ = bo.post_call(Server.order_book.get(1001))
     _ = bo.post_call(Server.orders.cancel(1001))
   })

@@ -16,6 +16,12 @@ pub fn line_of_five() -> Line {
   line
 }
 
+// Each move as the order that it was for, and the days of the last unit before and after.
+fn moves_of(client: TestClient, number: Int) -> List<(Int, Int, Int)> {
+  moves = client.send(Server.order_book.get(number)).moves
+  moves.map(move => (move.for_number, Int(move.from.day), Int(move.to.day)))
+}
+
 fn refusal_of(seller: TestClient, model_id: Str, quantity: Int, by_day: Int) -> Text? {
   _ = seller.send(ordering(model_id, quantity, by_day)) catch e { return e.message }
   none
@@ -29,6 +35,7 @@ test "a rush order moves someone else's that can wait, and canceling it moves no
     expect places_of(bo, 1002) == [(2, 1), (2, 2)]
     expect places_of(ann, 1001) == [(2, 3), (2, 4), (2, 5), (3, 1), (3, 2)]
     expect ann.send(Server.order_book.get(1001)).summary.promised == march(12)
+    expect moves_of(ann, 1001) == [(1002, 2, 3)]
 
     expect bo.send(Server.order_book.get(1001)) fails e and e.kind is :forbidden
     expect bo.send(Server.orders.cancel(1001)) fails e and e.kind is :forbidden
@@ -68,6 +75,7 @@ test "the latest promise is lifted first, and goes back if that didn't help" {
     expect places_of(ann, 1001) == [(2, 3), (4, 1), (4, 2)]
     expect places_of(ann, 1002) == [(2, 4), (2, 5)]
     expect places_of(ann, 1003) == [(3, 1), (3, 2), (3, 3), (3, 4), (3, 5)]
+    expect moves_of(ann, 1003).is_empty()
   })
 }
 
@@ -93,6 +101,7 @@ test "of two rush orders that race, only one gets room if the second would break
       ) == 1
       expect places_of(line.planner, 1003) == [(2, 1), (2, 2)]
       expect places_of(line.planner, 1001) == [(2, 3), (2, 4), (2, 5), (3, 4), (3, 5)]
+      expect moves_of(line.planner, 1001) == [(1003, 2, 3)]
     })
   })
 }
@@ -186,5 +195,6 @@ test "a move is saved whole and once, even if the server crashes or its disk fai
     start([])
     expect places_of(ann, 1001) == [(2, 3), (2, 4), (2, 5), (3, 1), (3, 2)]
     expect ann.send(ordering(line.plain, 1, 2)).moved == [1001]
+    expect moves_of(ann, 1001) == [(1002, 2, 3), (1003, 3, 3)]
   })
 }

@@ -39,12 +39,16 @@ pub Summary is fields.Fields
 // The positions that an order was given on one day.
 pub data Batch { key date: Date, positions: List<Int> }
 
+// On the date `on`, the day of an order's last unit went from `from` to `to`.
+pub data ListedMove { key for_number: Int, on: Date, from: Date, to: Date }
+
 pub data Details {
   summary: Summary,
   model_name: Text,
   tags: List<Tag>,
   placed_on: Date,
   batches: List<Batch>,
+  moves: List<ListedMove>,
   canceled_by: Text?,
   may_cancel: Bool,
 }
@@ -99,6 +103,12 @@ export query get(user: User, now: Now, db: State, number: Int) -> Details {
     tags: features.tags(db, model.feature_ids),
     placed_on: days.today(db, saved.placed_at),
     batches: batches_of(saved),
+    moves: saved.moves.map(move => ListedMove {
+      for_number: move.for_number,
+      on: days.today(db, move.at),
+      from: move.from,
+      to: move.to,
+    }),
     canceled_by: saved.cancellation.map(it => account.name_of(db, it.user_id)),
     may_cancel: access.cancel_refusal(saved, today) is none,
   }

@@ -1,6 +1,7 @@
 import test_tabs { BrowserTab, css }
-import server/scenarios { wait }
+import server/scenarios { becomes_true, wait }
 import ./account { joined }
+import ./calendar { move_plant }
 import ./main { march, play }
 import ./orders
 import ./orders { ordering, small_line }
@@ -75,6 +76,27 @@ test "an order's page shows its promise, and picks out its units" with test_tabs
     expect tab.texts(css(".batch")) == ["Positions 2, 3, 7, 8", "Position 4"]
     expect read_drawing(tab, "Tue, Mar 2") == "BASE ICE* ICE* .x .x .x ICE* ICE*"
     expect tab.count(css(".sequence .featured")) == 5
+  })
+}
+
+test "an order's open page and the list follow a move, which is dated at the plant" with test_tabs {
+  play(() => {
+    (line, ann, bo) = (small_line(), joined("ann"), joined("bo"))
+    move_plant(line.planner, "America/Chicago")
+    _ = ann.send(ordering(line.plain, 8, 12, can_wait: true))
+    wait(18h)  // It's Monday evening in Chicago, and Tuesday in UTC.
+    (page, list) = (ann.open_tab("/orders/1001"), ann.open_tab("/orders"))
+    expect not page.is_visible("Moves")
+
+    _ = bo.send(ordering(line.plain, 2, 2))
+    wait(15s)
+    expect page.texts(css("[aria-label=Moves] li"))
+      == ["Moved for order 1002 on Mon, Mar 1, 2027 Last unit: from Tue, Mar 2 to Wed, Mar 3"]
+    expect page.texts(css(".batch")) == ["Positions 3, 4, 5, 6, 7, 8", "Positions 1, 2"]
+    expect page.texts(css(".stats dd"))[..3]
+      == ["Fri, Mar 12", "To ship by Fri, Mar 12, 2027", "Wed, Mar 3"]
+    expect list.texts(css("tbody tr"))
+      == ["1001 Acme BASE 8 Fri, Mar 12, 2027 Wed, Mar 3, 2027 Fri, Mar 12, 2027 Yes Scheduled"]
   })
 }
 

@@ -2,7 +2,7 @@
 import widgets/dialog
 import widgets/toasts
 import ../../share/dates
-import ../../src/order_book { Details, Summary }
+import ../../src/order_book { Details, ListedMove, Summary }
 import ../../src/orders
 import ../../src/schedule
 import ./feature_tags { FeatureTags }
@@ -29,6 +29,7 @@ view OrderScreen(number: Int) at "/orders/{number}" in Shell {
   }
   <Facts details={@details}/>
   <FeaturedDays days={@days} order_number={number} ship_by={@order.ship_by}/>
+  if not @details.moves.is_empty() { <Moves moves={@details.moves}/> }
 }
 
 view Facts(details: Details) {
@@ -64,6 +65,22 @@ view Facts(details: Details) {
       }
     </div>
   </dl>
+}
+
+view Moves(moves: List<ListedMove>) {
+  <section>
+    <h2>"Moves"</h2>
+    <ul class="list" aria-label="Moves">
+      for move in moves {
+        <li>
+          <div>
+            "Moved for order {move.for_number} on {dates.full(move.on)}"
+            <small>"Last unit: from {dates.short(move.from)} to {dates.short(move.to)}"</small>
+          </div>
+        </li>
+      }
+    </ul>
+  </section>
 }
 
 fn cancel(order: Summary) {
