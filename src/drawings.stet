@@ -19,6 +19,7 @@ pub data DrawnUnit {
   seller: Text,
   is_mine: Bool,
   may_open: Bool,
+  can_move: Bool,
 }
 
 // There's a mark for each of the drawing's lanes.
@@ -53,7 +54,7 @@ pub fn draw(
     Column {
       date: position.slot.date,
       position: position.slot.position,
-      unit: position.unit.map(unit => draw_unit(db, user, unit, penciled)),
+      unit: position.unit.map(unit => draw_unit(db, user, today, unit, penciled)),
       marks: lanes.map(lane => mark(lane, at, takes_orders)),
     }
   })
@@ -99,7 +100,7 @@ fn mark(lane: Lane, at: Size, takes_orders: Bool) -> Mark {
   if takes_orders and not lane.has_room([], at) { :blocked } else { :clear }
 }
 
-fn draw_unit(db: State, user: User, unit: Unit, penciled: Int?) -> DrawnUnit {
+fn draw_unit(db: State, user: User, today: Date, unit: Unit, penciled: Int?) -> DrawnUnit {
   model = db.models.get(unit.model_id) else panic("an order's model exists")
   DrawnUnit {
     order_number: unit.order_number,
@@ -108,5 +109,6 @@ fn draw_unit(db: State, user: User, unit: Unit, penciled: Int?) -> DrawnUnit {
     seller: account.name_of(db, unit.seller_id),
     is_mine: unit.seller_id == user.id,
     may_open: unit.order_number != penciled and access.may_handle(user, unit.seller_id),
+    can_move: db.orders.read(unit.order_number, order => order.can_still_move(today)) == true,
   }
 }

@@ -1,6 +1,7 @@
 // An order as it's saved. Its promise is for good, and so are its positions unless it can wait.
 import time { Date }
 import server/store
+import ../share/dates
 
 // Positions count from 1 in each day.
 pub data Slot { date: Date, position: Int }
@@ -50,6 +51,11 @@ pub fn Order.last_day(self) -> Date {
 // Whether it may be moved for a new order that has this shipping date.
 pub fn Order.is_movable(self, today: Date, ship_by: Date) -> Bool {
   @can_wait and @cancellation is none and not @has_started(today) and @promised > ship_by
+}
+
+// Whether any new order could move it. The soonest that one can ship is tomorrow.
+pub fn Order.can_still_move(self, today: Date) -> Bool {
+  @is_movable(today, dates.add_days(today, 1))
 }
 
 pub fn Order.moved_to(self, slots: [Slot], for_number: Int, at: Moment) -> Order {

@@ -3,6 +3,7 @@ import server/scenarios { anonymous, becomes_true }
 import ./account { joined }
 import ./features { change_limit }
 import ./main { march, play }
+import ./moves { line_of_five }
 import ./orders { ordering, small_line }
 import ./calendar
 import ./calendar { build_daily }
@@ -68,6 +69,35 @@ test "a unit says what it is, and links only to an order that may be opened" wit
       == "/orders/1001"
     expect tab.attribute(css("[aria-label='Position 3: BASE. Order 1002, bo.']"), "href") is none
     expect tab.count(css("[aria-label='Position 4: open, but not for Ice maker.']")) == 1
+  })
+}
+
+test "units are marked while they can move, and the legend says what that means" with test_tabs {
+  play(() => {
+    (line, ann, bo) = (line_of_five(), joined("ann"), joined("bo"))
+    _ = ann.send(ordering(line.plain, 8, 12, can_wait: true))
+    _ = ann.send(ordering(line.plain, 1, 12))
+    scenarios.wait(14h + 58m)
+    tab = bo.open_tab("/")
+    expect tab.count(css(".sequence .can-move")) == 8
+    expect tab.count(css("[aria-label='Position 5: BASE. Order 1001, ann. Can still move.']")) == 1
+    expect tab.count(css(".legend .can-move")) == 1
+    expect tab.is_visible("Can still move for a rush order")
+
+    scenarios.wait(4m)  // Tuesday begins, which fixes Wednesday's units too.
+    expect tab.count(css(".sequence .fridge")) == 9 and tab.count(css(".sequence .can-move")) == 0
+  })
+}
+
+test "the marks follow a move, and leave out an order that can wait only until tomorrow"
+    with test_tabs {
+  play(() => {
+    (line, ann) = (line_of_five(), joined("ann"))
+    _ = ann.send(ordering(line.plain, 5, 3, can_wait: true))
+    tab = ann.open_tab("/")
+    _ = joined("bo").send(ordering(line.plain, 2, 2, can_wait: true))
+    expect becomes_true(15s, () => read_drawing(tab, "Wed, Mar 3") == "BASE BASE . . .")
+    expect tab.count(css("[aria-label='Sequence for Tue, Mar 2'] .can-move")) == 3
   })
 }
 

@@ -53,6 +53,17 @@
 .mine, .featured { --edge: color-mix(in oklab, var(--primary-foreground) 55%, var(--primary)); border-color: var(--primary); background: var(--primary); color: var(--primary-foreground) }
 .pointed-at { outline: 2px solid var(--foreground) }
 
+/* A two-way arrow takes the place of the freezer door's handle. */
+.can-move::after {
+  top: 0.125rem;
+  left: 50%;
+  width: min(1rem, 90%);
+  height: 0.5rem;
+  translate: -50%;
+  background: currentColor;
+  clip-path: polygon(0 50%, 32% 0, 32% 36%, 68% 36%, 68% 0, 100% 50%, 68% 100%, 68% 64%, 32% 64%, 32% 100%);
+}
+
 .mark { display: block; height: calc(var(--lane-height) - 6px); margin-block: 3px; border-radius: 3px; background: color-mix(in oklab, var(--foreground) 5%, var(--card)) }
 .mark.fitted { background: var(--feature) }
 .mark.blocked { background: repeating-linear-gradient(135deg, color-mix(in oklab, var(--feature) 60%, transparent) 0 1.5px, transparent 1.5px 5px) }
@@ -61,7 +72,9 @@
 .legend li { display: flex; align-items: center; gap: 0.375rem; margin: 0 }
 .legend .carrier { width: 0.875rem; margin: 0; padding: 0; border-radius: 3px }
 .legend .fridge::before { top: 0.375rem }
-.legend .fridge::after { content: none }
+.legend .fridge:not(.can-move)::after { content: none }
+.legend .can-move { width: 1.25rem }
+.legend .can-move::before { top: 0.75rem }
 .legend .mark { width: 1.25rem }
 
 /* On a phone, the lanes' names become a key above the units, which wrap twelve to a row. */

@@ -66,6 +66,7 @@ view Fridge(unit: DrawnUnit, label: Str, featured: Int?) {
     class="carrier fridge"
     class.mine={unit.is_mine and featured is none}
     class.featured={featured == unit.order_number}
+    class.can-move={unit.can_move}
     class.pointed-at={@pointed_at == unit.order_number}
     href={if unit.may_open { "/orders/{unit.order_number}" }}
     role={if not unit.may_open { "img" }}
@@ -85,7 +86,8 @@ fn describe(column: Column, day: Drawing) -> Text {
   if column.unit is some(unit) {
     fitted = names_marked(column, day, :fitted)
     features = if fitted.is_empty() { "" } else { " with {fitted.join(", ")}" }
-    return "{place}: {unit.model_code}{features}. Order {unit.order_number}, {unit.seller}."
+    note = if unit.can_move { " Can still move." } else { "" }
+    return "{place}: {unit.model_code}{features}. Order {unit.order_number}, {unit.seller}.{note}"
   }
 
   blocked = names_marked(column, day, :blocked)
@@ -145,6 +147,7 @@ pub view Legend(solid: Str, is_featured: Bool = false) {
       {solid}
     </li>
     <li><span class="carrier fridge"></span>"Other orders"</li>
+    <li><span class="carrier fridge can-move"></span>"Can still move for a rush order"</li>
     <li><span class="carrier"></span>"Open position"</li>
     <li><span class="mark fitted"></span>"Feature fitted"</li>
     <li><span class="mark blocked"></span>"No room for the feature"</li>
