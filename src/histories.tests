@@ -6,14 +6,15 @@ import server/scenarios { TestClient }
 import ../share/dates
 import ./account { signed_in }
 import ./calendar { build_daily }
-import ./drawings { Column }
+import ./drawings { Column, Drawing }
 import ./features { add_feature, change_limit }
 import ./main { march, play }
 import ./models { add_model, edit_model }
 import ./order_form
-import ./orders
+import ./order_book
+import ./orders { Promise }
 import ./plain_planner { Blame, FeatureNumber, ModelNumber, Place, Plain, Small, Spacing, Step }
-import ./plain_planner { feature_count }
+import ./plain_planner { Patience, feature_count }
 import ./quotes { Request }
 import ./schedule
 
@@ -60,6 +61,7 @@ fn Game.take(edit self, step: Step) {
   today = @plain.today
   match step {
     :order(model, quantity, days) => @order(model, quantity, today + days)
+    :order_to_wait(model, quantity, days) => @order(model, quantity, today + days, can_wait: true)
     :cancel(back) => @cancel(@last_number + 1 - back)
     :wait(days) => {
       // Most waits are for a day, and the longest leaves every run behind.
@@ -82,21 +84,26 @@ fn Game.take(edit self, step: Step) {
   }
 }
 
-fn Game.order(edit self, model: Int, quantity: Int, last_day: Int) {
-  request = Request { model_id: @model_ids[model], quantity, ship_by: date_of(last_day) }
-  places = @plain.find_places(@plain.models[model], quantity, @plain.today + 180)
-  in_time = places.count(place => place.0 <= last_day)
-  earliest = places.get(quantity - 1).map(place => date_of(place.0))
+fn Game.order(edit self, model: Int, quantity: Int, last_day: Int, can_wait: Bool = false) {
+  request = Request { model_id: @model_ids[model], quantity, ship_by: date_of(last_day), can_wait }
   quote = @planner.send(Server.order_form.quote(request)) else panic("the form is filled in")
-  if in_time == quantity {
+  number = @last_number + 1
+  if @plain.with_order(number, model, quantity, last_day) is some(after) {
+    built = date_of(after.places_of(number)[quantity - 1].0)
+    moved = after.moves.filter(it => it.for_number == number).map(it => it.number).sorted()
+    date = if can_wait { request.ship_by } else { built }
     promise = @planner.send(Server.orders.place(request, "Acme"))
-    @last_number += 1
-    expect promise.number == @last_number and promise.date == earliest
+    expect promise == Promise { number, date, last_day: built, moved }
     expect quote.outcome == :promised(promise)
-    @plain.book(places, promise.number, model)
+    check_preview(quote.days, @plain, after)
+    (@plain, @last_number) = (after, number)
+    if can_wait { @plain.waits_until[number] = last_day }
     return
   }
 
+  places = @plain.find_places(@plain.models[model], quantity, @plain.today + 180)
+  in_time = places.count(place => place.0 <= last_day)
+  earliest = places.get(quantity - 1).map(place => date_of(place.0))
   :missed(miss) = quote.outcome else panic("an order that doesn't fit was quoted a date")
   blames = @plain.blames(@plain.models[model], quantity, last_day)
   expect blames.map(blame => @in_words(blame, quantity, last_day)).has(miss.reason)
@@ -110,6 +117,15 @@ fn Game.order(edit self, model: Int, quantity: Int, last_day: Int) {
 
   expect refusal_of(() => { _ = @planner.send(Server.orders.place(request, "Acme")) })
     == "{miss.reason} {offer}"
+}
+
+// A quote draws just the days that its order would change, as they would then be.
+fn check_preview(drawn: [Drawing], before: Plain, after: Plain) {
+  row = after.row(max(before.last_booked_day(), after.last_booked_day()))
+  changed = row.filter(place => before.booked.get(place) != after.booked.get(place))
+  expected = row.filter(place => changed.any(other => other.0 == place.0))
+  expect drawn.flat_map(day => day.columns).map(it => (place_of(it), it.unit?.order_number))
+    == expected.map(place => (place, after.booked.get(place)?.number))
 }
 
 // Whether the order would still be late if the line had only the limits that `reason` shows.
@@ -201,12 +217,14 @@ fn Game.refit(edit self, model: Int, feature: Int) {
 // Compares each position that's drawn, from the first day on, with the plain planner's.
 fn Game.check_schedule(self) {
   week_count = max(@plain.today, @plain.last_booked_day()) / 7 + 1
-  var drawn = List<(Place, Int?, List<Bool>)>()
+  var drawn = List<(Place, Int?, Bool, List<Bool>)>()
   for week in 0..week_count {
     for drawing in @planner.send(Server.schedule.week(date_of(week * 7))).days {
       for column in drawing.columns {
         fitted = column.marks.map(mark => mark is :fitted)
-        drawn.push((place_of(column), column.unit?.order_number, fitted))
+        drawn.push(
+          (place_of(column), column.unit?.order_number, column.unit?.can_move == true, fitted)
+        )
       }
 
       // The plain planner has no days before the first.
@@ -218,8 +236,20 @@ fn Game.check_schedule(self) {
 
   expect drawn == @plain.row(week_count * 7 - 1).map(place => {
     fitted = List.filled_by(feature_count, feature => @plain.is_fitted(place, feature))
-    (place, @plain.booked.get(place)?.number, fitted)
+    number = @plain.booked.get(place)?.number
+    (place, number, number is some(held) and @plain.is_movable(held, @plain.today + 1), fitted)
   })
+}
+
+fn Game.check_waiting_orders(self) {
+  for number, promised in @plain.waits_until {
+    details = @planner.send(Server.order_book.get(number))
+    expect details.summary.last_day <= details.summary.promised == date_of(promised)
+    expect details.moves.map(it => (it.for_number, day_of(it.on), day_of(it.from), day_of(it.to)))
+      == @plain.moves
+        .filter(it => it.number == number)
+        .map(it => (it.for_number, it.day, it.from, it.to))
+  }
 }
 
 fn play_history(steps: [Step]) {
@@ -227,6 +257,7 @@ fn play_history(steps: [Step]) {
     var game = new_game()
     for step in steps { game.take(step) }
     game.check_schedule()
+    game.check_waiting_orders()
   })
 }
 
@@ -266,6 +297,25 @@ test "a refusal shows limits that explain it, however they change before the shi
   for i, (feature, most, span) in limits { steps.push(:set_limit(feature, most, span, i + 1)) }
   for days in 1..=5 {
     for model in 1..=5 { steps.push(:order(model, 6, days)) }
+  }
+
+  play_history(steps)
+}
+
+// Nor do they often move several orders at once.
+test "rush orders move the orders that a plain planner would, to the same positions" (
+  rounds: [([(ModelNumber, Small, Patience); 6], [(Step, ModelNumber, Small, Small); 3]); 3],
+) {
+  set_time_limit(120s)
+  var steps = List<Step>()
+  for (waiting, rushes) in rounds {
+    for (model, quantity, days) in waiting {
+      steps.push(:order_to_wait(model, quantity.ceil_div(2), days))
+    }
+
+    for (other, model, quantity, days) in rushes {
+      steps.extend([other, :order(model, quantity.ceil_div(2), days)])
+    }
   }
 
   play_history(steps)

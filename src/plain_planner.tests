@@ -11,6 +11,9 @@ pub fn Spacing.label(self) -> Text { "{@most} in any {@span}" }
 
 pub data Booking { number: Int, model: Int }
 
+// On `day`, order `number` moved for another, and its last unit went from one day to another.
+pub data Shift { number: Int, for_number: Int, day: Int, from: Int, to: Int }
+
 pub const feature_count = 3
 const day_count = 500  // No history's horizon gets that far.
 
@@ -27,6 +30,8 @@ pub data Plain {
   ],
   models: List<List<Int>> = [[], [0], [1], [2], [1, 2], [0, 1, 2]],
   booked: Map<Place, Booking> = Map(),
+  waits_until: Map<Int, Int> = Map(),  // the promised day of each order that can wait
+  moves: List<Shift> = [],
 }
 
 // Every position from the first day through `last_day`.
@@ -133,9 +138,56 @@ fn subsets(items: [Int]) -> List<List<Int>> {
   found
 }
 
+// ## Making room
+
+pub fn Plain.places_of(self, number: Int) -> List<Place> {
+  @booked.keys().filter(place => @booked[place].number == number).sorted()
+}
+
+pub fn Plain.is_movable(self, number: Int, last_day: Int) -> Bool {
+  @waits_until.get(number) is some(promised)
+    and promised > last_day
+    and @places_of(number).first() is some(first)
+    and first.0 > @today
+}
+
+// The line with a new order, or none if that's refused. This takes the four steps as they're written.
+pub fn Plain.with_order(self, number: Int, model: Int, quantity: Int, last_day: Int) -> Plain? {
+  var trial = copy self, lifted = List<Int>()
+  var movable = @waits_until.keys().filter(other => @is_movable(other, last_day))
+  movable.sort_by(other => (@waits_until[other], other))
+  while trial.find_places(@models[model], quantity, last_day).size < quantity {
+    next = try movable.pop()
+    trial.booked.retain((_, unit) => unit.number != next)
+    lifted.push(next)
+  }
+
+  trial.book(trial.find_places(@models[model], quantity, last_day), number, model)
+
+  var rest = List<Int>()
+  for other in lifted.reversed() {
+    was = @places_of(other)
+    is_back = was.all(place => not trial.booked.has(place))
+      and trial.try_to(it => it.book(was, other, @booked[was[0]].model))
+    if not is_back { rest.push(other) }
+  }
+
+  for other in rest {
+    was = @places_of(other)
+    (its_model, last) = (@booked[was[0]].model, was.size - 1)
+    places = trial.find_places(@models[its_model], was.size, min(@waits_until[other], @today + 180))
+    if places.size < was.size { return none }
+    trial.book(places, other, its_model)
+    trial.moves.push(Shift { number: other, for_number: number, day: @today, from: was[last].0, to: places[last].0 })
+  }
+
+  trial
+}
+
 // ## Histories
 
 pub type Small = Int where 1 <= it <= 6
+pub type Patience = Int where 1 <= it <= 16
 pub type ModelNumber = Int where 0 <= it <= 5
 pub type FeatureNumber = Int where 0 <= it < feature_count
 
@@ -143,6 +195,7 @@ pub type FeatureNumber = Int where 0 <= it < feature_count
 // `which` picks one of the closed days that are still to come.
 pub type Step =
   | order(model: ModelNumber, quantity: Small, days: Small)
+  | order_to_wait(model: ModelNumber, quantity: Small, days: Patience)
   | cancel(back: Small)
   | wait(days: Small)
   | close(days: Small)
