@@ -130,13 +130,18 @@ pub fn place(is_open: [Bool], lanes: [Lane], quantity: Size) -> List<Size> {
     count_before(result, at) == quantity or is_settled(is_open, lanes, result, at)
   }
 
+  // A feature that blocks one position often blocks thousands, so it's asked sooner each time.
+  var to_ask = List.filled_by(lanes.size, index => Size(index))
   var placed = List<Size>()
   for at in 0..is_open.size {
     invariant placed.size <= quantity and every position in placed { position < at }
     invariant every earlier in 0..at { is_settled(is_open, lanes, placed, earlier) }
 
     if placed.size == quantity { break }
-    if is_open[at] and lanes.all(lane => lane.has_room(placed, at)) {
+    if not is_open[at] { continue }
+    if to_ask.find_where(index => not lanes[index].has_room(placed, at)) is some(turn) {
+      if turn > 0 { to_ask.swap(turn - 1, turn) }
+    } else {
       proof stays_settled(is_open, lanes, placed, at)
       placed.push(at)
     }
