@@ -1,6 +1,7 @@
 #!/usr/bin/env python3
 """Has eight callers order at once from the built server, on the largest line that it allows, and
 then checks the schedule that it shows. Pass a number of orders to try more than the usual 300."""
+import contextlib
 import datetime
 import json
 import os
@@ -83,7 +84,7 @@ def read_schedule(first, last):
     return columns
 
 
-def check(columns, promises):
+def check(columns, last_days):
     for lane, (most, span) in enumerate(LIMITS):
         fitted = [column["marks"][lane] == "fitted" for column in columns]
         assert max(sum(fitted[i : i + span]) for i in range(len(fitted))) <= most, (most, span)
@@ -92,25 +93,32 @@ def check(columns, promises):
     for column in columns:
         if unit := column.get("unit"):
             dates.setdefault(unit["order_number"], []).append(column["date"])
-    assert len(promises) == ORDER_COUNT
-    assert {number: max(built) for number, built in dates.items()} == promises
+    assert {number: max(built) for number, built in dates.items()} == last_days
     assert all(len(built) == 20 for built in dates.values())
 
 
-def main():
+@contextlib.contextmanager
+def signed_in_to_server():
     settings = {"ADMIN_EMAIL": LOGIN["email"], "ADMIN_PASSWORD": LOGIN["password"], "DATA": "data"}
     with open("server.log", "w") as log:
         server = subprocess.Popen(os.environ["PROGRAM"], env=os.environ | settings, stderr=log)
     try:
         sign_in()
-        today, models = set_up_line()
-        began = time.monotonic()
-        promises = place_orders(today, models)
-        print(f"{ORDER_COUNT} orders took {time.monotonic() - began:.1f} s.")
-        check(read_schedule(today, max(promises.values())), promises)
+        yield
     finally:
         server.terminate()
         server.wait()
 
 
-main()
+def main():
+    with signed_in_to_server():
+        today, models = set_up_line()
+        began = time.monotonic()
+        promises = place_orders(today, models)
+        print(f"{ORDER_COUNT} orders took {time.monotonic() - began:.1f} s.")
+        assert len(promises) == ORDER_COUNT
+        check(read_schedule(today, max(promises.values())), promises)
+
+
+if __name__ == "__main__":
+    main()
