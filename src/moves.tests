@@ -1,10 +1,11 @@
 import tasks
 import server/scenarios { TestClient, kill, start, wait }
-import ./account { joined }
+import ./account { joined, signed_in }
 import ./calendar { build_daily }
 import ./main { march, play }
 import ./models { edit_model }
 import ./order_book
+import ./order_form
 import ./orders { Line, ordering, places_of, small_line }
 
 with scenarios
@@ -196,5 +197,31 @@ test "a move is saved whole and once, even if the server crashes or its disk fai
     expect places_of(ann, 1001) == [(2, 3), (2, 4), (2, 5), (3, 1), (3, 2)]
     expect ann.send(ordering(line.plain, 1, 2)).moved == [1001]
     expect moves_of(ann, 1001) == [(1002, 2, 3), (1003, 3, 3)]
+  })
+}
+
+// The release before orders could wait saved these in a scene. On `small_line`, the admin had
+// ordered 5 ICE by March 12, and 4 BASE by March 19.
+const old_state_0: [u8] = embed "../test/before_waiting/state.0"
+const old_state_1: [u8] = embed "../test/before_waiting/state.1"
+
+test "orders that an earlier release saved are firm, and keep their positions and promises" {
+  play(() => {
+    kill()
+    scenarios.write_file("data/state.0", old_state_0)
+    scenarios.write_file("data/state.1", old_state_1)
+    start([])
+    admin = signed_in("admin")
+    base = admin.send(Server.order_form.choices()).models[0].id
+
+    // Every scene makes up the same keys, and that one's are saved with its orders.
+    expect refusal_of(admin.with_header("idempotency-key", "rush-order"), base, 1, 2)
+      == "The line has no open positions by Tue, Mar 2. The earliest date for this order is Wed, Mar 3."
+    expect places_of(admin, 1001) == [(2, 1), (2, 2), (2, 6), (2, 7), (3, 3)]
+    expect places_of(admin, 1002) == [(2, 3), (2, 4), (2, 5), (2, 8)]
+    for (number, day) in [(1001, 3), (1002, 2)] {
+      summary = admin.send(Server.order_book.get(number)).summary
+      expect summary.promised == march(day) and not summary.can_wait
+    }
   })
 }

@@ -151,7 +151,8 @@ pub fn Plain.is_movable(self, number: Int, last_day: Int) -> Bool {
     and first.0 > @today
 }
 
-// The line with a new order, or none if that's refused. This takes the four steps as they're written.
+// The line with a new order, or none if that's refused. This takes the four steps as they're
+// written.
 pub fn Plain.with_order(self, number: Int, model: Int, quantity: Int, last_day: Int) -> Plain? {
   var trial = copy self, lifted = List<Int>()
   var movable = @waits_until.keys().filter(other => @is_movable(other, last_day))
@@ -178,7 +179,13 @@ pub fn Plain.with_order(self, number: Int, model: Int, quantity: Int, last_day: 
     places = trial.find_places(@models[its_model], was.size, min(@waits_until[other], @today + 180))
     if places.size < was.size { return none }
     trial.book(places, other, its_model)
-    trial.moves.push(Shift { number: other, for_number: number, day: @today, from: was[last].0, to: places[last].0 })
+    trial.moves.push(Shift {
+      number: other,
+      for_number: number,
+      day: @today,
+      from: was[last].0,
+      to: places[last].0,
+    })
   }
 
   trial
