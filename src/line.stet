@@ -111,6 +111,12 @@ pub spec fn is_linked(db: State) -> Bool {
     }
 }
 
+// Whether only the orders have changed, and the line is still sound if it was.
+pub spec fn is_safely_rebooked(before: State, after: State) -> Bool {
+  identical(after, State { ..before, orders: after.orders })
+    and if is_sound(before) { is_sound(after) }
+}
+
 // The same as `is_sound`, for just the units that are built on `today` or later.
 pub spec fn has_positions_from(db: State, today: Date) -> Bool {
   every number: Int, slot: Slot {

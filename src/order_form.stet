@@ -1,4 +1,5 @@
 // What a seller is shown while they fill in an order. Nothing here holds a position for them.
+import calls { CallError }
 import time { Date }
 import server/backend { Now, User }
 import ./days
@@ -10,7 +11,7 @@ import ./models { ListedModel }
 import ./order
 import ./order { Slot }
 import ./orders
-import ./orders { Promise }
+import ./orders { NoRoom, Promise }
 import ./quotes
 import ./quotes { Miss, Request }
 import ./state { State }
@@ -36,35 +37,36 @@ export query quote(user: User, now: Now, db: State, request: Request?) -> Quote?
   // If a query fails when it's run again, the page goes on showing its last result.
   claim succeeds
 
-  // It promises a date only to an order that could be placed now, and whose last unit would be
-  // built on the day that it gives.
-  claim if succeeds and result?.outcome is some(:promised(Promise { date, last_day, .. })) {
+  // It promises only what an order could be given now, with the moves that it names and no others.
+  claim if succeeds and result?.outcome is some(:promised(promised)) {
     request is some(wanted)
       and db.models.row(wanted.model_id)?.is_retired == false
-      and last_day <= wanted.ship_by
-      and date == if wanted.can_wait { wanted.ship_by } else { last_day }
-      and any slots: List<Slot> {
-        slots.size == wanted.quantity
-          and slots.last()?.date == last_day
-          and line.can_take(db, days.today(db, now), wanted.model_id, slots)
-          and quotes.is_soonest(db, days.today(db, now), wanted, slots)
+      and any after: State {
+        line.is_safely_rebooked(db, after)
+          and orders.is_booked(db, after, wanted, promised, user.id, now)
       }
   }
 
   asked = try request
   today = days.today(db, now)
   order_number = orders.next_number(db)
-  answer = quotes.answer(db, today, asked) catch refusal {
-    return Quote { request: asked, outcome: :refused(refusal.message), order_number, days: [] }
-  }
-
   var trial = copy db
 
   // allow(lost-edit): the order is tried on a copy, so that a quote is just what ordering would do.
-  promise = orders.book(edit trial, asked, answer, user.id, now) catch miss {
-    unit = Unit { order_number, model_id: asked.model_id, seller_id: user.id }
-    late_days = preview_late(db, user, today, answer.slots, unit)
-    return Quote { request: asked, outcome: :missed(miss), order_number, days: late_days }
+  promise = orders.book(edit trial, asked, user.id, now) catch failure {
+    return match failure {
+      CallError(refusal) => Quote {
+        request: asked,
+        outcome: :refused(refusal.message),
+        order_number,
+        days: [],
+      }
+      NoRoom(late) => {
+        unit = Unit { order_number, model_id: asked.model_id, seller_id: user.id }
+        late_days = preview_late(db, user, today, late.slots, unit)
+        Quote { request: asked, outcome: :missed(late.miss), order_number, days: late_days }
+      }
+    }
   }
 
   changed_days = preview(db, trial, user, today, promise)

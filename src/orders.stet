@@ -11,7 +11,7 @@ import ./line
 import ./moves
 import ./order { Cancellation, Order, Slot }
 import ./quotes
-import ./quotes { Answer, Miss, Request }
+import ./quotes { Miss, Request }
 import ./roles { Role }
 import ./state { Customer, CustomerName, State }
 
@@ -21,8 +21,33 @@ const first_number = 1001
 // of the orders that made room.
 pub data Promise { number: Int, date: Date, last_day: Date, moved: List<Int> = [] }
 
+// `slots` are where the units would go with nothing lifted, which is too late.
+pub data NoRoom { miss: Miss, slots: List<Slot> }
+
 // Orders are never removed, so no number is used twice.
 pub fn next_number(db: State) -> Int { first_number + db.orders.size() }
+
+// Whether the order has been saved as it was asked for, and `promise` is true of it and of the
+// orders that moved. If none did, it's in the earliest open positions.
+pub spec fn is_booked(
+  before: State,
+  after: State,
+  request: Request,
+  promise: Promise,
+  seller_id: Str,
+  now: Moment,
+) -> Bool {
+  order = after.orders.row(promise.number) else return false
+  today = days.today(before, now)
+  request.is_saved_as(order, seller_id, today)
+    and promise.date == order.promised
+    and promise.last_day == order.slots.last()?.date
+    and moves.made_room(before, after, promise.number, promise.moved, request.ship_by, now)
+    and if promise.moved.is_empty() {
+      line.can_take(before, today, request.model_id, order.slots)
+        and quotes.is_soonest(before, today, request, order.slots)
+    }
+}
 
 export mutation place(
   edit db: State,
@@ -30,63 +55,80 @@ export mutation place(
   request: Request,
   customer: CustomerName,
 ) -> Promise {
-  claim if succeeds and line.is_sound(old db) { line.is_sound(db) } by {
-    line.new_order_is_sound(old db, db, days.today(old db, tx.now), result.number)
-  }
+  claim if succeeds and line.is_sound(old db) { line.is_sound(db) }
+  claim if succeeds { is_booked(old db, db, request, result, tx.user_id, tx.now) }
 
-  // The order is saved as it was asked for, in the earliest positions, and its seller is told the
-  // day of its last unit. That's its promised date too, unless it can wait.
-  spec today = days.today(old db, (old tx).now)
+  // That says this too, but the proofs in rules.stet need it said of each row.
   claim if succeeds {
-    db.orders.row(result.number) is some(order)
-      and (order.model_id, order.slots.size, order.ship_by, order.can_wait)
-        == (request.model_id, request.quantity, request.ship_by, request.can_wait)
-      and order.cancellation is none
-      and result.date == order.promised
-      and result.last_day == order.slots.last()?.date
-      and result.date == if request.can_wait { request.ship_by } else { result.last_day }
-      and result.date <= request.ship_by
-      and line.can_take(old db, today, request.model_id, order.slots)
-      and quotes.is_soonest(old db, today, request, order.slots)
+    every number: Int {
+      identical(db.orders.row(number), (old db).orders.row(number))
+        or moves.has_moved(old db, db, number, result.number, request.ship_by, tx.now)
+        or (number == result.number and (old db).orders.row(number) is none)
+    }
   }
 
-  // It's never refused if the model is on sale and the line could build it in time.
+  // Nobody who has a promise is worse off for it.
+  claim if succeeds {
+    every number: Int {
+      if (old db).orders.row(number) is some(was) {
+        db.orders.row(number) is some(order)
+          and (order.promised, order.model_id, order.slots.size)
+            == (was.promised, was.model_id, was.slots.size)
+          and order.cancellation == was.cancellation
+          and every slot in order.slots { slot.date <= was.promised }
+          and (was.can_wait or order.slots == was.slots)
+      }
+    }
+  }
+
+  // It's never refused if the model is on sale and the line could build it in time, and then
+  // nothing moves.
+  spec today = days.today(old db, (old tx).now)
   claim every slots: List<Slot> {
     if (old db).models.row(request.model_id)?.is_retired == false
         and slots.size == request.quantity
         and line.can_take(old db, today, request.model_id, slots)
         and every slot in slots { slot.date <= request.ship_by } {
-      succeeds
+      succeeds and result.moved.is_empty()
     }
   }
 
-  answer = quotes.answer(db, days.today(db, tx.now), request)
-  promise = book(edit db, request, answer, tx.user_id, tx.now) catch miss {
-    fail calls.invalid(refusal(miss))
+  promise = book(edit db, request, tx.user_id, tx.now) catch NoRoom(no_room) {
+    fail calls.invalid(refusal(no_room.miss))
   }
 
   db.customers.insert(promise.number, Private(tx.user_id, Customer { name: customer }))
   promise
 }
 
-// Saves the order where `answer` puts it, or else makes room for it. If it can't, this fails with
-// the answer's miss, and `db` mustn't be saved.
-pub fn book(
-  edit db: State,
-  request: Request,
-  answer: Answer,
-  seller_id: Str,
-  now: Moment,
-) -> Promise {
+// Saves an order, and makes room for it if need be. If this fails, `db` mustn't be saved.
+pub fn book(edit db: State, request: Request, seller_id: Str, now: Moment) -> Promise {
+  claim if succeeds {
+    (old db).models.row(request.model_id)?.is_retired == false
+      and line.is_safely_rebooked(old db, db)
+      and is_booked(old db, db, request, result, seller_id, now)
+  }
+
+  answer = quotes.answer(db, days.today(db, now), request)
   number = next_number(db)
   var moved = List<Int>()
   if answer.miss is some(miss) {
-    moved = moves.make_room(edit db, number, request, seller_id, now) else fail miss
+    moved = moves.make_room(edit db, number, request, seller_id, now)
+      else fail NoRoom { miss, slots: answer.slots }
   } else {
     db.orders.insert(number, request.as_order(answer.slots, seller_id, now))
+    prove line.is_safely_rebooked(old db, db) by {
+      if line.is_sound(old db) {
+        line.new_order_is_sound(old db, db, days.today(old db, now), number)
+      }
+    }
   }
 
   placed = db.orders.get(number) else panic("it was just saved")
+  prove request.is_saved_as(placed, seller_id, days.today(old db, now))
+  prove placed.last_day() == placed.slots.last()?.date
+  prove moves.made_room(old db, db, number, moved, request.ship_by, now)
+  prove moves.made_room(old db, db, number, moved.sorted(), request.ship_by, now)
   Promise { number, date: placed.promised, last_day: placed.last_day(), moved: moved.sorted() }
 }
 

@@ -29,6 +29,15 @@ pub data Answer { slots: List<Slot>, miss: Miss? }
 
 // The order as it would be saved, with its units in `slots`.
 pub fn Request.as_order(self, slots: [Slot], seller_id: Str, now: Moment) -> Order {
+  claim result.slots == slots
+  claim every today: Date {
+    if slots.size == @quantity
+        and every i in 1..slots.size { line.is_before(slots[i - 1], slots[i]) }
+        and every slot in slots { today < slot.date <= @ship_by } {
+      @is_saved_as(result, seller_id, today)
+    }
+  }
+
   last_day = slots.last()?.date else panic("an order that fits has at least one unit")
   Order {
     seller_id,
@@ -39,6 +48,17 @@ pub fn Request.as_order(self, slots: [Slot], seller_id: Str, now: Moment) -> Ord
     placed_at: now,
     can_wait: @can_wait,
   }
+}
+
+// Whether `order` is what this seller asked for, with its units from tomorrow to the shipping date.
+pub spec fn Request.is_saved_as(self, order: Order, seller_id: Str, today: Date) -> Bool {
+  (order.model_id, order.slots.size, order.ship_by, order.can_wait)
+      == (@model_id, @quantity, @ship_by, @can_wait)
+    and order.seller_id == seller_id
+    and order.cancellation is none
+    and order.slots.last() is some(last)
+    and every slot in order.slots { today < slot.date <= last.date <= @ship_by }
+    and order.promised == if @can_wait { @ship_by } else { last.date }
 }
 
 // Whether no other placement of this order has more of its units built by any date.

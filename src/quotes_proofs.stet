@@ -3,7 +3,13 @@ part of quotes
 
 // Whether `ahead` has every day that takes orders, and `lanes` has one for each of the model's
 // features.
-spec fn is_laid_out(db: State, today: Date, model_id: Str, ahead: Stretch, lanes: [Lane]) -> Bool {
+pub spec fn is_laid_out(
+  db: State,
+  today: Date,
+  model_id: Str,
+  ahead: Stretch,
+  lanes: [Lane],
+) -> Bool {
   model = db.models.row(model_id) else return false
   ahead.is_as_saved(db)
     and ahead.has_runs_through(db, today, days.horizon(today))

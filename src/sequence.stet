@@ -132,10 +132,15 @@ pub fn place(is_open: [Bool], lanes: [Lane], quantity: Size) -> List<Size> {
 
   // A feature that blocks one position often blocks thousands, so it's asked sooner each time.
   var to_ask = List.filled_by(lanes.size, index => Size(index))
+  prove every index: Size { to_ask.has(index) == (index < lanes.size) } by {
+    prove if index < lanes.size { to_ask[index] == index }
+  }
+
   var placed = List<Size>()
   for at in 0..is_open.size {
     invariant placed.size <= quantity and every position in placed { position < at }
     invariant every earlier in 0..at { is_settled(is_open, lanes, placed, earlier) }
+    invariant every index: Size { to_ask.has(index) == (index < lanes.size) }
 
     if placed.size == quantity { break }
     if not is_open[at] { continue }

@@ -187,6 +187,11 @@ pub fn Stretch.end_of(self, date: Date) -> Size {
 
 // The index of `slot`, if the stretch has it.
 pub fn Stretch.find(self, slot: Slot) -> Size? {
+  claim if result is some(at) { at < @positions.size }
+  claim if @is_in_order() {
+    every index, position in @positions { (result == index) == (position.slot == slot) }
+  }
+
   at = @positions.partition_point(
     it => (it.slot.date, it.slot.position) < (slot.date, slot.position)
   )
