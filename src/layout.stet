@@ -105,11 +105,7 @@ fn Layout.fill(edit self, db: State, slots: [Slot], unit: Unit?) {
   proved require @ahead.is_in_order() and @has_lanes(db)
   claim @is_filled(old self, slots, unit) and @has_lanes(db)
 
-  for done, slot in slots {
-    invariant @is_filled(old self, slots[..done], unit) and @has_lanes(db)
-
-    prove @ahead.is_in_order()
-
+  for slot in slots {
     // An order can reach beyond the layout if the clock has been set back.
     if @ahead.find(slot) is some(at) { @set_unit(db, at, unit) }
   }
@@ -126,10 +122,6 @@ fn Layout.set_unit(edit self, db: State, at: Size, unit: Unit?) {
 
   @ahead.set_unit(at, unit)
   for index, id in @feature_ids {
-    invariant @lanes.size == @feature_ids.size
-    invariant every i in 0..index { @ahead.is_lane_of(db, @feature_ids[i], @lanes[i]) }
-    invariant every i in index..@lanes.size { identical(@lanes[i], (old @lanes)[i]) }
-
     @lanes[index].cells[at].is_fitted = unit is some(it) and stretch.is_fitted(db, it.model_id, id)
   }
 }

@@ -79,6 +79,7 @@ pub fn make_room(
   // where they are.
   var lifted = List<Order>()
   for done, other in moving {
+    // The line is sound after each order comes off or goes on, and so it is at the end.
     invariant layout.today == today and layout.shows(db) and line.is_safely_rebooked(old db, db)
     invariant if done == 0 { identical(db, old db) }
     invariant lifted.size == done
