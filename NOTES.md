@@ -58,14 +58,14 @@ The line:
 
 Orders that can wait:
 - An order is firm unless its seller ticks "Can wait until its shipping date", and that can't be changed later. Orders that were saved before there was a choice are firm.
-- One that can wait is placed like any other, but is promised for its shipping date. Its quote and its confirmation also give the day of its last unit.
+- One that can wait is placed like any other, but is promised for its shipping date. Its quote and its confirmation also give the day of its last unit, and the promise's year if that's a different one.
 - Room is made only when a new order, of either kind, doesn't fit the open positions by its shipping date:
   1. Movable orders are lifted off the line, whole and one at a time, until it fits. The latest promise goes first, and of equal promises the newest order.
   2. It takes the earliest open positions that work.
   3. In the reverse order, each lifted order gets its old positions back, if they're all open and every limit is kept. It hasn't moved.
   4. The rest, in that same order, take the earliest open positions that work, from tomorrow on, by their promised date and within the 180 days. They have moved, perhaps to sooner positions.
 - If step 1 or step 4 fails, the order is refused and nothing moves. Its reason, and the date and the smaller quantity that are offered, are worked out with nothing lifted.
-- A quote that needs room names the orders that would move, and draws the days as they would be. The confirmation names those that did move.
+- A quote that needs room names the orders that would move, and draws the days as they would be. The confirmation names those that did move, and then stays until it's dismissed.
 - The list of orders and an order's page show whether it can wait, and the day of its last unit. The page lists each move: its date at the plant, the order that it was for, and the day of the last unit before and after.
 - The drawings mark the units that can still move with a shape, which their legend explains.
 - An order's status, and the deadlines for canceling it and for changing its model's features, go by where its units are now.

@@ -1,6 +1,6 @@
 # Build Slots
 
-An order planner for a refrigerator line. The planner enters each station's limit, such as two ice makers in any five units, and defines the models. Sales staff order a few units by a shipping date. The app puts them in the earliest open positions that work, draws each day's sequence, and either promises a date or names the feature in the way.
+An order planner for a refrigerator line. The planner enters each station's limit, such as two ice makers in any five units, and defines the models. Sales staff order a few units by a shipping date. The app puts them in the earliest open positions that work, draws each day's sequence, and either promises a date or names the feature in the way. An order can be marked as able to wait until its shipping date, and may then be moved, within that promise, for a rush order that wouldn't otherwise fit.
 
 NOTES.md has the rules, and the questions that the brief left open.
 
@@ -17,18 +17,20 @@ Admins give roles, and can demote or disable each other. `stet run --watch` and 
 Proved for every mutation, including any that's added later (src/rules.stet):
 - Every run of consecutive positions keeps each feature's limit, across days, weekends and closures, and on past days too. If a limit changes during a run, that's the limit of the day on which the run begins. Every unit has a position that the line builds, and no other order has it. src/line.stet says that in terms of the saved tables.
 - No mutation gets as far as the last check of those rules, which would answer 500. It either keeps them, or has refused the change itself.
-- An order's positions and promised date never change, and it's never removed. So no later order can move it.
-- A day that has begun keeps its positions and its limits, and its units keep their features. No order is placed or canceled for it. Until the first order, a change of time zone can take the plant back to the day before.
+- An order is never removed, and its promised date, its model, its quantity and whether it can wait never change. No order can be saved with a unit after its promised date.
+- An order moves only if it can wait, isn't canceled and hasn't begun, and only along with a new order whose shipping date is before its promise. Each move is recorded, with that order's number.
+- A day that has begun keeps its positions and its limits, and its units keep their features. No order is placed or canceled for it, or moved to or from it. Until the first order, a change of time zone can take the plant back to the day before.
 - Nobody orders in someone else's name, and sales staff cancel only their own orders.
 - Only planners and admins change the features, the models and the calendar.
 
 The first two are proved of a new line, and of each change to a line that kept them. Data from an earlier release can have a past run that's over its limit, since that release let a built model gain a feature. The proof says nothing about such a line, but the check below still guards it from today on.
 
-Proved of an order (src/orders.stet, src/quotes.stet, src/order_form.stet and src/order_book.stet):
-- It's accepted if its model is on sale and there's any way to build it by its shipping date, within the 180 days, without moving a unit.
-- It's saved with the model and quantity that were asked for, and no other placement would be sooner. Its promised date is the day of its last unit, and no later than its shipping date.
-- If it doesn't fit, the date that's worked out for it is the earliest that would. The date that it's said to miss is never beyond the 180 days.
-- A quote promises a date only if the order could be placed for that date at that moment.
+Proved of an order (src/orders.stet, src/quotes.stet, src/moves.stet, src/order_form.stet and src/order_book.stet):
+- It's accepted if its model is on sale and there's any way to build it by its shipping date, within the 180 days, without moving a unit. Nothing moves then.
+- It's saved with the model and quantity that were asked for, and its last unit is no later than its shipping date. It's promised for that unit's day, or for its shipping date if it can wait. If nothing moved for it, no other placement would be sooner.
+- The reply names each order that a move was recorded for, and no other order has changed.
+- If it doesn't fit, the date that's worked out for it is the earliest that would with nothing moved. The date that it's said to miss is never beyond the 180 days.
+- A quote promises a date only if the order could be placed for that date at that moment, within every limit, by moving just the movable orders that it names.
 - Its seller, planners and admins can open it, and can cancel it once, until the day of its first unit. Nobody else can do either.
 
 Proved for any row of positions (src/obstacles.stet): the line is called full just when the order wouldn't fit even with no features. Otherwise the features that are blamed are all those that would each make it late, or if none would, some that do together, with none to spare. Choosing the positions that are in time for that, choosing which of a feature's limits to show, and putting the answer into words are only tested.
@@ -44,7 +46,7 @@ Checked on every change, which isn't saved if it fails:
 - The rules in the first list, on any data. For limits and positions that covers the units from today on, and the check is proved to miss no conflict among them (src/conflicts.stet).
 - An order's model exists, and so do that model's features. A release also checks that on the data that it starts with.
 
-Only tested: that a planner's change is accepted whenever it's fair, and saved as it was asked for; that an order's customer is saved as it was typed; the words of each refusal; the drawings; accounts and roles; and everything that the page shows. src/histories.tests plays generated orders and planners' changes through the real server, and compares the answers, the features and limits that are named, the dates that are offered and the drawn schedule with a plain planner's. Other tests have orders that race, lost replies, crashes and midnight. test/busy_line.py runs a line of 500 units a day through the built server. Each order rereads the plan and glances at every earlier order, which took about 20 ms on average while booking 50,000 units.
+Only tested: that making room follows the four steps in NOTES.md, and so which rush orders get room, which orders move, and which positions they all get; that a planner's change is accepted whenever it's fair, and saved as it was asked for; that an order's customer is saved as it was typed; the words of each refusal; the drawings; accounts and roles; and everything that the page shows. src/histories.tests plays generated orders and planners' changes through the real server, and compares the answers, the features and limits that are named, the dates that are offered, the moves and the drawn schedule with a plain planner's. Other tests have orders that race, lost replies, crashes and midnight, and open the data in test/before_waiting/, which the release before orders could wait saved. test/busy_line.py runs a line of 500 units a day through the built server. Each order rereads the plan and glances at every earlier order, which took about 20 ms on average while booking 50,000 units. slow/solid_line.py, which is run by hand, books that line solid and checks that rush orders and their quotes take under a second. They took up to 0.1 s there, and up to 0.4 s on lines of up to 90,000 one-unit orders with 12 features.
 
     stet prove --thorough
     stet test --thorough --scripts
@@ -53,11 +55,12 @@ Only tested: that a planner's change is accepted whenever it's fair, and saved a
 
 - src/state.stet and src/order.stet are what's saved, src/rules.stet guards it, and src/access.stet says who may see an order.
 - An order goes from src/orders.stet to src/quotes.stet, which lays out the line with src/stretch.stet and places the units with src/sequence.stet. If they don't fit, src/obstacles.stet finds out why.
+- src/moves.stet then tries to make room. src/lifting.stet chooses the orders that have to move, and src/layout.stet takes them off the line and finds their new positions. A quote does all of that on a copy of the data.
 - src/line.stet, src/privacy.stet and the files that end in _proofs.stet are only for the prover.
 - site/src/ has a file for each screen, and share/ has what both sides use.
 - After changing a saved type, run `stet accept`.
 
-The page uses Stet's look, data tables, dialogs, toasts, tabs, menus, tooltips, combobox and icons. It leaves out extra/sortable, since a promised unit never moves, and extra/zoomable, since a long day folds into rows that stay readable and printable. The features are checkboxes and not a MultiSelect, since a line has few enough to show them all.
+The page uses Stet's look, data tables, dialogs, toasts, tabs, menus, tooltips, combobox and icons. It leaves out extra/sortable, since nobody moves a unit by hand, and extra/zoomable, since a long day folds into rows that stay readable and printable. The features are checkboxes and not a MultiSelect, since a line has few enough to show them all.
 
 ## Putting it online
 Stet's pages are experimental, and `stet doc KNOWN.pages` lists their known bugs.
