@@ -3,14 +3,16 @@
 ## Open questions about the brief
 Each has been decided for now, as it says.
 
-- **Which days does a quote that needs room draw?** The new order's, and every day on which a moved order would lose or gain a position. The alternative is to draw only the new order's.
-- **Is an order that can wait only until tomorrow marked as able to move?** No, since no new order can have an earlier shipping date, and so nothing can move it.
+- **Does "Cancel all for this customer" cover another seller's orders?** Only for a planner or an admin. The ticket says "the orders for that customer", but sales staff may cancel only their own, and mustn't learn who another's customer is. So a seller's list has only their own, with no hint of any others, and those still get built unless their seller or a planner cancels them.
+- **Are "Weiß" and "WEISS" one customer?** No, since "Weiss" would then be that customer too, and the confirmation has no names by which to notice. Case is compared a letter at a time, and without Turkish rules for I and İ.
 
 The owner has settled these:
+- **Which days does a quote that needs room draw?** The new order's, and every day on which a moved order would lose or gain a position.
+- **Is an order that can wait only until tomorrow marked as able to move?** No, since no new order can have an earlier shipping date, and so nothing can move it.
 - **Which limit holds a run that crosses into a day with a tighter one?** The earlier day's. So if 4 in any 5 becomes 1 in any 5 on Wednesday, Tuesday can end with four ice makers, and Wednesday's second unit can have another.
 - **May a model lose or gain a feature after it's been ordered?** Yes, until its first unit's day, and its sellers aren't told. So a customer who ordered an ice maker can get a unit without one.
 - **May a change of time zone begin a day early?** Yes. Choosing a zone where it's already tomorrow makes tomorrow's sequence final at once, with no warning, so its orders can't be canceled. It can't be undone until that date begins in the old zone, and between zones that are 24 hours or more apart, only by way of a third.
-- **How much of the line may one seller book?** All of it, since only the size of each order is limited. A planner can cancel their orders one by one, and disable them.
+- **How much of the line may one seller book?** All of it, since only the size of each order is limited. A planner can cancel their orders, and disable them.
 - **Should a past run that an earlier release left over its limit be repaired?** No. It's still drawn that way, and it doesn't get in the way of new orders.
 - **May a model's features change once it's being built?** No, since that would rewrite the days that have begun. The planner retires it and adds a new model, which can have its code if the old one is given another. So a feature that a built model has can never be removed.
 - **Is an open position still a position?** Yes. The line keeps moving, so an empty carrier counts in a run, as a unit with no features.
@@ -37,6 +39,7 @@ The line:
 - An order is movable if it can wait, isn't canceled, its first unit's day hasn't begun, and its promised date is later than the new order's shipping date. It doesn't matter whose it is.
 - A day that has begun keeps its positions and its limits, and its units keep their features.
 - An order can't be canceled once the day of its first unit has begun, and a canceled order stays canceled.
+- When a customer's orders are canceled in one go, either every listed order is canceled or none is, and no other order changes. An order for a different customer is never canceled that way.
 
 ## Other rules that a user would notice
 - A new line builds 24 units a day, Monday to Friday, on UTC, until the planner says otherwise. It can build up to 500 a day.
@@ -70,3 +73,12 @@ Orders that can wait:
 - The drawings mark the units that can still move with a shape, which their legend explains.
 - An order's status, and the deadlines for canceling it and for changing its model's features, go by where its units are now.
 - A quote or an order is answered within a second, even if it's refused, on a line of 500 a day that's booked solid for 180 days.
+
+Canceling all for a customer:
+- An order's page has "Cancel all for this customer" only if that order can be canceled, and at least one more would go with it.
+- It covers that customer's orders, firm or able to wait, that the person could cancel singly. That leaves out those that are canceled or have begun.
+- Two customers are the same if their names differ only in upper and lower case, in spaces at either end, or in how many spaces are between words. Any kind of space counts, such as a no-break one. Accents matter, but not whether one was typed as a separate character. Names are saved and shown as they were typed.
+- The confirmation lists each order's number, quantity and model, lowest number first, and the total of units. The list is made when the button is pressed, and stays as it is while it's open. Declining changes nothing.
+- Accepting cancels just the listed orders, each as if it were canceled singly, and names them, as in "Orders 1001 and 1003 have been canceled."
+- If one of them can no longer be canceled, none is, and the confirmation closes. The message names the lowest such number, as in "Order 1002 can no longer be canceled, so none were."
+- Both buttons and a long list can be used on a phone.
