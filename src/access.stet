@@ -36,7 +36,7 @@ pub fn orders(db: State, user: User) -> List<(Int, Order)> {
     .map(number => (number, db.orders.get(number) else panic("it was just listed")))
 }
 
-fn order_numbers(db: State, user: User) -> List<Int> {
+pub fn order_numbers(db: State, user: User) -> List<Int> {
   claim every number: Int {
     result.has(number)
       == (db.orders.row(number) is some(saved)
@@ -53,6 +53,13 @@ pub fn cancel_refusal(saved: Order, today: Date) -> Str? {
   if saved.cancellation is not none { return "That order has already been canceled." }
   if saved.has_started(today) { return "It's too late to cancel, since building has begun." }
   none
+}
+
+// Whether there's such an order, and `user` could cancel it today.
+pub fn may_cancel(db: State, user: User, number: Int, today: Date) -> Bool {
+  db.orders.get(number) is some(saved)
+    and may_handle(user, saved.seller_id)
+    and cancel_refusal(saved, today) is none
 }
 
 // Returns none unless `user` placed the order or is a planner.

@@ -15,6 +15,7 @@ import ./quotes { Request }
 import ./order_book
 import ./calendar
 import ./example
+import ./customer_orders
 
 // This fails if a user can see or change what's another's, or use what's only for staff. It finds
 // each export by itself. What everyone is meant to see is listed here.
@@ -90,6 +91,11 @@ test "sales staff can't tell who another's customer is" with scenarios {
     expect bo.send(Server.orders.place(rush, "Acme")).moved == [1001]
     _ = bo.post_call(Server.order_book.get(1001))
     _ = bo.post_call(Server.orders.cancel(1001))
+
+    // Bo guesses the customer, and looks for Ann's order beside one of his own.
+    guess = bo.send(ordering(line.plain, 1, 9, customer: "Harbor Hotels")).number
+    _ = bo.send(Server.customer_orders.has_more(guess))
+    _ = bo.send(Server.customer_orders.list(guess))
   })
 }
 

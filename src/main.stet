@@ -13,6 +13,7 @@ import server/http
 import server/private_rows
 import server/saved_state
 import ./access
+import ./customer_orders
 import ./order_book
 import ./people
 import ./privacy
@@ -22,12 +23,16 @@ import ./state { database }
 // Only access.open_customer can look inside a saved customer.
 claim never uses private_rows.read_as except [access.open_customer]
 
-// Only these two queries use it, so no change can copy a customer. privacy.stet covers them both.
+// Only these queries use it, so no change can copy a customer. privacy.stet covers them all.
 claim never uses access.open_customer except [
   order_book.list,
   order_book.get,
+  customer_orders.has_more,
+  customer_orders.list,
   privacy.opening_an_order_tells_nothing,
   privacy.listing_orders_tells_nothing,
+  privacy.offering_to_cancel_all_tells_nothing,
+  privacy.asking_to_cancel_all_tells_nothing,
 ]
 
 fn main() {

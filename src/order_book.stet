@@ -129,7 +129,7 @@ fn summarize(db: State, user: User, today: Date, number: Int, saved: Order) -> S
   }
 }
 
-fn model_of(db: State, saved: Order) -> Model {
+pub fn model_of(db: State, saved: Order) -> Model {
   db.models.get(saved.model_id) else panic("an order's model exists")
 }
 

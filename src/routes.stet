@@ -4,6 +4,7 @@ import server/http
 import ./account
 import ./account_mail
 import ./calendar
+import ./customer_orders
 import ./example
 import ./features
 import ./models
@@ -26,6 +27,7 @@ pub fn config() -> http.Config {
 pub fn add(edit router: backend.Router) {
   account.add_routes(edit router)
   calendar.add_routes(edit router)
+  customer_orders.add_routes(edit router)
   example.add_routes(edit router)
   features.add_routes(edit router)
   models.add_routes(edit router)
