@@ -96,6 +96,7 @@ test "sales staff can't tell who another's customer is" with scenarios {
     guess = bo.send(ordering(line.plain, 1, 9, customer: "Harbor Hotels")).number
     _ = bo.send(Server.customer_orders.has_more(guess))
     _ = bo.send(Server.customer_orders.list(guess))
+    _ = bo.post_call(Server.customer_orders.cancel([guess, 1001]))
   })
 }
 

@@ -2,10 +2,11 @@
 // here shows whether another seller has the same customer.
 import calls
 import time { Date }
-import server/backend { Now, User }
+import server/backend { Now, Tx, User }
 import ./access
 import ./customer_names
 import ./days
+import ./order { Cancellation }
 import ./order_book
 import ./state { State }
 
@@ -25,6 +26,25 @@ export query list(user: User, now: Now, db: State, number: Int) -> List<ListedOr
   }
 
   covered(db, user, today, number).map(each => listed(db, each))
+}
+
+// `numbers` are the orders that were confirmed, so one that has been placed since is left alone.
+export mutation cancel(user: User, edit db: State, edit tx: Tx, numbers: List<Int>) {
+  today = days.today(db, tx.now)
+  if numbers.filter(number => not access.may_cancel(db, user, number, today)).min()
+      is some(lowest) {
+    fail calls.invalid("Order {lowest} can no longer be canceled, so none were.")
+  }
+
+  if numbers.any(number => customer_of(db, user, number) != customer_of(db, user, numbers[0])) {
+    fail calls.invalid("Those orders aren't all for one customer, so none were canceled.")
+  }
+
+  for number in numbers {
+    var saved = db.orders.get(number) else panic("it was just checked")
+    saved.cancellation = Cancellation { user_id: tx.user_id, at: tx.now }
+    db.orders.put(number, saved)
+  }
 }
 
 fn covered(db: State, user: User, today: Date, number: Int) -> List<Int> {

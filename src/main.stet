@@ -23,12 +23,14 @@ import ./state { database }
 // Only access.open_customer can look inside a saved customer.
 claim never uses private_rows.read_as except [access.open_customer]
 
-// Only these queries use it, so no change can copy a customer. privacy.stet covers them all.
+// Only these exports use it, and privacy.stet covers them all. The one that's a mutation saves
+// nothing but cancellations, so no change can copy a customer.
 claim never uses access.open_customer except [
   order_book.list,
   order_book.get,
   customer_orders.has_more,
   customer_orders.list,
+  customer_orders.cancel,
   privacy.opening_an_order_tells_nothing,
   privacy.listing_orders_tells_nothing,
   privacy.offering_to_cancel_all_tells_nothing,
