@@ -45,6 +45,9 @@ fieldset[name=code] { display: contents }
 /* These show a customer's name, which may be long and have no spaces. */
 hgroup p, dialog h2, td.wrap { overflow-wrap: anywhere }
 
+/* A toast may name hundreds of orders. */
+.toast { max-height: 40dvh; overflow-y: auto; align-items: safe center }
+
 .day { --gap: 0.5rem; padding: 0.875rem 1rem }
 .day h2 { margin: 0; font-size: 1rem }
 .day .row { --gap: 0.625rem }

@@ -1,11 +1,13 @@
 import tasks
+import test_tabs { BrowserTab, css }
 import server/scenarios { TestClient, kill, start, wait }
 import ./account { joined }
 import ./main { play }
 import ./moves { line_of_five }
 import ./order_book
 import ./orders
-import ./orders { ordering }
+import ./orders { ordering, places_of }
+import ./people { invited }
 
 with scenarios
 
@@ -136,5 +138,140 @@ test "all or none are canceled, even if the server crashes or its disk fails" {
     kill()
     start([])
     expect cancelers(ann, 3) == ["ann", "ann", "ann"]
+  })
+}
+
+// ## The page
+
+const cancel_one = "Cancel the order"
+const cancel_all = "Cancel all for this customer"
+
+fn buttons(tab: BrowserTab) -> List<Text> { tab.texts(css("main > header button")) }
+
+// The confirmation's orders, and then its total.
+fn confirmation(tab: BrowserTab) -> List<Text> { tab.texts(css("dialog li, dialog strong")) }
+
+fn asking(client: TestClient, number: Int) -> BrowserTab {
+  tab = client.open_tab("/orders/{number}")
+  tab.click(cancel_all)
+  tab
+}
+
+fn statuses(client: TestClient) -> List<Text> {
+  client.open_tab("/orders?sort=number").texts(css("tbody .status"))
+}
+
+test "accepting cancels the customer's orders and opens their positions, and moves no other"
+    with test_tabs {
+  play(() => {
+    (line, ann) = (line_of_five(), joined("ann"))
+    _ = order(ann, line.plain, 3)
+    _ = order(ann, line.plain, 2, customer: "Acme")
+    _ = order(ann, line.icy, 2, can_wait: true)
+    tab = asking(ann, 1003)
+    expect tab.is_visible("Cancel 2 orders for Harbor Hotels?")
+    expect confirmation(tab) == ["Order 1001 3 × BASE", "Order 1003 2 × ICE", "5 units in all"]
+
+    tab.click("Cancel them")
+    expect tab.is_visible("Orders 1001 and 1003 have been canceled.")
+    expect confirmation(tab).is_empty() and buttons(tab).is_empty()
+    for page in [tab, ann.open_tab("/orders/1001")] {
+      expect page.is_visible("ann canceled this order, so its positions have been given up.")
+    }
+
+    expect places_of(ann, 1002) == [(2, 4), (2, 5)]
+    expect places_of(ann, order(ann, line.plain, 3)) == [(2, 1), (2, 2), (2, 3)]
+  })
+}
+
+test "names match whatever their case and spacing, and declining changes nothing" with test_tabs {
+  play(() => {
+    (line, ann) = (line_of_five(), joined("ann"))
+    for customer in ["Harbor Hotels", " harbor  HOTELS ", "Harbor Hotels East"] {
+      _ = order(ann, line.plain, 1, customer: customer)
+    }
+
+    tab = asking(ann, 1001)
+    expect confirmation(tab) == ["Order 1001 1 × BASE", "Order 1002 1 × BASE", "2 units in all"]
+    tab.click("Keep them")
+    expect confirmation(tab).is_empty() and buttons(tab) == [cancel_one, cancel_all]
+    tab.click(cancel_all)
+    tab.press("escape")
+    expect confirmation(tab).is_empty()
+    expect statuses(ann) == ["Scheduled", "Scheduled", "Scheduled"]
+    expect buttons(ann.open_tab("/orders/1003")) == [cancel_one]
+    expect ann.send(Server.order_book.get(1002)).summary.customer == " harbor  HOTELS "
+  })
+}
+
+test "orders that are canceled or have begun are left out" with test_tabs {
+  play(() => {
+    (line, ann) = (line_of_five(), joined("ann"))
+    for quantity in [5, 2, 2, 1] { _ = order(ann, line.plain, quantity) }
+    ann.send(Server.orders.cancel(1004))
+    wait(24h)
+    expect buttons(ann.open_tab("/orders/1001")).is_empty()
+    tab = asking(ann, 1002)
+    expect confirmation(tab) == ["Order 1002 2 × BASE", "Order 1003 2 × BASE", "4 units in all"]
+    tab.click("Cancel them")
+    expect statuses(ann) == ["Building", "Canceled", "Canceled", "Canceled"]
+  })
+}
+
+test "an order that's placed while the confirmation is open is neither listed nor canceled"
+    with test_tabs {
+  play(() => {
+    (line, ann) = (line_of_five(), joined("ann"))
+    for _ in 0..2 { _ = order(ann, line.plain, 1) }
+    tab = asking(ann, 1001)
+    _ = order(ann, line.plain, 1)
+    wait(15s)
+    expect confirmation(tab) == ["Order 1001 1 × BASE", "Order 1002 1 × BASE", "2 units in all"]
+    tab.click("Cancel them")
+    expect statuses(ann) == ["Canceled", "Canceled", "Scheduled"]
+  })
+}
+
+test "if a listed order is canceled meanwhile, even the page's own, the rest are kept"
+    with test_tabs {
+  gone = each(1002, 1001)
+  play(() => {
+    (line, ann) = (line_of_five(), joined("ann"))
+    for _ in 0..3 { _ = order(ann, line.plain, 1) }
+    tab = asking(ann, 1001)
+    listed = confirmation(tab)
+    line.planner.send(Server.orders.cancel(gone))
+    wait(15s)
+    expect listed.size == 4 and confirmation(tab) == listed
+    tab.click("Cancel them")
+    expect tab.is_visible("Order {gone} can no longer be canceled, so none were.")
+    expect confirmation(tab).is_empty()
+    expect statuses(ann)
+      == [1001, 1002, 1003].map(it => Text(if it == gone { "Canceled" } else { "Scheduled" }))
+  })
+}
+
+test "a planner cancels a seller's orders, and her open list follows" with test_tabs {
+  play(() => {
+    (line, ann, (pat, _)) = (line_of_five(), joined("ann"), invited("pat", :planner))
+    for _ in 0..2 { _ = order(ann, line.plain, 1) }
+    her_list = ann.open_tab("/orders")
+    asking(pat, 1002).click("Cancel them")
+    wait(15s)
+    expect cancelers(ann, 2) == ["pat", "pat"]
+    expect her_list.texts(css("tbody .status")) == ["Canceled", "Canceled"]
+  })
+}
+
+test "a lost reply isn't taken for a refusal" with test_tabs {
+  play(() => {
+    (line, ann) = (line_of_five(), joined("ann"))
+    for _ in 0..3 { _ = order(ann, line.plain, 1) }
+    tab = asking(ann, 1001)
+    tab.set_network(:lost_reply(1))
+    tab.click("Cancel them")
+    expect scenarios.becomes_true(30s, () => {
+      tab.is_visible("Orders 1001, 1002 and 1003 have been canceled.")
+    })
   })
 }

@@ -2,17 +2,24 @@
 import widgets/dialog
 import widgets/toasts
 import ../../share/dates
+import ../../src/customer_orders { ListedOrder }
 import ../../src/order_book { Details, ListedMove, Summary }
 import ../../src/orders
 import ../../src/schedule
+import ./cancel_all_dialog { CancelAllDialog }
 import ./feature_tags { FeatureTags }
 import ./layout { Shell }
+import ./quote_panel { name_orders }
 import ./sequence_drawing { FeaturedDays }
 
 view OrderScreen(number: Int) at "/orders/{number}" in Shell {
   live details = await Server.order_book.get(number)
   live days = await Server.schedule.days_of_order(number)
+  live has_more = await Server.customer_orders.has_more(number)
   live order = @details.summary
+
+  // This isn't live, so that what's accepted is what was read.
+  var to_confirm: List<ListedOrder>? = none
 
   <title>"Order {number}"</title>
   <header>
@@ -21,9 +28,26 @@ view OrderScreen(number: Int) at "/orders/{number}" in Shell {
       <p>"{@order.customer}. Placed by {@order.seller} on {dates.full(@details.placed_on)}."</p>
     </hgroup>
     if @details.may_cancel {
-      <button on.click={await cancel(@order)}>"Cancel the order"</button>
+      <div class="row">
+        <button on.click={await cancel(@order)}>"Cancel the order"</button>
+        if @has_more {
+          <button on.click={@to_confirm = await Server.customer_orders.list(number)}>
+            "Cancel all for this customer"
+          </button>
+        }
+      </div>
     }
   </header>
+  if @to_confirm is some(listed) {
+    <CancelAllDialog
+      customer={@order.customer}
+      listed={listed}
+      on.answer={
+        @to_confirm = none
+        if value { await cancel_all(listed.map(it => it.number)) }
+      }
+    />
+  }
   if @details.canceled_by is some(name) {
     <p class="alert warning">"{name} canceled this order, so its positions have been given up."</p>
   }
@@ -95,4 +119,11 @@ fn cancel(order: Summary) {
   if not is_sure { return }
   await Server.orders.cancel(order.number)
   toasts.show("Order {order.number} has been canceled.")
+}
+
+fn cancel_all(numbers: List<Int>) {
+  await Server.customer_orders.cancel(numbers)
+  toasts.show(
+    "{name_orders(numbers)} {if numbers.size == 1 { "has" } else { "have" }} been canceled."
+  )
 }
