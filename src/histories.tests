@@ -6,6 +6,7 @@ import server/scenarios { TestClient }
 import ../share/dates
 import ./account { signed_in }
 import ./calendar { build_daily }
+import ./customer_orders
 import ./drawings { Column, Drawing }
 import ./features { add_feature, change_limit }
 import ./main { march, play }
@@ -28,6 +29,12 @@ data Game {
   model_ids: List<Text>,
   last_number: Int = 1000,
 }
+
+// Two customers, and the ways in which each is typed.
+const spellings: List<List<Text>> = [
+  ["Acme Inn", " ACME  inn", "acme inn "],
+  ["Acme Inns", "ACME   INNS", " acme inns "],
+]
 
 fn date_of(day: Int) -> Date { dates.add_days(march(1), day) }
 fn day_of(date: Date) -> Int { time.days_between(march(1), date) }
@@ -63,6 +70,7 @@ fn Game.take(edit self, step: Step) {
     :order(model, quantity, days) => @order(model, quantity, today + days)
     :order_to_wait(model, quantity, days) => @order(model, quantity, today + days, can_wait: true)
     :cancel(back) => @cancel(@last_number + 1 - back)
+    :cancel_all(back) => @cancel_all(@last_number + 1 - back)
     :wait(days) => {
       // Most waits are for a day, and the longest leaves every run behind.
       count = [1, 1, 1, 1, 2, 7][days - 1]
@@ -92,11 +100,13 @@ fn Game.order(edit self, model: Int, quantity: Int, last_day: Int, can_wait: Boo
     built = date_of(after.places_of(number)[quantity - 1].0)
     moved = after.moves.filter(it => it.for_number == number).map(it => it.number).sorted()
     date = if can_wait { request.ship_by } else { built }
-    promise = @planner.send(Server.orders.place(request, "Acme"))
+    customer = (model + quantity) % 2
+    promise = @planner.send(Server.orders.place(request, spellings[customer][number % 3]))
     expect promise == Promise { number, date, last_day: built, moved }
     expect quote.outcome == :promised(promise)
     check_preview(quote.days, @plain, after)
     (@plain, @last_number) = (after, number)
+    @plain.customers[number] = customer
     if can_wait { @plain.waits_until[number] = last_day }
     return
   }
@@ -175,6 +185,21 @@ fn Game.cancel(edit self, number: Int) {
   if number <= 1000 { return }
   expect (refusal_of(() => @planner.send(Server.orders.cancel(number))) is none)
     == @plain.cancel(number)
+}
+
+fn Game.cancel_all(edit self, number: Int) {
+  if number <= 1000 { return }
+  before = copy @plain
+  numbers = @plain.cancel_all(number)
+  expect @planner.send(Server.customer_orders.has_more(number)) == (numbers.size > 1)
+  if numbers.is_empty() {
+    expect refusal_of(() => @planner.send(Server.customer_orders.cancel([number]))) is not none
+    return
+  }
+
+  expect @planner.send(Server.customer_orders.list(number)).map(it => (it.number, it.quantity))
+    == numbers.map(each => (each, before.places_of(each).size))
+  @planner.send(Server.customer_orders.cancel(numbers))
 }
 
 fn Game.reopen(edit self, which: Int) {

@@ -32,6 +32,7 @@ pub data Plain {
   booked: Map<Place, Booking> = Map(),
   waits_until: Map<Int, Int> = Map(),  // the promised day of each order that can wait
   moves: List<Shift> = [],
+  customers: Map<Int, Int> = Map(),  // which customer each order is for
 }
 
 // Every position from the first day through `last_day`.
@@ -204,6 +205,7 @@ pub type Step =
   | order(model: ModelNumber, quantity: Small, days: Small)
   | order_to_wait(model: ModelNumber, quantity: Small, days: Patience)
   | cancel(back: Small)
+  | cancel_all(back: Small)
   | wait(days: Small)
   | close(days: Small)
   | reopen(which: Small)
@@ -230,6 +232,17 @@ pub fn Plain.cancel(edit self, number: Int) -> Bool {
   if places.is_empty() or places.any(place => place.0 <= @today) { return false }
   @booked.retain((_, unit) => unit.number != number)
   true
+}
+
+// Cancels the orders for the same customer as this one, if it can be canceled. Returns their numbers.
+pub fn Plain.cancel_all(edit self, number: Int) -> List<Int> {
+  if not @cancel(number) { return [] }
+  var canceled: List<Int> = [number]
+  for other in @customers.keys() {
+    if @customers[other] == @customers[number] and @cancel(other) { canceled.push(other) }
+  }
+
+  canceled.sorted()
 }
 
 pub fn Plain.has_built(self, model: Int) -> Bool {
