@@ -1,7 +1,7 @@
 #!/usr/bin/env python3
 """Books the largest line solid with orders that can wait, and checks that each rush order and its
-quote are answered within a second. It takes about a minute, and shouldn't span midnight in UTC.
-Run `stet build` first."""
+quote are answered within a second. Then it cancels all but the rush orders in one go. It takes about
+a minute, and shouldn't span midnight in UTC. Run `stet build` first."""
 import os
 import pathlib
 import sys
@@ -53,6 +53,13 @@ def main():
                 last_days[number] = call("order_book/get", number=number)["summary"]["last_day"]
 
     check(read_schedule(today, horizon), last_days)
+
+    began = time.monotonic()
+    numbers = [order["number"] for order in call("customer_orders/list", number=1001)]
+    call("customer_orders/cancel", numbers=numbers)
+    print(f"Canceling {len(numbers)} orders took {time.monotonic() - began:.2f} s.")
+    assert numbers == sorted(last_days)[:-3]
+    check(read_schedule(today, horizon), {rush: last_days[rush] for rush in sorted(last_days)[-3:]})
 
 
 os.environ.update(PROGRAM=str(TOP / "tmp/main"), PORT="8093", URL="http://127.0.0.1:8093")
