@@ -43,6 +43,8 @@ pub fn order_numbers(db: State, user: User) -> List<Int> {
         and (saved.seller_id == user.id or user.role >= Role.planner.rank()))
   }
 
+  claim every i in 1..result.size { result[i - 1] < result[i] }
+
   if is_planner(user) { return db.orders.all().keys() }
   db.orders.all_with_key(it => it.seller, user.id).keys()
 }

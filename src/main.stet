@@ -35,6 +35,7 @@ claim never uses access.open_customer except [
   privacy.listing_orders_tells_nothing,
   privacy.offering_to_cancel_all_tells_nothing,
   privacy.asking_to_cancel_all_tells_nothing,
+  privacy.canceling_all_tells_nothing,
 ]
 
 fn main() {

@@ -234,7 +234,8 @@ pub fn Plain.cancel(edit self, number: Int) -> Bool {
   true
 }
 
-// Cancels the orders for the same customer as this one, if it can be canceled. Returns their numbers.
+// Cancels the orders for the same customer as this one, if it can be canceled. Returns their
+// numbers.
 pub fn Plain.cancel_all(edit self, number: Int) -> List<Int> {
   if not @cancel(number) { return [] }
   var canceled: List<Int> = [number]
