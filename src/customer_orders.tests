@@ -263,6 +263,23 @@ test "a planner cancels a seller's orders, and her open list follows" with test_
   })
 }
 
+test "if the other order goes just as the button is pressed, this one is listed alone"
+    with test_tabs {
+  play(() => {
+    (line, ann) = (line_of_five(), joined("ann"))
+    for _ in 0..2 { _ = order(ann, line.plain, 1) }
+    tab = ann.open_tab("/orders/1001")
+    tab.set_network(:offline)
+    tab.click(cancel_all)
+    ann.send(Server.orders.cancel(1002))
+    tab.set_network(:ok)
+    wait(15s)
+    expect confirmation(tab) == ["Order 1001 1 × BASE", "1 unit in all"]
+    tab.click("Cancel them")
+    expect tab.is_visible("Order 1001 has been canceled.")
+  })
+}
+
 test "a lost reply isn't taken for a refusal" with test_tabs {
   play(() => {
     (line, ann) = (line_of_five(), joined("ann"))
