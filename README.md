@@ -1,6 +1,6 @@
 # Build Slots
 
-An order planner for a refrigerator line. The planner enters each station's limit, such as two ice makers in any five units, and defines the models. Sales staff order a few units by a shipping date. The app puts them in the earliest open positions that work, draws each day's sequence, and either promises a date or names the feature in the way. An order can be marked as able to wait until its shipping date, and may then be moved, within that promise, for a rush order that wouldn't otherwise fit.
+An order planner for a refrigerator line. The planner enters each station's limit, such as two ice makers in any five units, and defines the models. Sales staff order a few units by a shipping date. The app puts them in the earliest open positions that work, draws each day's sequence, and either promises a date or names the feature in the way. An order can be marked as able to wait until its shipping date, and may then be moved, within that promise, for a rush order that wouldn't otherwise fit. When a deal falls through, a customer's orders can be canceled in one go.
 
 NOTES.md has the rules, and the questions that the brief left open.
 
@@ -33,9 +33,16 @@ Proved of an order (src/orders.stet, src/quotes.stet, src/moves.stet, src/order_
 - A quote promises a date only if the order could be placed for that date at that moment, within every limit, by moving just the movable orders that it names.
 - Its seller, planners and admins can open it, and can cancel it once, until the day of its first unit. Nobody else can do either.
 
+Proved of canceling all for a customer (src/customer_orders.stet):
+- The server's list has just that customer's orders that the person could cancel singly, lowest number first. For sales staff those are only their own. It's offered just when this order can be canceled and another would go with it.
+- Either every order in the list that's sent is canceled, in the caller's name, or none is. Nothing else changes.
+- That list is accepted just when the caller could cancel each of its orders singly, and they're all for one customer. So whatever is sent, no two customers lose an order by it.
+
+Which names count as one customer is only tested (src/customer_names.stet). So are each order's quantity and model in the list, which number a refusal names, and that the page sends the list that it showed.
+
 Proved for any row of positions (src/obstacles.stet): the line is called full just when the order wouldn't fit even with no features. Otherwise the features that are blamed are all those that would each make it late, or if none would, some that do together, with none to spare. Choosing the positions that are in time for that, choosing which of a feature's limits to show, and putting the answer into words are only tested.
 
-Proved of customers (src/privacy.stet and src/main.stet): only opening an order and listing orders can look inside a saved customer, and neither reply, nor its refusal, depends on the customer of another seller, unless the caller is a planner or an admin. That no other reply gives away a customer or an email address is only tested.
+Proved of customers (src/privacy.stet and src/main.stet): only opening an order, listing orders, and offering, listing and canceling all for a customer can look inside a saved customer. None of those replies, nor a refusal, depends on the customer of another seller, unless the caller is a planner or an admin. That no other reply gives away a customer or an email address is only tested.
 
 Where the proofs stop:
 - They take the plant's date as given. Working it out from the clock and the time zone is only tested.
@@ -46,7 +53,7 @@ Checked on every change, which isn't saved if it fails:
 - The rules in the first list, on any data. For limits and positions that covers the units from today on, and the check is proved to miss no conflict among them (src/conflicts.stet).
 - An order's model exists, and so do that model's features. A release also checks that on the data that it starts with.
 
-Only tested: that making room follows the four steps in NOTES.md, and so which rush orders get room, which orders move, and which positions they all get; that a planner's change is accepted whenever it's fair, and saved as it was asked for; that an order's customer is saved as it was typed; the words of each refusal; the drawings; accounts and roles; and everything that the page shows. src/histories.tests plays generated orders and planners' changes through the real server, and compares the answers, the features and limits that are named, the dates that are offered, the moves and the drawn schedule with a plain planner's. Other tests have orders that race, lost replies, crashes and midnight, and open the data in test/before_waiting/, which the release before orders could wait saved. test/busy_line.py runs a line of 500 units a day through the built server. Each order rereads the plan and glances at every earlier order, which took about 20 ms on average while booking 50,000 units. slow/solid_line.py, which is run by hand, books that line solid and checks that rush orders and their quotes take under a second. They took up to 0.1 s there, and up to 0.4 s on lines of up to 90,000 one-unit orders with 12 features.
+Only tested: that making room follows the four steps in NOTES.md, and so which rush orders get room, which orders move, and which positions they all get; that a planner's change is accepted whenever it's fair, and saved as it was asked for; that an order's customer is saved as it was typed; the words of each refusal; the drawings; accounts and roles; and everything that the page shows. src/histories.tests plays generated orders, cancellations and planners' changes through the real server, and compares the answers, the features and limits that are named, the dates that are offered, the moves and the drawn schedule with a plain planner's. Other tests have orders and cancellations that race, lost replies, crashes and midnight, and open the data in test/before_waiting/, which the release before orders could wait saved. test/busy_line.py runs a line of 500 units a day through the built server. Each order rereads the plan and glances at every earlier order, which took about 20 ms on average while booking 50,000 units. slow/solid_line.py, which is run by hand, books that line solid and checks that rush orders and their quotes take under a second. They took up to 0.1 s there, and up to 0.4 s on lines of up to 90,000 one-unit orders with 12 features. It then cancels some 4,500 orders for one customer, which took 0.2 s, where 90,000 took 0.8 s. An order's page looks through all the orders that its reader may open for another with that customer, which took up to 0.07 s for 90,000.
 
     stet prove --thorough
     stet test --thorough --scripts
@@ -56,11 +63,12 @@ Only tested: that making room follows the four steps in NOTES.md, and so which r
 - src/state.stet and src/order.stet are what's saved, src/rules.stet guards it, and src/access.stet says who may see an order.
 - An order goes from src/orders.stet to src/quotes.stet, which lays out the line with src/stretch.stet and places the units with src/sequence.stet. If they don't fit, src/obstacles.stet finds out why.
 - src/moves.stet then tries to make room. src/lifting.stet chooses the orders that have to move, and src/layout.stet takes them off the line and finds their new positions. A quote does all of that on a copy of the data.
+- src/customer_orders.stet finds a customer's orders and cancels them in one go.
 - src/line.stet, src/privacy.stet and the files that end in _proofs.stet are only for the prover.
 - site/src/ has a file for each screen, and share/ has what both sides use.
 - After changing a saved type, run `stet accept`.
 
-The page uses Stet's look, data tables, dialogs, toasts, tabs, menus, tooltips, combobox and icons. It leaves out extra/sortable, since nobody moves a unit by hand, and extra/zoomable, since a long day folds into rows that stay readable and printable. The features are checkboxes and not a MultiSelect, since a line has few enough to show them all.
+The page uses Stet's look, data tables, dialogs, toasts, tabs, menus, tooltips, combobox and icons. It leaves out extra/sortable, since nobody moves a unit by hand, and extra/zoomable, since a long day folds into rows that stay readable and printable. The features are checkboxes and not a MultiSelect, since a line has few enough to show them all. The orders in a confirmation are a plain list and not a data table, since they're only to be read, in a fixed order.
 
 ## Putting it online
 Stet's pages are experimental, and `stet doc KNOWN.pages` lists their known bugs.
