@@ -14,23 +14,23 @@ Admins give roles, and can demote or disable each other. `stet run --watch` and 
 
 ## What's proved, checked and tested
 
-Proved for every mutation, including any that's added later (src/rules.stet):
+Proved of every change that the server can make, including any that's added later (src/rules.stet):
 - Every run of consecutive positions keeps each feature's limit, across days, weekends and closures, and on past days too. If a limit changes during a run, that's the limit of the day on which the run begins. Every unit has a position that the line builds, and no other order has it. src/line.stet says that in terms of the saved tables.
-- No mutation gets as far as the last check of those rules, which would answer 500. It either keeps them, or has refused the change itself.
-- An order is never removed, and its promised date, its model, its quantity and whether it can wait never change. No order can be saved with a unit after its promised date.
-- An order moves only if it can wait, isn't canceled and hasn't begun, and only along with a new order whose shipping date is before its promise. Each move is recorded, with that order's number.
+- A change that would break a limit or lose a position is refused before the server's last check, which would only answer 500.
+- An order is never removed, and its promised date, its model, its quantity and whether it can wait never change.
+- An order moves only if it can wait, isn't canceled and hasn't begun, and only along with a new order whose shipping date is before its promise. Each move is recorded, with the new order's number.
 - A day that has begun keeps its positions and its limits, and its units keep their features. No order is placed or canceled for it, or moved to or from it. Until the first order, a change of time zone can take the plant back to the day before.
 - Nobody orders in someone else's name, and sales staff cancel only their own orders.
 - Only planners and admins change the features, the models and the calendar.
 
-The first two are proved of a new line, and of each change to a line that kept them. Data from an earlier release can have a past run that's over its limit, since that release let a built model gain a feature. The proof says nothing about such a line, but the check below still guards it from today on.
+What's proved about limits and positions, here and below, holds for a line that has kept them from the start, as a new one does. Data from an earlier release can have a past run that's over its limit, since that release let a built model gain a feature. On such a line they're only checked, from today on.
 
 Proved of an order (src/orders.stet, src/quotes.stet, src/moves.stet, src/order_form.stet and src/order_book.stet):
-- It's accepted if its model is on sale and there's any way to build it by its shipping date, within the 180 days, without moving a unit. Nothing moves then.
-- It's saved with the model and quantity that were asked for, and its last unit is no later than its shipping date. It's promised for that unit's day, or for its shipping date if it can wait. If nothing moved for it, no other placement would be sooner.
-- The reply names each order that a move was recorded for, and no other order has changed.
-- If it doesn't fit, the date that's worked out for it is the earliest that would with nothing moved. The date that it's said to miss is never beyond the 180 days.
-- A quote promises a date only if the order could be placed for that date at that moment, within every limit, by moving just the movable orders that it names.
+- It's accepted if its model is on sale and there's any way to build it by its shipping date, and within the next 180 days, without moving a unit. Nothing moves then.
+- It's saved with the model and quantity that were asked for, and its last unit is no later than its shipping date. It's promised for that unit's day, or for its shipping date if it can wait. If nothing moved for it, no other choice of open positions would be sooner.
+- The reply names each order that moved for it. Their units are still built by their promised dates, and no other order has changed.
+- If it doesn't fit, the date that's worked out instead is the earliest that's possible with nothing moved. A sooner date may still be accepted by making room. The date that it's said to miss is never beyond the 180 days.
+- A quote promises a date only if the order could be placed for that date at that moment, within every limit, by moving just the movable orders that it names. That a quote does promise a date whenever the order would be accepted is only tested, and so is passing a refusal's dates on to the seller.
 - Its seller, planners and admins can open it, and can cancel it once, until the day of its first unit. Nobody else can do either.
 
 Proved of canceling all for a customer (src/customer_orders.stet):
@@ -38,11 +38,15 @@ Proved of canceling all for a customer (src/customer_orders.stet):
 - Either every order in the list that's sent is canceled, in the caller's name, or none is. Nothing else changes.
 - That list is accepted just when the caller could cancel each of its orders singly, and they're all for one customer. So whatever is sent, no two customers lose an order by it.
 
-Which names count as one customer is only tested (src/customer_names.stet). So are each order's quantity and model in the list, which number a refusal names, and that the page sends the list that it showed.
+Those proofs take it on trust which orders are for the same customer. Saving an order's customer, looking it up again (src/access.stet) and comparing two names (src/customer_names.stet) are only tested. So are each order's quantity and model in the list, which number a refusal names, and that the page sends the list that it showed.
 
-Proved for any row of positions (src/obstacles.stet): the line is called full just when the order wouldn't fit even with no features. Otherwise the features that are blamed are all those that would each make it late, or if none would, some that do together, with none to spare. Choosing the positions that are in time for that, choosing which of a feature's limits to show, and putting the answer into words are only tested.
+Proved of the reason for a refusal, which is worked out with nothing moved (src/obstacles.stet):
+- The line is called full just when the order wouldn't fit even with no features.
+- Otherwise every feature that would make it late by itself is blamed, and no other. If there's none, some are blamed that do so together, and each of them plays a part.
 
-Proved of customers (src/privacy.stet and src/main.stet): only opening an order, listing orders, and offering, listing and canceling all for a customer can look inside a saved customer. None of those replies, nor a refusal, depends on the customer of another seller, unless the caller is a planner or an admin. That no other reply gives away a customer or an email address is only tested.
+Finding the open positions up to the shipping date for that, choosing which of a feature's limits to show, and putting the answer into words are only tested.
+
+Proved of customers (src/privacy.stet and src/main.stet): only opening an order, listing orders, and offering, listing and canceling all for a customer can look inside a saved customer. What those tell a seller, even in a refusal, never depends on who another seller's customer is. That no other reply gives away a customer or an email address is only tested.
 
 Where the proofs stop:
 - They take the plant's date as given. Working it out from the clock and the time zone is only tested.
@@ -51,9 +55,17 @@ Where the proofs stop:
 
 Checked on every change, which isn't saved if it fails:
 - The rules in the first list, on any data. For limits and positions that covers the units from today on, and the check is proved to miss no conflict among them (src/conflicts.stet).
+- No order has a unit after its promised date.
 - An order's model exists, and so do that model's features. A release also checks that on the data that it starts with.
 
-Only tested: that making room follows the four steps in NOTES.md, and so which rush orders get room, which orders move, and which positions they all get; that a planner's change is accepted whenever it's fair, and saved as it was asked for; that an order's customer is saved as it was typed; the words of each refusal; the drawings; accounts and roles; and everything that the page shows. src/histories.tests plays generated orders, cancellations and planners' changes through the real server, and compares the answers, the features and limits that are named, the dates that are offered, the moves and the drawn schedule with a plain planner's. Other tests have orders and cancellations that race, lost replies, crashes and midnight, and open the data in test/before_waiting/, which the release before orders could wait saved. test/busy_line.py runs a line of 500 units a day through the built server. Each order rereads the plan and glances at every earlier order, which took about 20 ms on average while booking 50,000 units. slow/solid_line.py, which is run by hand, books that line solid and checks that rush orders and their quotes take under a second. They took up to 0.1 s there, and up to 0.4 s on lines of up to 90,000 one-unit orders with 12 features. It then cancels some 4,500 orders for one customer, which took 0.2 s, where 90,000 took 0.8 s. An order's page looks through all the orders that its reader may open for another with that customer, which took up to 0.07 s for 90,000.
+Also only tested:
+- That making room follows the four steps in NOTES.md, and so which rush orders get room, which orders move, and which positions they all get.
+- That a planner's change is accepted whenever the booked units allow it, and is saved as it was asked for.
+- The words of each refusal, the drawings, accounts and roles, and everything that the page shows.
+
+src/histories.tests plays generated orders, cancellations and planners' changes through the real server, and compares the answers, the features and limits that are named, the dates that are offered, the moves and the drawn schedule with a plain planner's. Other tests have orders and cancellations that race, lost replies, crashes and midnight, and open the data in test/before_waiting/, which the release before orders could wait saved.
+
+The times here are the server's, and leave out drawing the page. test/busy_line.py runs a line of 500 units a day through the built server. Each order rereads the plan and glances at every earlier order, which took about 20 ms on average while booking 50,000 units. slow/solid_line.py, which is run by hand, books that line solid and checks that rush orders and their quotes take under a second. They took up to 0.1 s there, and up to 0.4 s on lines of up to 90,000 one-unit orders with 12 features. It then cancels some 4,500 orders for one customer, which took 0.2 s, where 90,000 took 0.8 s. An order's page looks through all the orders that its reader may open for another with that customer, which took up to 0.07 s for 90,000.
 
     stet prove --thorough
     stet test --thorough --scripts
