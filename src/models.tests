@@ -11,6 +11,11 @@ pub fn add_model(planner: TestClient, code: Str, feature_ids: List<Text>) -> Tex
   planner.send(Server.models.add(Details { code, name: "Model {code}", feature_ids }))
 }
 
+pub fn id_of(planner: TestClient, code: Str) -> Text {
+  planner.send(Server.models.list()).first_where(it => it.details.code == code)?.id
+    else panic("not listed")
+}
+
 pub fn edit_model(planner: TestClient, id: Str, make_edit: fn(edit Details)) {
   all_models = planner.send(Server.models.list())
   was = (all_models.first_where(model => model.id == id) else panic("not listed")).details

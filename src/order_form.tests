@@ -1,10 +1,11 @@
 import test_tabs { BrowserTab, css }
-import server/scenarios { becomes_true, wait }
+import server/scenarios { TestClient, becomes_true, wait }
 import ./account { joined }
 import ./calendar { build_daily }
+import ./example { example_line }
 import ./features { change_limit }
 import ./main { march, play }
-import ./models { edit_model }
+import ./models { add_model, edit_model, id_of }
 import ./moves { line_of_five }
 import ./order_book
 import ./orders { Line, ordering, small_line }
@@ -244,5 +245,60 @@ test "a retired model isn't offered, and the server refuses it too" with test_ta
     expect ann.open_tab("/new-order").texts(css(".model strong")) == ["BASE"]
     expect ann.send(ordering(line.icy, 1, 9)) fails e
       and e.message == "ICE has been retired, so it can't be ordered."
+  })
+}
+
+// ## A form that comes back
+
+// The model, if one is selected, and then the customer, the units and the shipping date.
+fn entries(tab: BrowserTab) -> List<Text> {
+  tab.texts(css(".model:has(:checked) strong"))
+    + [tab.value("Customer"), tab.value("Units"), tab.value("Ship by")]
+}
+
+// Ann types Harbor and 4 units, and is away while `meanwhile` happens and Tuesday begins.
+fn half_filled(by_reload: Bool, meanwhile: fn()) -> BrowserTab {
+  tab = joined("ann").open_tab("/new-order")
+  tab.type("Customer", "Harbor")
+  tab.type("Units", "4")
+  if not by_reload { tab.click("Schedule") }
+  meanwhile()
+  wait(16h)
+  if by_reload { tab.reload() } else { tab.back() }
+  tab
+}
+
+fn booked(planner: TestClient, number: Int) -> (Int, Text, Date) {
+  summary = planner.send(Server.order_book.get(number)).summary
+  (summary.quantity, summary.model_code, summary.ship_by)
+}
+
+test "a half-filled order comes back with the model and date that it showed" with test_tabs {
+  play(() => {
+    planner = example_line()
+    tab = half_filled(each(false, true), () => { _ = add_model(planner, "BF18", []) })
+    expect entries(tab) == ["BF20", "Harbor", "4", "2027-03-15"]
+    tab.click("Place the order")
+    expect booked(planner, 1001) == (4, "BF20", march(15))
+    tab.click("New order")
+    expect entries(tab) == ["BF18", "", "1", "2027-03-16"]
+  })
+}
+
+test "if its model has been retired, it says so and places nothing until another is chosen"
+    with test_tabs {
+  play(() => {
+    planner = example_line()
+    tab = half_filled(each(false, true), () => {
+      edit_model(planner, id_of(planner, "BF20"), model => model.is_retired = true)
+    })
+
+    expect entries(tab) == ["Harbor", "4", "2027-03-15"]
+    expect quote_in(tab) == ["BF20 has been retired, so it can't be ordered."]
+    tab.click("Place the order")
+    expect planner.send(Server.order_book.get(1001)) fails e and e.kind is :not_found
+    tab.click("TF18")
+    tab.click("Place the order")
+    expect booked(planner, 1001) == (4, "TF18", march(15))
   })
 }
