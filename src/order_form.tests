@@ -13,6 +13,8 @@ import ./schedule { read_drawing }
 
 with scenarios
 
+const can_wait_box = "Can wait until its shipping date"
+
 fn fill_in(tab: BrowserTab, quantity: Int, by_day: Int) {
   tab.click("ICE")
   tab.type("Customer", "Harbor Hotels")
@@ -56,11 +58,10 @@ test "an order that can wait is quoted its shipping date, however far off, and i
       ("9999-12-31", "Fri, Dec 31, 9999"),
     )
 
-    box = "Can wait until its shipping date"
-    expect not tab.is_checked(box)
+    expect not tab.is_checked(can_wait_box)
     fill_in(tab, 5, 9)
     tab.type("Ship by", ship_by)
-    tab.click(box)
+    tab.click(can_wait_box)
     expect quote_in(tab) == [
       "Can be promised for",
       promised,
@@ -72,9 +73,9 @@ test "an order that can wait is quoted its shipping date, however far off, and i
       "Order 1001 is promised for {promised}. Its last unit is planned for Wed, Mar 3."
     )
     facts = tab.texts(css(".stats dd"))
-    expect facts[0] == promised and facts[2..4] == ["Wed, Mar 3", box]
+    expect facts[0] == promised and facts[2..4] == ["Wed, Mar 3", can_wait_box]
     tab.click("New order")
-    expect not tab.is_checked(box)
+    expect not tab.is_checked(can_wait_box)
   })
 }
 
@@ -250,10 +251,10 @@ test "a retired model isn't offered, and the server refuses it too" with test_ta
 
 // ## A form that comes back
 
-// The model, if one is selected, and then the customer, the units and the shipping date.
-fn entries(tab: BrowserTab) -> List<Text> {
-  tab.texts(css(".model:has(:checked) strong"))
-    + [tab.value("Customer"), tab.value("Units"), tab.value("Ship by")]
+fn chosen_model(tab: BrowserTab) -> Text? { tab.texts(css(".model:has(:checked) strong")).first() }
+
+fn other_entries(tab: BrowserTab) -> (Text, Text, Text, Bool) {
+  (tab.value("Customer"), tab.value("Units"), tab.value("Ship by"), tab.is_checked(can_wait_box))
 }
 
 // Ann types Harbor and 4 units, and is away while `meanwhile` happens and Tuesday begins.
@@ -277,11 +278,12 @@ test "a half-filled order comes back with the model and date that it showed" wit
   play(() => {
     planner = example_line()
     tab = half_filled(each(false, true), () => { _ = add_model(planner, "BF18", []) })
-    expect entries(tab) == ["BF20", "Harbor", "4", "2027-03-15"]
+    expect chosen_model(tab) == "BF20"
+      and other_entries(tab) == ("Harbor", "4", "2027-03-15", false)
     tab.click("Place the order")
     expect booked(planner, 1001) == (4, "BF20", march(15))
     tab.click("New order")
-    expect entries(tab) == ["BF18", "", "1", "2027-03-16"]
+    expect chosen_model(tab) == "BF18" and other_entries(tab) == ("", "1", "2027-03-16", false)
   })
 }
 
@@ -293,12 +295,72 @@ test "if its model has been retired, it says so and places nothing until another
       edit_model(planner, id_of(planner, "BF20"), model => model.is_retired = true)
     })
 
-    expect entries(tab) == ["Harbor", "4", "2027-03-15"]
+    expect chosen_model(tab) is none and other_entries(tab) == ("Harbor", "4", "2027-03-15", false)
     expect quote_in(tab) == ["BF20 has been retired, so it can't be ordered."]
     tab.click("Place the order")
     expect planner.send(Server.order_book.get(1001)) fails e and e.kind is :not_found
     tab.click("TF18")
     tab.click("Place the order")
     expect booked(planner, 1001) == (4, "TF18", march(15))
+  })
+}
+
+type Pick = Int where 0 <= it <= 2
+type Entering = nothing | model(Pick) | customer | units(Pick) | date(Pick) | can_wait
+type Meanwhile = nothing | new_first_model | retiring_its_model
+type Return = stay | back | reload | link
+
+test "whatever she enters and however she comes back, the form is as she left it, or says why not" (
+  rounds: [(Entering, Meanwhile, Bool, Return); 4],
+) with test_tabs {
+  set_time_limit(120s)
+  play(() => {
+    planner = example_line()
+    tab = joined("ann").open_tab("/new-order")
+    var model = "BF20", retired = List<Text>()
+    blank = (copy model, other_entries(tab))
+    for round, (entering, meanwhile, is_overnight, way) in rounds {
+      match entering {
+        :nothing => {}
+        :model(pick) => {
+          model = tab.texts(css(".model strong"))[pick]
+          tab.click(model)
+        }
+        :customer => tab.type("Customer", "Harbor {round}")
+        :units(pick) => tab.type("Units", ["", "4", "21"][pick])
+        :date(pick) => tab.type("Ship by", "2027-04-0{pick + 1}")
+        :can_wait => tab.click(can_wait_box)
+      }
+
+      // A form that has nothing entered is a new one when it's next opened.
+      left = other_entries(tab)
+      if way is not :stay and (model, left) == blank { continue }
+
+      if way is :back | :link { tab.click("Schedule") }
+      match meanwhile {
+        :nothing => {}
+        :new_first_model => _ = add_model(planner, "A{9 - round}", [])
+        :retiring_its_model => {
+          edit_model(planner, id_of(planner, model), it => it.is_retired = true)
+          retired.push(model)
+        }
+      }
+
+      wait(if is_overnight { 24h } else { 15s })
+      match way {
+        :stay => wait(1m)
+        :back => tab.back()
+        :reload => tab.reload()
+        :link => tab.click("New order")
+      }
+
+      expect other_entries(tab) == left
+      if retired.has(model) {
+        expect chosen_model(tab) is none
+        expect quote_in(tab) == ["{model} has been retired, so it can't be ordered."]
+      } else {
+        expect chosen_model(tab) == model
+      }
+    }
   })
 }
