@@ -41,6 +41,9 @@ The line:
 - An order can't be canceled once the day of its first unit has begun, and a canceled order stays canceled.
 - When a customer's orders are canceled in one go, either every listed order is canceled or none is, and no other order changes. An order for a different customer is never canceled that way.
 
+What the page shows:
+- An order's form never changes its model or shipping date without saying so.
+
 ## Other rules that a user would notice
 - A new line builds 24 units a day, Monday to Friday, on UTC, until the planner says otherwise. It can build up to 500 a day.
 - "Today" is the date at the plant. Today's sequence is on the floor already, so it takes no new orders.
@@ -58,6 +61,12 @@ The line:
 - Once there are orders, the plant can't move to a time zone where it's still an earlier date.
 - A quote that's on the screen follows the plan and the date, and is taken back if its order could no longer be placed.
 - A long customer name wraps on a phone, even if it has no spaces.
+
+A half-filled order:
+- A new form begins with the first model on sale, 1 unit, and a shipping date 14 days away. It keeps that model and date while it's open.
+- Once anything has been entered, the whole form comes back after Back, a reload or "New order", with the model and date that it showed. It's kept on the device until it's placed or discarded, or its seller signs out. "Discard" goes back to how that form began.
+- If its tab was closed, and a new form would now begin differently, it waits for "Continue here".
+- If its model has been retired, the form says so, selects no other, and places nothing until one is chosen.
 
 Orders that can wait:
 - An order is firm unless its seller ticks "Can wait until its shipping date", and that can't be changed later. Orders that were saved before there was a choice are firm.

@@ -9,3 +9,5 @@ pub fn listed(items: [Text]) -> Text {
 
 expect listed(["A"]) == "A" and listed(["A", "B"]) == "A and B"
 expect listed(["A", "B", "C", "D"]) == "A, B, C and D"
+
+pub fn retired(model_code: Str) -> Text { "{model_code} has been retired, so it can't be ordered." }

@@ -18,11 +18,16 @@ import ./state { State }
 import ./stretch
 import ./stretch { Unit }
 
-pub data Choices { today: Date, models: List<ListedModel> }
+// `models` are those on sale. A form that was begun earlier may have one of the `retired`.
+pub data Choices { today: Date, models: List<ListedModel>, retired: List<ListedModel> }
 
 export query choices(_: User, now: Now, db: State) -> Choices {
-  on_sale = models.listed(db).filter(model => not model.details.is_retired)
-  Choices { today: days.today(db, now), models: on_sale }
+  listed = models.listed(db)
+  Choices {
+    today: days.today(db, now),
+    models: listed.filter(model => not model.details.is_retired),
+    retired: listed.filter(model => model.details.is_retired),
+  }
 }
 
 // `refused` is for a request that can't be planned at all, such as one for a retired model.

@@ -1,6 +1,6 @@
 import test_tabs { BrowserTab, css }
 import server/scenarios { TestClient, becomes_true, wait }
-import ./account { joined }
+import ./account { joined, sign_in_by_form }
 import ./calendar { build_daily }
 import ./example { example_line }
 import ./features { change_limit }
@@ -305,6 +305,81 @@ test "if its model has been retired, it says so and places nothing until another
   })
 }
 
+test "it says so even if no model is left, and selects none that's added" with test_tabs {
+  play(() => {
+    line = small_line()
+    tab = half_filled(each(false, true), () => {
+      for id in [copy line.plain, copy line.icy] {
+        edit_model(line.planner, id, model => model.is_retired = true)
+      }
+    })
+
+    expect quote_in(tab) == ["BASE has been retired, so it can't be ordered."]
+    _ = add_model(line.planner, "NEW", [])
+    wait(15s)
+    expect chosen_model(tab) is none
+    tab.click("Discard")
+    tab.reload()
+    expect chosen_model(tab) == "NEW" and other_entries(tab) == ("", "1", "2027-03-16", false)
+  })
+}
+
+test "an order from a closed tab waits to be continued, if a new form would begin differently"
+    with test_tabs {
+  play(() => {
+    (planner, ann) = (example_line(), joined("ann"))
+    closed = ann.open_tab("/new-order")
+    closed.type("Customer", "Harbor")
+    closed.close()
+    _ = add_model(planner, "BF18", [])
+    wait(16h)
+    tab = ann.open_tab("/new-order")
+    expect chosen_model(tab) == "BF18" and other_entries(tab) == ("", "1", "2027-03-16", false)
+    tab.click("Continue here")
+    expect chosen_model(tab) == "BF20"
+      and other_entries(tab) == ("Harbor", "1", "2027-03-15", false)
+  })
+}
+
+test "an order that may have been placed doesn't come back to be placed again" with test_tabs {
+  play(() => {
+    (_, tab) = (small_line(), joined("ann").open_tab("/new-order"))
+    fill_in(tab, 4, 2)
+    tab.set_network(:lost_reply(5))
+    tab.click("Place the order")
+    tab.set_network(:ok)
+    tab.reload()
+    wait(45s)
+    expect tab.value("Customer") == "" and tab.has_text(css("form"), "may already have been saved")
+  })
+}
+
+test "nor does one that was placed after she had left the form" with test_tabs {
+  play(() => {
+    (line, tab) = (small_line(), joined("ann").open_tab("/new-order"))
+    fill_in(tab, 4, 2)
+    tab.set_network(:late_request(2s))
+    tab.click("Place the order")
+    tab.click("Schedule")
+    wait(15s)
+    tab.back()
+    expect booked(line.planner, 1001) == (4, "ICE", march(2)) and tab.value("Customer") == ""
+  })
+}
+
+test "signing out erases a half-filled order" with test_tabs {
+  play(() => {
+    (_, tab) = (small_line(), joined("ann").open_tab("/new-order"))
+    fill_in(tab, 4, 2)
+    expect tab.stored_keys(:unsent)
+      .any(key => (tab.stored(:unsent, key) else "").contains("Harbor"))
+    tab.click("Sign out")
+    sign_in_by_form(tab, "ann", "a-password")
+    tab.click("New order")
+    expect tab.value("Customer") == ""
+  })
+}
+
 type Pick = Int where 0 <= it <= 2
 type Entering = nothing | model(Pick) | customer | units(Pick) | date(Pick) | can_wait
 type Meanwhile = nothing | new_first_model | retiring_its_model
@@ -315,11 +390,12 @@ test "whatever she enters and however she comes back, the form is as she left it
 ) with test_tabs {
   set_time_limit(120s)
   play(() => {
-    planner = example_line()
-    tab = joined("ann").open_tab("/new-order")
+    (planner, ann) = (example_line(), joined("ann"))
+    wait(14h + 58m)  // Only a long break gets past midnight.
+    tab = ann.open_tab("/new-order")
     var model = "BF20", retired = List<Text>()
     blank = (copy model, other_entries(tab))
-    for round, (entering, meanwhile, is_overnight, way) in rounds {
+    for round, (entering, meanwhile, is_long, way) in rounds {
       match entering {
         :nothing => {}
         :model(pick) => {
@@ -346,9 +422,9 @@ test "whatever she enters and however she comes back, the form is as she left it
         }
       }
 
-      wait(if is_overnight { 24h } else { 15s })
+      wait(if is_long { 2m } else { 5s })
       match way {
-        :stay => wait(1m)
+        :stay => {}
         :back => tab.back()
         :reload => tab.reload()
         :link => tab.click("New order")

@@ -156,10 +156,7 @@ pub fn earliest_slots(
 
 fn model_on_sale(db: State, id: Str) -> Model {
   model = db.models.get(id) else fail calls.invalid("Choose a model.")
-  if model.is_retired {
-    fail calls.invalid("{model.code} has been retired, so it can't be ordered.")
-  }
-
+  if model.is_retired { fail calls.invalid(words.retired(model.code)) }
   model
 }
 

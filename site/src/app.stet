@@ -16,7 +16,8 @@ import ./reset_screens
 import ./schedule_screen
 import ./sign_in { SignInForm }
 
-const config = site.Config {}
+// A half-filled order names its customer, so it mustn't outlast a sign-out.
+const config = site.Config { erase_unsent_at_sign_out: true }
 
 // This takes a screen's place if there's no such address, or if a query that the screen awaits is
 // refused.

@@ -1,39 +1,79 @@
 // Where a seller enters an order, and sees its date before they place it.
 import calls
+import drafts
 import editing { Draft }
+import json { Json }
 import router
+import storage
 import time { Date }
 import widgets/toasts
 import ../../share/dates
+import ../../share/words
 import ../../src/models { ListedModel }
 import ../../src/order_form { Choices, Quote }
 import ../../src/orders
 import ../../src/quotes { Request }
+import ../../src/state { CustomerName }
 import ./feature_tags { FeatureTags }
 import ./first_steps { FirstSteps }
 import ./layout { Field, Shell }
 import ./quote_panel { QuotePanel, name_orders }
 import ./sequence_drawing { FeaturedDays }
 
+const draft_name = "order"
+
+// All that the form holds, which is kept as one draft until the order is placed or discarded.
+data Entry { request: Request, customer: CustomerName }
+
+// The model and the shipping date that a form begins with.
+data Defaults { model_id: Text, ship_by: Date }
+
+Defaults is Json
+
+fn Defaults.new(choices: Choices) -> Defaults {
+  model_id = choices.models.first()?.id else ""
+  Defaults { model_id, ship_by: dates.add_days(choices.today, 14) }
+}
+
+// A draft goes back by itself only into a form that begins as its own did, and otherwise waits for
+// "Continue here". So the tab remembers how its form began.
+live last_defaults = storage.slot<Defaults?>("order defaults", none, area: :session)
+
 view NewOrderScreen() at "/new-order" in Shell {
   live choices = await Server.order_form.choices()
 
   <title>"New order"</title>
   <header><h1>"New order"</h1></header>
-  if @choices.models.is_empty() { <FirstSteps/> } else { <OrderForm choices={@choices}/> }
+  if @choices.models.is_empty() and not drafts.exists(draft_name) {
+    <FirstSteps/>
+  } else {
+    <OrderForm choices={@choices}/>
+  }
 }
 
 view OrderForm(choices: Choices) {
-  var draft = Draft<Request>.blank().preset((edit new) => {
-    new.model_id.set(choices.models.first()?.id else "")
-    new.quantity.set(1)
-    new.ship_by.set(dates.add_days(choices.today, 14))
-    new.can_wait.set(false)
+  // This isn't live, or an open form would follow the planner's changes and the date.
+  var defaults = match @last_defaults.value {
+    some(last) if drafts.exists(draft_name) => last
+    else => Defaults(choices)
+  }
+
+  var draft = Draft<Entry>.blank().preset((edit new) => {
+    new.request.model_id.set(@defaults.model_id)
+    new.request.quantity.set(1)
+    new.request.ship_by.set(@defaults.ship_by)
+    new.request.can_wait.set(false)
   })
 
-  live latest = Server.order_form.quote(@draft.value())
+  task remember_defaults { @last_defaults.set(@defaults) }
+
+  live latest = Server.order_form.quote(@draft.request.value())
   live kept = calls.keep_previous(@latest)
   live quote: Quote? = if @latest.failure is none { @kept.value else none } else { none }
+
+  // There's no quote to say that the model is retired while the units or the date are missing.
+  live retired = choices.retired.first_where(model => model.id == @draft.request.model_id.value())
+  live problem = @retired.map(it => words.retired(it.details.code)) else @latest.failure?.message
 
   <form
     class="order-form"
@@ -41,8 +81,9 @@ view OrderForm(choices: Choices) {
     key={1}
     on.submit={
       quoted = if @kept.is_stale { none } else { promised_by(@quote) }
-      can_wait = @draft.value()?.can_wait == true
-      promise = await Server.orders.place(form)
+      can_wait = @draft.request.can_wait.value() == true
+      promise = await place(form)
+      form.reset()
       announce(promise, can_wait, quoted)
       router.push("/orders/{promise.number}")
     }
@@ -51,26 +92,27 @@ view OrderForm(choices: Choices) {
       <legend>"Model"</legend>
       <div class="model-list">
         for model in choices.models {
-          <ModelChoice model={model} chosen={edit @draft.model_id}/>
+          <ModelChoice model={model} chosen={edit @draft.request.model_id}/>
         }
       </div>
     </fieldset>
     <div class="card stack">
-      <Field label="Customer" name="customer" required autocomplete="off"/>
+      <drafts.Autosave name={draft_name}/>
+      <Field label="Customer" value={edit @draft.customer} required autocomplete="off"/>
       <div class="field-pair short-first">
-        <Field label="Units" type="number" value={edit @draft.quantity} required/>
-        <Field label="Ship by" type="date" value={edit @draft.ship_by} required/>
+        <Field label="Units" type="number" value={edit @draft.request.quantity} required/>
+        <Field label="Ship by" type="date" value={edit @draft.request.ship_by} required/>
       </div>
       <label>
-        <input type="checkbox" checked={edit @draft.can_wait}/>
+        <input type="checkbox" checked={edit @draft.request.can_wait}/>
         "Can wait until its shipping date"
       </label>
       <QuotePanel
         quote={@quote}
-        problem={@latest.failure?.message}
+        problem={@problem}
         is_stale={@kept.is_stale}
-        on.pick_date={@draft.ship_by.set(value)}
-        on.pick_quantity={@draft.quantity.set(value)}
+        on.pick_date={@draft.request.ship_by.set(value)}
+        on.pick_quantity={@draft.request.quantity.set(value)}
       />
       <button
         class="primary place"
@@ -104,6 +146,10 @@ view ModelChoice(model: ListedModel, edit chosen: Draft<Text>) {
       <FeatureTags tags={model.tags}/>
     </span>
   </label>
+}
+
+fn place(entry: Entry) -> orders.Promise {
+  await Server.orders.place(entry.request, entry.customer)
 }
 
 fn promised_by(quote: Quote?) -> Date? {
