@@ -204,6 +204,31 @@ test "names match whatever their case and spacing, and declining changes nothing
   })
 }
 
+test "names match whichever apostrophe they have, and whatever can't be seen" with test_tabs {
+  play(() => {
+    (line, ann) = (line_of_five(), joined("ann"))
+    for customer in [
+      "O'Brien Inn",
+      "O’BRIEN Inn",
+      "O'B\u{200b}rien Inn",
+      "OBrien Inn",
+      "O'Brien Inns",
+    ] {
+      _ = order(ann, line.plain, 1, customer: customer)
+    }
+
+    _ = order(joined("bo"), line.plain, 1, customer: "O’Brien Inn")
+    hers: List<Text> = ["Order 1001 1 × BASE", "Order 1002 1 × BASE", "Order 1003 1 × BASE"]
+    expect confirmation(asking(line.planner, 1001))
+      == hers + ["Order 1006 1 × BASE", "4 units in all"]
+    tab = asking(ann, 1001)
+    expect confirmation(tab) == hers + ["3 units in all"]
+    tab.click("Cancel them")
+    expect cancelers(line.planner, 6) == ["ann", "ann", "ann", "-", "-", "-"]
+    expect ann.open_tab("/orders/1002").has_text(css("hgroup"), "O’BRIEN Inn")
+  })
+}
+
 test "orders that are canceled or have begun are left out" with test_tabs {
   play(() => {
     (line, ann) = (line_of_five(), joined("ann"))
