@@ -32,8 +32,8 @@ data Game {
 
 // Two customers, and the ways in which each is typed.
 const spellings: List<List<Text>> = [
-  ["Acme Inn", " ACME  inn", "acme inn "],
-  ["Acme Inns", "ACME   INNS", " acme inns "],
+  ["Al's Inn", " AL’S  inn", "al‘s i\u{ad}nn "],
+  ["Al's Inns", "AL’S   INNS", "\u{200e} al's inns "],
 ]
 
 fn date_of(day: Int) -> Date { dates.add_days(march(1), day) }
