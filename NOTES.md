@@ -1,12 +1,12 @@
 # Notes
 
 ## Open questions about the brief
-Each has been decided for now, as it says.
-
-- **Does "Cancel all for this customer" cover another seller's orders?** Only for a planner or an admin. The ticket says "the orders for that customer", but sales staff may cancel only their own, and mustn't learn who another's customer is. So a seller's list has only their own, with no hint of any others, and those still get built unless their seller or a planner cancels them.
-- **Are "Weiß" and "WEISS" one customer?** No, since "Weiss" would then be that customer too, and the confirmation has no names by which to notice. Case is compared a letter at a time, and without Turkish rules for I and İ.
+None is open.
 
 The owner has settled these:
+- **Does "Cancel all for this customer" cover another seller's orders?** Only for a planner or an admin. A seller's list has only their own, with no hint of any others, and those still get built unless their seller or a planner cancels them.
+- **Are "Weiß" and "WEISS" one customer?** No. Case is compared a letter at a time, and without Turkish rules for I and İ.
+- **Does the one second include drawing the page?** No, it's the server's time.
 - **Which days does a quote that needs room draw?** The new order's, and every day on which a moved order would lose or gain a position.
 - **Is an order that can wait only until tomorrow marked as able to move?** No, since no new order can have an earlier shipping date, and so nothing can move it.
 - **Which limit holds a run that crosses into a day with a tighter one?** The earlier day's. So if 4 in any 5 becomes 1 in any 5 on Wednesday, Tuesday can end with four ice makers, and Wednesday's second unit can have another.
@@ -86,7 +86,7 @@ Orders that can wait:
 Canceling all for a customer:
 - An order's page has "Cancel all for this customer" only if that order can be canceled, and at least one more would go with it.
 - It covers that customer's orders, firm or able to wait, that the person could cancel singly. That leaves out those that are canceled or have begun.
-- Two customers are the same if their names differ only in upper and lower case, in spaces at either end, or in how many spaces are between words. Any kind of space counts, such as a no-break one. Accents matter, but not whether one was typed as a separate character. Names are saved and shown as they were typed.
+- Two customers are the same if their names differ only in upper and lower case, in spaces at either end, or in how many spaces are between words. Any kind of space counts, such as a no-break one. Accents matter, but not whether one was typed as a separate character. ' ‘ and ’ are one character, and so are " “ and ”. Characters that can't be seen are ignored, which means Unicode's default-ignorable ones, and control characters that aren't spaces. Names are saved and shown as they were typed.
 - The confirmation lists each order's number, quantity and model, lowest number first, and the total of units. The list is made when the button is pressed, and stays as it is while it's open. Declining changes nothing.
 - Accepting cancels just the listed orders, each as if it were canceled singly, and names them, as in "Orders 1001 and 1003 have been canceled."
 - If one of them can no longer be canceled, none is, and the confirmation closes. The message names the lowest such number, as in "Order 1002 can no longer be canceled, so none were."

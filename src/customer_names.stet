@@ -4,7 +4,24 @@ import unicode
 // Two customers are the same if their names have the same key. This isn't `unicode.name_key`, which
 // would take Weiß for Weiss.
 pub fn key(name: Str) -> Text {
-  unicode.words(unicode.fold_simple(unicode.nfd(name))).join(" ")
+  var seen = ""
+  for c in name.chars {
+    if not is_unseen(c) { seen.push_char(straightened(c)) }
+  }
+
+  unicode.words(unicode.fold_simple(unicode.nfd(seen))).join(" ")
+}
+
+// A tab or a line break is a control character too, but it shows as a space.
+fn is_unseen(c: Char) -> Bool {
+  unicode.is_default_ignorable(c) or (unicode.category(c) is :control and not c.is_space())
+}
+
+// A phone curls quotes as they're typed.
+table straightened(c: Char) -> Char {
+  '‘' or '’' => '\''
+  '“' or '”' => '"'
+  else       => c
 }
 
 test "case and the amount of space make no difference" {
