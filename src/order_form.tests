@@ -8,7 +8,7 @@ import ./main { march, play }
 import ./models { add_model, edit_model, id_of }
 import ./moves { line_of_five }
 import ./order_book
-import ./orders { Line, ordering, small_line }
+import ./orders { Line, ordering, places_of, small_line }
 import ./schedule { read_drawing }
 
 with scenarios
@@ -137,6 +137,63 @@ test "an order that won't fit names the feature, and offers a later date or fewe
     expect quote_in(tab) == ["Can be promised for", date, "That's the shipping date."]
     tab.click("Place the order")
     expect tab.is_visible("Order 1001 is promised for {date}.")
+  })
+}
+
+fn offers_in(tab: BrowserTab) -> List<Text> { tab.texts(css(".quote button")) }
+
+// Two orders of 20 fill the line through Thursday, March 11.
+fn six_by_tuesday(line: Line, can_wait: Bool) -> BrowserTab {
+  for _ in 0..2 {
+    _ = line.planner.send(ordering(line.plain, 20, 31, can_wait: can_wait))
+  }
+
+  tab = joined("ann").open_tab("/new-order")
+  fill_in(tab, 6, 2)
+  tab.click("BASE")
+  tab
+}
+
+test "the date and the quantity that are offered include making room, and move nothing"
+    with test_tabs {
+  play(() => {
+    line = line_of_five()
+    tab = six_by_tuesday(line, can_wait: true)
+    expect quote_in(tab)[1] == "The line has no open positions by Tue, Mar 2."
+    expect offers_in(tab) == ["Ship by Wed, Mar 3", "Order only 5"]
+    expect tab.texts(css(".day h2")) == ["Tue, Mar 2", "Wed, Mar 3", "Fri, Mar 12", "Mon, Mar 15"]
+    expect tab.texts(css(".batch"))
+      == ["Positions 1, 2, 3, 4, 5", "Position 1", "Changes to make room", "Changes to make room"]
+    expect line.planner.send(ordering(line.plain, 6, 2)) fails e
+      and e.message.ends_with(" The earliest date for this order is Wed, Mar 3.")
+    expect places_of(line.planner, 1001)[0] == (2, 1)
+
+    (offer, date) = each(("Ship by Wed, Mar 3", "Wed, Mar 3"), ("Order only 5", "Tue, Mar 2"))
+    tab.click(offer)
+    tab.click("Place the order")
+    expect tab.is_visible("Order 1003 is promised for {date}. Order 1001 moved to make room.")
+  })
+}
+
+test "behind firm orders, the only offer is the first date with open positions" with test_tabs {
+  play(() => {
+    tab = six_by_tuesday(line_of_five(), can_wait: false)
+    expect offers_in(tab) == ["Ship by Mon, Mar 15"]
+    expect tab.texts(css(".batch")) == ["Positions 1, 2, 3, 4, 5", "Position 1"]
+  })
+}
+
+test "a date is offered even if the one after it would be refused" {
+  play(() => {
+    (line, ann) = (line_of_five(), joined("ann"))
+    _ = (
+      ann.send(ordering(line.plain, 5, 31)),
+      ann.send(ordering(line.plain, 2, 4, can_wait: true)),
+    )
+    _ = (ann.send(ordering(line.plain, 3, 31)), ann.send(ordering(line.icy, 2, 31)))
+    expect ann.send(ordering(line.icy, 1, 2)) fails e and e.message.ends_with(" is Wed, Mar 3.")
+    expect ann.send(ordering(line.icy, 1, 4)) fails e and e.message.ends_with(" is Fri, Mar 5.")
+    expect ann.send(ordering(line.icy, 1, 3)).moved == [1002]
   })
 }
 
