@@ -111,14 +111,15 @@ fn Game.order(edit self, model: Int, quantity: Int, last_day: Int, can_wait: Boo
     return
   }
 
-  places = @plain.find_places(@plain.models[model], quantity, @plain.today + 180)
-  in_time = places.count(place => place.0 <= last_day)
-  earliest = places.get(quantity - 1).map(place => date_of(place.0))
+  later = @plain.first_accepted_after(number, model, quantity, last_day)
+  earliest = later.map(((day, _)) => date_of(day))
+  in_time = @plain.most_accepted_below(number, model, quantity, last_day)
   :missed(miss) = quote.outcome else panic("an order that doesn't fit was quoted a date")
   blames = @plain.blames(@plain.models[model], quantity, last_day)
   expect blames.map(blame => @in_words(blame, quantity, last_day)).has(miss.reason)
   expect @is_explained_by(miss.reason, @plain.models[model], quantity, last_day)
   expect miss.in_time == in_time and miss.earliest == earliest
+  if later is some((_, after)) { check_preview(quote.days, @plain, after) }
 
   offer = match earliest {
     some(date) => "The earliest date for this order is {dates.short(date)}."
