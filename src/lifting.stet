@@ -16,8 +16,8 @@ pub data Rush { features: List<Size>, quantity: Size, end: Size }
 // Lifts `movable` orders in turn until `rush` fits, and puts them back in the reverse order.
 // Returns the indexes of those that can't go back, in that order, or none if `rush` never fits.
 pub fn displaced(row: Row, movable: [Movable], rush: Rush) -> List<Size>? {
-  count = try fewest_to_lift(row, movable, rush)
-  var trial = row.without(movable[..count])
+  var trial = copy row
+  count = try trial.lift_fewest(movable, rush)
   placed = trial.earliest(rush)
   trial.mark(rush.features, placed, is_taken: true)
 
@@ -35,16 +35,28 @@ pub fn displaced(row: Row, movable: [Movable], rush: Rush) -> List<Size>? {
 
 // Lifting one more order never takes room away, so this can halve its way to the answer. A full
 // line has tens of thousands of orders, which is too many to try in turn.
-fn fewest_to_lift(row: Row, movable: [Movable], rush: Rush) -> Size? {
-  if not row.without(movable).fits(rush) { return none }
-  counts = List.filled_by(movable.size, count => Size(count))
-  counts.partition_point(count => not row.without(movable[..count]).fits(rush))
+fn Row.lift_fewest(edit self, movable: [Movable], rush: Rush) -> Size? {
+  @mark_all(movable, is_taken: false)
+  if not @fits(rush) { return none }
+
+  // The first `enough` are off the row, and fewer than `low` wouldn't do.
+  var low = 0, enough = movable.size
+  while low < enough {
+    middle = (low + enough) / 2
+    @mark_all(movable[middle..enough], is_taken: true)
+    if @fits(rush) {
+      enough = middle
+    } else {
+      @mark_all(movable[middle..enough], is_taken: false)
+      low = middle + 1
+    }
+  }
+
+  enough
 }
 
-fn Row.without(self, lifted: [Movable]) -> Row {
-  var row = copy self
-  for order in lifted { row.mark(order.features, order.positions, is_taken: false) }
-  row
+fn Row.mark_all(edit self, orders: [Movable], is_taken: Bool) {
+  for order in orders { @mark(order.features, order.positions, is_taken) }
 }
 
 fn Row.mark(edit self, features: [Size], positions: [Size], is_taken: Bool) {

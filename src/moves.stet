@@ -49,16 +49,46 @@ pub spec fn has_moved(
       == was.moves + [Move { at: now, for_number, from: was.last_day(), to: order.last_day() }]
 }
 
+// The line and the orders that can still move, laid out once so that several rush orders can be
+// tried. The latest promise comes first, and of equal promises the newest order.
+pub type Room { layout: Layout, waiting: List<(Int, Order)>, row: Row, in_row: List<Movable> }
+
+pub spec fn Room.shows(self, db: State, today: Date) -> Bool {
+  @layout.today == today
+    and @layout.shows(db)
+    and every (number, order) in @waiting { identical(db.orders.row(number), some(order)) }
+}
+
+// Returns none if no order can move.
+pub fn Room.of(db: State, today: Date) -> Room? {
+  claim if result is some(room) { room.shows(db, today) }
+
+  var waiting = db.orders.all_by(it => it.waits_until).after(today).reversed().to_list()
+  waiting.retain(((_, order)) => order.can_still_move(today))
+  if waiting.is_empty() { return none }
+
+  layout = Layout(db, today)
+  is_open = layout.ahead.openings(after: today, through: days.horizon(today))
+  in_row = waiting.map(((_, order)) => Movable {
+    features: layout.features_of(db, order.model_id),
+    positions: order.slots.filter_map(slot => layout.ahead.find(slot)),
+  })
+
+  Room { row: Row { is_open, lanes: layout.lanes }, layout, waiting, in_row }
+}
+
 // Saves `request` as order `number`, and returns the numbers of the orders that moved for it. If
 // there's no room, this returns none and may leave `db` half changed, so that mustn't be saved.
 pub fn make_room(
   edit db: State,
+  room: Room,
   number: Int,
   request: Request,
   seller_id: Str,
   now: Moment,
 ) -> List<Int>? {
   require not db.orders.has(number)
+  proved require room.shows(db, days.today(db, now))
   claim if result is some(moved) {
     line.is_safely_rebooked(old db, db)
       and made_room(old db, db, number, moved, request.ship_by, now)
@@ -69,11 +99,9 @@ pub fn make_room(
       }
   }
 
-  today = days.today(db, now)
-  movable = movable_orders(db, today, request.ship_by)
-  if movable.is_empty() { return none }
-  var layout = Layout(db, today)
-  moving = try in_the_way(db, layout, movable, request)
+  spec today = days.today(db, now)
+  moving = try room.in_the_way(db, request)
+  var layout = copy room.layout
 
   // The other lifted orders fit around the new one, so it gets the same positions with them left
   // where they are.
@@ -116,39 +144,31 @@ pub fn make_room(
   moving
 }
 
-// The latest promise comes first, and of equal promises the newest order.
-fn movable_orders(db: State, today: Date, ship_by: Date) -> List<(Int, Order)> {
-  claim every (number, order) in result {
-    identical(db.orders.row(number), some(order)) and order.is_movable(today, ship_by)
-  }
-
-  var found = db.orders.all_by(it => it.waits_until).after(ship_by).reversed().to_list()
-  found.retain(((_, order)) => order.is_movable(today, ship_by))
-  found
-}
-
 // The numbers of the orders that have to move, in the order that they choose their new positions.
-fn in_the_way(db: State, layout: Layout, movable: [(Int, Order)], request: Request) -> List<Int>? {
+fn Room.in_the_way(self, db: State, request: Request) -> List<Int>? {
   claim if result is some(numbers) {
     every number in numbers {
-      any (listed, _) in movable { listed == number }
+      any (listed, order) in @waiting {
+        listed == number and order.is_movable(@layout.today, request.ship_by)
+      }
     }
   }
 
-  ahead = layout.ahead
-  horizon = days.horizon(layout.today)
-  row = Row { is_open: ahead.openings(after: layout.today, through: horizon), lanes: layout.lanes }
-  in_row = movable.map(((_, order)) => Movable {
-    features: layout.features_of(db, order.model_id),
-    positions: order.slots.filter_map(slot => ahead.find(slot)),
-  })
+  count = @movable_count(request.ship_by)
+  displaced = try lifting.displaced(@row, @in_row[..count], @rush(db, request))
+  displaced.map(index => @waiting[..count][index].0)
+}
 
-  rush = Rush {
-    features: layout.features_of(db, request.model_id),
+// The orders that may move for this shipping date are the first so many.
+fn Room.movable_count(self, ship_by: Date) -> Size {
+  @waiting.find_where(((_, order)) => not order.is_movable(@layout.today, ship_by))
+    else @waiting.size
+}
+
+fn Room.rush(self, db: State, request: Request) -> Rush {
+  Rush {
+    features: @layout.features_of(db, request.model_id),
     quantity: request.quantity,
-    end: ahead.end_of(min(request.ship_by, horizon)),
+    end: @layout.ahead.end_of(min(request.ship_by, days.horizon(@layout.today))),
   }
-
-  displaced = try lifting.displaced(row, in_row, rush)
-  displaced.map(index => movable[index].0)
 }

@@ -9,6 +9,7 @@ import ./access
 import ./days
 import ./line
 import ./moves
+import ./moves { Room }
 import ./order { Cancellation, Order, Slot }
 import ./quotes
 import ./quotes { Miss, Request }
@@ -113,7 +114,8 @@ pub fn book(edit db: State, request: Request, seller_id: Str, now: Moment) -> Pr
   number = next_number(db)
   var moved = List<Int>()
   if answer.miss is some(miss) {
-    moved = moves.make_room(edit db, number, request, seller_id, now)
+    room = Room.of(db, days.today(db, now)) else fail NoRoom { miss, slots: answer.slots }
+    moved = moves.make_room(edit db, room, number, request, seller_id, now)
       else fail NoRoom { miss, slots: answer.slots }
   } else {
     db.orders.insert(number, request.as_order(answer.slots, seller_id, now))
