@@ -11,6 +11,7 @@ fn displaced_in(
   movable = orders.map(positions => Movable {
     features: if picture[positions[0]] == 'F' { [0] } else { [] },
     positions,
+    end: picture.size,
   })
 
   displaced(Row { is_open: open_in(picture), lanes: [lane_of(picture, limit)] }, movable, rush)
@@ -42,4 +43,42 @@ test "a rush order reaches to the far end of the longest run, and no further" {
   longest = Limit { most: 1, span: 20 }
   expect displaced_in("{"u".repeat(19)}F", [[19], [0]], fitted(1, 1), longest) == some([1, 0])
   expect displaced_in("{"u".repeat(20)}F", [[20], [0]], fitted(1, 1), longest) == some([1])
+}
+
+// A position is open, or has a unit that's firm or belongs to one of six orders.
+type Holder = Int where 0 <= it <= 7
+type Few = Int where 1 <= it <= 4
+
+// The odd orders have the feature. A unit is left out if it would break the limit.
+fn row_of(holders: [Holder], limit: Limit) -> (Row, List<Movable>) {
+  picture = ".".repeat(holders.size)
+  var row = Row { is_open: open_in(picture), lanes: [lane_of(picture, limit)] }
+  var orders = List.filled_by(7, index => Movable {
+    features: if index % 2 == 1 { [0] } else { [] },
+    positions: [],
+    end: holders.size,
+  })
+
+  for at, holder in holders {
+    if holder == orders.size or (holder % 2 == 1 and not row.lanes[0].has_room([], at)) { continue }
+    row.mark(orders[holder].features, [at], is_taken: true)
+    orders[holder].positions.push(at)
+  }
+
+  (row, orders[..6].filter(order => not order.positions.is_empty()))
+}
+
+test "a trial's answer doesn't depend on those before it" (
+  holders: [Holder; 16],
+  rushes: List<(Bool, Few, Few, Holder)>,
+) {
+  (row, movable) = row_of(holders, two_in_five)
+  var trials = Trials(row)
+  for (is_fitted, quantity, quarters, allowed) in rushes {
+    rush = if is_fitted { fitted(quantity, quarters * 4) } else { plain(quantity, quarters * 4) }
+    most = min(allowed, movable.size)
+    var fresh = Trials(row)
+    expect trials.has_room(movable, most, rush) == fresh.has_room(movable, most, rush)
+    expect trials.booked == row
+  }
 }

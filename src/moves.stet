@@ -51,12 +51,12 @@ pub spec fn has_moved(
 
 // The line and the orders that can still move, laid out once so that several rush orders can be
 // tried. The latest promise comes first, and of equal promises the newest order.
-pub type Room { layout: Layout, waiting: List<(Int, Order)>, row: Row, in_row: List<Movable> }
+pub type Room { layout: Layout, waiting: List<(Int, Order)>, in_row: List<Movable> }
 
 pub spec fn Room.shows(self, db: State, today: Date) -> Bool {
-  @layout.today == today
-    and @layout.shows(db)
-    and every (number, order) in @waiting { identical(db.orders.row(number), some(order)) }
+  @layout.today == today and @layout.shows(db) and every (number, order) in @waiting {
+    identical(db.orders.row(number), some(order)) and order.can_still_move(today)
+  }
 }
 
 // Returns none if no order can move.
@@ -68,13 +68,13 @@ pub fn Room.of(db: State, today: Date) -> Room? {
   if waiting.is_empty() { return none }
 
   layout = Layout(db, today)
-  is_open = layout.ahead.openings(after: today, through: days.horizon(today))
   in_row = waiting.map(((_, order)) => Movable {
     features: layout.features_of(db, order.model_id),
     positions: order.slots.filter_map(slot => layout.ahead.find(slot)),
+    end: layout.ahead.end_of(order.promised),
   })
 
-  Room { row: Row { is_open, lanes: layout.lanes }, layout, waiting, in_row }
+  Room { layout, waiting, in_row }
 }
 
 // Saves `request` as order `number`, and returns the numbers of the orders that moved for it. If
@@ -148,21 +148,23 @@ pub fn make_room(
 fn Room.in_the_way(self, db: State, request: Request) -> List<Int>? {
   claim if result is some(numbers) {
     every number in numbers {
-      any (listed, order) in @waiting {
-        listed == number and order.is_movable(@layout.today, request.ship_by)
-      }
+      any (listed, order) in @waiting { listed == number and order.promised > request.ship_by }
     }
   }
 
   count = @movable_count(request.ship_by)
-  displaced = try lifting.displaced(@row, @in_row[..count], @rush(db, request))
+  displaced = try lifting.displaced(@row(), @in_row[..count], @rush(db, request))
   displaced.map(index => @waiting[..count][index].0)
 }
 
 // The orders that may move for this shipping date are the first so many.
 fn Room.movable_count(self, ship_by: Date) -> Size {
-  @waiting.find_where(((_, order)) => not order.is_movable(@layout.today, ship_by))
-    else @waiting.size
+  @waiting.find_where(((_, order)) => order.promised <= ship_by) else @waiting.size
+}
+
+pub fn Room.row(self) -> Row {
+  is_open = @layout.ahead.openings(after: @layout.today, through: days.horizon(@layout.today))
+  Row { is_open, lanes: @layout.lanes }
 }
 
 fn Room.rush(self, db: State, request: Request) -> Rush {
