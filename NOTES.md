@@ -34,6 +34,7 @@ The line:
 - A position holds at most one unit, and every unit is in a position that the line builds.
 - An order's units go in the earliest open positions that work, from tomorrow on. It's placed whole or not at all.
 - An order is promised no later than its shipping date. If that can't be done, its seller is told which feature is in the way, or that the line is full.
+- A date or a quantity that's offered would be accepted at that moment, and offering it moves nothing.
 - A promised date never changes, and every unit is built by it, even when orders arrive together.
 - An order moves only if it's movable, and only for an accepted order that would otherwise have been refused. It keeps its model and quantity. A firm order never moves, and nothing that the planner changes moves a unit.
 - An order is movable if it can wait, isn't canceled, its first unit's day hasn't begun, and its promised date is later than the new order's shipping date. It doesn't matter whose it is.
@@ -76,12 +77,15 @@ Orders that can wait:
   2. It takes the earliest open positions that work.
   3. In the reverse order, each lifted order gets its old positions back, if they're all open and every limit is kept. It hasn't moved.
   4. The rest, in that same order, take the earliest open positions that work, from tomorrow on, by their promised date and within the 180 days. They have moved, perhaps to sooner positions.
-- If step 1 or step 4 fails, the order is refused and nothing moves. Its reason, and the date and the smaller quantity that are offered, are worked out with nothing lifted.
+- If step 1 or step 4 fails, the order is refused and nothing moves. Its reason is worked out with nothing lifted.
+- A quote and a refusal offer the first later shipping date for which the same order would be accepted, making room included. A date after that one may still be refused.
+- A refused quote also offers the largest smaller quantity that would be accepted by the date asked for. It draws the days as they would be for the date that it offers, or else the units that would fit at all.
+- If the search for an offer stops early, by the rule in README.md, it offers what fits with nothing moved. It then says that another date may work, and doesn't call its own the earliest.
 - A quote that needs room names the orders that would move, and draws the days as they would be. The confirmation names those that did move, and then stays until it's dismissed.
 - The list of orders and an order's page show whether it can wait, and the day of its last unit. The page lists each move: its date at the plant, the order that it was for, and the day of the last unit before and after.
 - The drawings mark the units that can still move with a shape, which their legend explains.
 - An order's status, and the deadlines for canceling it and for changing its model's features, go by where its units are now.
-- A quote or an order is answered within a second, even if it's refused, on a line of 500 a day that's booked solid for 180 days.
+- A quote or an order is answered by the server within a second, even if it's refused, on a line of 500 a day that's booked solid for 180 days.
 
 Canceling all for a customer:
 - An order's page has "Cancel all for this customer" only if that order can be canceled, and at least one more would go with it.

@@ -11,3 +11,5 @@ expect listed(["A"]) == "A" and listed(["A", "B"]) == "A and B"
 expect listed(["A", "B", "C", "D"]) == "A, B, C and D"
 
 pub fn retired(model_code: Str) -> Text { "{model_code} has been retired, so it can't be ordered." }
+
+pub const cut_short = "The line is too busy to try every date, so another may work."

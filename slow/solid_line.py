@@ -1,7 +1,9 @@
 #!/usr/bin/env python3
 """Books the largest line solid with orders that can wait, and checks that each rush order and its
-quote are answered within a second. Then it cancels all but the rush orders in one go. It takes about
-a minute, and shouldn't span midnight in UTC. Run `stet build` first."""
+quote are answered within a second. Then it cancels all but the rush orders in one go, and fills
+one feature's lane, so that the search for offers has to stop early. It takes about a minute, and
+shouldn't span midnight in UTC. Run `stet build` first."""
+import contextlib
 import os
 import pathlib
 import sys
@@ -60,6 +62,16 @@ def main():
     print(f"Canceling {len(numbers)} orders took {time.monotonic() - began:.2f} s.")
     assert numbers == sorted(last_days)[:-3]
     check(read_schedule(today, horizon), {rush: last_days[rush] for rush in sorted(last_days)[-3:]})
+
+    # Each date leaves most of the line open to be checked, and none works until the lane has room.
+    with contextlib.suppress(urllib.error.HTTPError):
+        while True:
+            call("orders/place", request=twenty(2, 170, can_wait=True), customer="Acme")
+    miss = timed("order_form/quote", request=twenty(2, 2))["outcome"]["missed"]
+    assert miss["is_cut_short"] and miss["earliest"] <= days_after(today, 171)
+    assert timed("orders/place", request=twenty(2, 2), customer="Rush") is None
+    offered = twenty(2, 2) | {"ship_by": miss["earliest"]}
+    assert timed("orders/place", request=offered, customer="Rush")
 
 
 os.environ.update(PROGRAM=str(TOP / "tmp/main"), PORT="8093", URL="http://127.0.0.1:8093")

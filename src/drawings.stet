@@ -48,27 +48,27 @@ pub fn draw(
   penciled: Int? = none,
 ) -> List<Drawing> {
   lanes = db.features.all().keys().map(id => line.lane(db, id))
-  columns = List.filled_by(line.positions.size, at => {
-    position = line.positions[at]
-    takes_orders = position.unit is none and position.slot.date > today
-    Column {
-      date: position.slot.date,
-      position: position.slot.position,
-      unit: position.unit.map(unit => draw_unit(db, user, today, unit, penciled)),
-      marks: lanes.map(lane => mark(lane, at, takes_orders)),
-    }
-  })
-
   dates.map(date => {
     (start, end) = (line.start_of(date), line.end_of(date))
     (low, high) = reach_of_runs(lanes, start, end)
+    columns = List.filled_by(high - low, index => {
+      position = line.positions[low + index]
+      takes_orders = position.unit is none and position.slot.date > today
+      Column {
+        date: position.slot.date,
+        position: position.slot.position,
+        unit: position.unit.map(unit => draw_unit(db, user, today, unit, penciled)),
+        marks: lanes.map(lane => mark(lane, low + index, takes_orders)),
+      }
+    })
+
     Drawing {
       date,
       closed_for: db.closures.get(date),
       lanes: lanes_on(db, date),
-      lead_in: columns[low..start],
-      columns: columns[start..end],
-      lead_out: columns[end..high],
+      lead_in: columns[..start - low],
+      columns: columns[start - low..end - low],
+      lead_out: columns[end - low..],
     }
   })
 }

@@ -130,7 +130,7 @@ fn Row.earliest(self, order: Rush, from: Size, edit checks: Int) -> List<Size>? 
     checks += 1 + (blocking else to_ask.size)
 
     // A feature that blocks one position often blocks thousands, so it's asked first next time.
-    if blocking is some(turn) { to_ask.swap(0, turn) } else { placed.push(at) }
+    if blocking is some(turn) { to_ask[..turn + 1].rotate_right(1) } else { placed.push(at) }
     next = at + 1
   }
 

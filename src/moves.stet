@@ -3,7 +3,7 @@ import time { Date }
 import ./days
 import ./layout { Layout }
 import ./lifting
-import ./lifting { Movable, Row, Rush }
+import ./lifting { Movable, Row, Rush, Trials }
 import ./line
 import ./order { Move, Order }
 import ./quotes { Request }
@@ -142,6 +142,31 @@ pub fn make_room(
   }
 
   moving
+}
+
+// The data as it would be with a new order, and the orders that would have moved for it.
+pub data Rebooked { db: State, moved: List<Int> }
+
+// Makes room on a copy of the data.
+pub fn Room.try_out(
+  self,
+  db: State,
+  number: Int,
+  request: Request,
+  seller_id: Str,
+  now: Moment,
+) -> Rebooked? {
+  proved require @shows(db, days.today(db, now))
+
+  var trial = copy db
+  moved = try make_room(edit trial, self, number, request, seller_id, now)
+  Rebooked { db: trial, moved }
+}
+
+// A much quicker way to tell whether that would succeed. `trials` has to have begun with `@row()`.
+pub fn Room.seems_to_have(self, db: State, request: Request, edit trials: Trials) -> Bool {
+  count = @movable_count(request.ship_by)
+  count > 0 and trials.has_room(@in_row, count, @rush(db, request))
 }
 
 // The numbers of the orders that have to move, in the order that they choose their new positions.

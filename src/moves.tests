@@ -131,7 +131,7 @@ test "of equal promises the newest moves first, and none moves for its own date"
     expect places_of(ann, 1004) == [(2, 1), (2, 2), (2, 3)]
     expect places_of(ann, 1001) == [(3, 3), (3, 4), (3, 5)]
     expect refusal_of(ann, line.plain, 1, 2)
-      == "The line has no open positions by Tue, Mar 2. The earliest date for this order is Thu, Mar 4."
+      == "The line has no open positions by Tue, Mar 2. The earliest date for this order is Wed, Mar 3."
   })
 }
 

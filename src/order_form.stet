@@ -8,6 +8,8 @@ import ./drawings { Drawing }
 import ./line
 import ./models
 import ./models { ListedModel }
+import ./moves { Rebooked }
+import ./offers
 import ./order
 import ./order { Slot }
 import ./orders
@@ -16,7 +18,6 @@ import ./quotes
 import ./quotes { Miss, Request }
 import ./state { State }
 import ./stretch
-import ./stretch { Unit }
 
 // `models` are those on sale. A form that was begun earlier may have one of the `retired`.
 pub data Choices { today: Date, models: List<ListedModel>, retired: List<ListedModel> }
@@ -33,8 +34,8 @@ export query choices(_: User, now: Now, db: State) -> Choices {
 // `refused` is for a request that can't be planned at all, such as one for a retired model.
 pub type Outcome = promised(Promise) | missed(Miss) | refused(reason: Text)
 
-// `days` has the units where they'd go, under `order_number`, even if that's too late, and any
-// orders that would move for them.
+// `days` has the units where they'd go, under `order_number`, and any orders that would move for
+// them. For an order that's missed, that's as if it had the date that's offered.
 pub data Quote { request: Request, outcome: Outcome, order_number: Int, days: List<Drawing> }
 
 // `request` is none until the form has been filled in.
@@ -66,39 +67,57 @@ export query quote(user: User, now: Now, db: State, request: Request?) -> Quote?
         order_number,
         days: [],
       }
-      NoRoom(late) => {
-        unit = Unit { order_number, model_id: asked.model_id, seller_id: user.id }
-        late_days = preview_late(db, user, today, late.slots, unit)
-        Quote { request: asked, outcome: :missed(late.miss), order_number, days: late_days }
-      }
+      NoRoom(refused) => missed(db, user, now, asked, refused)
     }
   }
 
-  changed_days = preview(db, trial, user, today, promise)
+  changed_days = preview(db, trial, user, today, promise.moved)
   Quote { request: asked, outcome: :promised(promise), order_number, days: changed_days }
 }
 
+fn missed(db: State, user: User, now: Now, request: Request, refused: NoRoom) -> Quote {
+  (miss, rebooked) = offers.later_date(db, request, refused, user.id, now)
+  in_time = offers.fewer_units(db, request, refused, user.id, now)
+  late = rebooked else with_nothing_moved(db, user, now, request, refused.slots)
+  Quote {
+    request,
+    outcome: :missed(Miss { ..miss, in_time }),
+    order_number: orders.next_number(db),
+    days: preview(db, late.db, user, days.today(db, now), late.moved),
+  }
+}
+
+// If there's no date to offer, `slots` has only those of the units that would fit at all.
+fn with_nothing_moved(
+  db: State,
+  user: User,
+  now: Now,
+  request: Request,
+  slots: [Slot],
+) -> Rebooked {
+  var trial = copy db
+  if slots.last() is some(last) {
+    later = Request { ..request, ship_by: last.date }
+    trial.orders.insert(orders.next_number(db), later.as_order(slots, user.id, now))
+  }
+
+  Rebooked { db: trial, moved: [] }
+}
+
 // Draws each day on which `trial`, which has the order, differs from `db`.
-fn preview(db: State, trial: State, user: User, today: Date, promise: Promise) -> List<Drawing> {
-  var changed = slots_of(trial, promise.number)
-  for number in promise.moved {
+fn preview(db: State, trial: State, user: User, today: Date, moved: [Int]) -> List<Drawing> {
+  penciled = orders.next_number(db)
+  var changed = trial.orders.get(penciled)?.slots else return []
+  for number in moved {
     (before, after) = (slots_of(db, number), slots_of(trial, number))
     changed.extend((before + after).filter(slot => before.has(slot) != after.has(slot)))
   }
 
   dates = order.dates_of(changed).sorted()
   shown = stretch.around(trial, dates[0], dates[dates.size - 1])
-  drawings.draw(trial, user, today, shown, dates, penciled: promise.number)
+  drawings.draw(trial, user, today, shown, dates, penciled: penciled)
 }
 
 fn slots_of(db: State, number: Int) -> List<Slot> {
   db.orders.get(number)?.slots else panic("a promise names only orders that exist")
-}
-
-fn preview_late(db: State, user: User, today: Date, slots: [Slot], unit: Unit) -> List<Drawing> {
-  dates = order.dates_of(slots)
-  (some(first), some(last)) = (dates.first(), dates.last()) else return []
-  var shown = stretch.around(db, first, last)
-  shown.pencil_in(slots, unit)
-  drawings.draw(db, user, today, shown, dates, penciled: unit.order_number)
 }

@@ -5,11 +5,13 @@ import time { Date }
 import server/backend { Tx, User }
 import server/private_rows { Private }
 import ../share/dates
+import ../share/words
 import ./access
 import ./days
 import ./line
 import ./moves
 import ./moves { Room }
+import ./offers
 import ./order { Cancellation, Order, Slot }
 import ./quotes
 import ./quotes { Miss, Request }
@@ -22,8 +24,9 @@ const first_number = 1001
 // of the orders that made room.
 pub data Promise { number: Int, date: Date, last_day: Date, moved: List<Int> = [] }
 
-// `slots` are where the units would go with nothing lifted, which is too late.
-pub data NoRoom { miss: Miss, slots: List<Slot> }
+// `slots` are where the units would go with nothing lifted, which is too late. `room` is none if no
+// order can move.
+pub data NoRoom { miss: Miss, slots: List<Slot>, room: Room? }
 
 // Orders are never removed, so no number is used twice.
 pub fn next_number(db: State) -> Int { first_number + db.orders.size() }
@@ -94,8 +97,9 @@ export mutation place(
     }
   }
 
-  promise = book(edit db, request, tx.user_id, tx.now) catch NoRoom(no_room) {
-    fail calls.invalid(refusal(no_room.miss))
+  before = copy db
+  promise = book(edit db, request, tx.user_id, tx.now) catch NoRoom(refused) {
+    fail calls.invalid(refusal(offers.later_date(before, request, refused, tx.user_id, tx.now).0))
   }
 
   db.customers.insert(promise.number, Private(tx.user_id, Customer { name: customer }))
@@ -114,9 +118,10 @@ pub fn book(edit db: State, request: Request, seller_id: Str, now: Moment) -> Pr
   number = next_number(db)
   var moved = List<Int>()
   if answer.miss is some(miss) {
-    room = Room.of(db, days.today(db, now)) else fail NoRoom { miss, slots: answer.slots }
+    room = Room.of(db, days.today(db, now))
+      else fail NoRoom { miss, slots: answer.slots, room: none }
     moved = moves.make_room(edit db, room, number, request, seller_id, now)
-      else fail NoRoom { miss, slots: answer.slots }
+      else fail NoRoom { miss, slots: answer.slots, room }
   } else {
     db.orders.insert(number, request.as_order(answer.slots, seller_id, now))
     prove line.is_safely_rebooked(old db, db) by {
@@ -135,10 +140,14 @@ pub fn book(edit db: State, request: Request, seller_id: Str, now: Moment) -> Pr
 }
 
 fn refusal(miss: Miss) -> Text {
-  match miss.earliest {
-    some(date) => "{miss.reason} The earliest date for this order is {dates.short(date)}."
-    none => "{miss.reason} This order can't be built in the next {days.days_ahead} days."
+  offer = match (miss.earliest, miss.is_cut_short) {
+    (some(date), false) => "The earliest date for this order is {dates.short(date)}."
+    (none, false) => "This order can't be built in the next {days.days_ahead} days."
+    (some(date), true) => "This order can be built by {dates.short(date)}. {words.cut_short}"
+    (none, true) => "No later date was found for this order. {words.cut_short}"
   }
+
+  "{miss.reason} {offer}"
 }
 
 export mutation cancel(user: User, edit db: State, edit tx: Tx, number: Int) {

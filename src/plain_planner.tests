@@ -196,7 +196,13 @@ pub fn Plain.with_order(self, number: Int, model: Int, quantity: Int, last_day: 
 // These just try the order again, for each date or quantity in turn.
 
 // The day, and the line as it would then be.
-pub fn Plain.first_accepted_after(self, number: Int, model: Int, quantity: Int, last_day: Int) -> (Int, Plain)? {
+pub fn Plain.first_accepted_after(
+  self,
+  number: Int,
+  model: Int,
+  quantity: Int,
+  last_day: Int,
+) -> (Int, Plain)? {
   for day in last_day + 1..=@today + 180 {
     if @with_order(number, model, quantity, day) is some(after) { return (day, after) }
   }
@@ -204,7 +210,13 @@ pub fn Plain.first_accepted_after(self, number: Int, model: Int, quantity: Int, 
   none
 }
 
-pub fn Plain.most_accepted_below(self, number: Int, model: Int, quantity: Int, last_day: Int) -> Int {
+pub fn Plain.most_accepted_below(
+  self,
+  number: Int,
+  model: Int,
+  quantity: Int,
+  last_day: Int,
+) -> Int {
   for fewer in reverse 1..quantity {
     if @with_order(number, model, fewer, last_day) is not none { return fewer }
   }

@@ -20,8 +20,16 @@ pub type Quantity = Int where 1 <= it <= 20, "Order from 1 to 20 units."
 pub data Request { model_id: Text, quantity: Quantity, ship_by: Date, can_wait: Bool = false }
 
 // The order can't be built by `deadline`, though `in_time` of its units could. `earliest` is the
-// first shipping date that would work for them all, if there's one within the horizon.
-pub data Miss { deadline: Date, reason: Text, in_time: Int, earliest: Date? }
+// first shipping date that would work for them all, if there's one within the horizon. `answer`
+// works those out with nothing moved, and offers.stet improves on them. If its search
+// `is_cut_short`, a sooner date may work too.
+pub data Miss {
+  deadline: Date,
+  reason: Text,
+  in_time: Int,
+  earliest: Date?,
+  is_cut_short: Bool = false,
+}
 
 // `slots` are the earliest that the units could have. `miss` is none if there's one for each unit,
 // and they're all in time.

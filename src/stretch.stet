@@ -200,13 +200,6 @@ pub fn Stretch.find(self, slot: Slot) -> Size? {
 
 pub fn Stretch.set_unit(edit self, at: Size, unit: Unit?) { @positions[at].unit = unit }
 
-// Puts `unit` in each of `slots`, to show how an order would look.
-pub fn Stretch.pencil_in(edit self, slots: [Slot], unit: Unit) {
-  for edit position in @positions {
-    if slots.has(position.slot) { position.unit = unit }
-  }
-}
-
 // Whether each position is open and on one of these days.
 pub fn Stretch.openings(self, after: Date, through: Date) -> List<Bool> {
   claim result.size == @positions.size

@@ -68,6 +68,7 @@ view Missed(miss: Miss, request: Request, on.pick_date: Date, on.pick_quantity: 
     <p>"Can't be built by {dates.short(miss.deadline)}"</p>
     <p class="reason">{miss.reason}</p>
     if miss.deadline < request.ship_by { <p>"The line isn't planned beyond that day yet."</p> }
+    if miss.is_cut_short { <p>{words.cut_short}</p> }
     <div class="row">
       if miss.earliest is some(date) {
         <button type="button" class="small" on.click={on.pick_date(date)}>

@@ -1,0 +1,89 @@
+// The histories compare offers with the plain planner's. These compare them with what ordering
+// does, on longer days, and stop the search at any point.
+import ../share/pace { Pace }
+import ./main { march }
+import ./quotes { Quantity }
+import ./state { sample_state }
+
+const now = march(1).start_of_day() + 9h
+
+type Day = Int where 2 <= it <= 19
+type Soon = Int where 2 <= it <= 5
+
+fn model_id(is_icy: Bool) -> Text {
+  if is_icy { "icy" } else { "plain" }
+}
+
+fn is_accepted_now(db: State, request: Request) -> Bool {
+  var trial = copy db
+
+  // allow(lost-edit): only the answer matters.
+  _ = orders.book(edit trial, request, "ann", now) catch _ { return false }
+  true
+}
+
+fn refusal_of(db: State, request: Request) -> NoRoom? {
+  var trial = copy db
+
+  // allow(lost-edit): only the answer matters.
+  _ = orders.book(edit trial, request, "ann", now) catch NoRoom(refused) { return refused }
+  none
+}
+
+// A line of 12 a day, with whichever of these orders are accepted.
+fn line_with(wanted: [(Bool, Quantity, Day, Bool)]) -> State {
+  var db = State { features: sample_state().features, models: sample_state().models }
+  db.paces.first = Pace { ..db.paces.first, units_per_day: 12 }
+  for (is_icy, quantity, day, can_wait) in wanted {
+    request = Request {
+      model_id: model_id(is_icy),
+      quantity: quantity.ceil_div(2),
+      ship_by: march(day),
+      can_wait,
+    }
+
+    if is_accepted_now(db, request) { _ = orders.book(edit db, request, "bo", now) }
+  }
+
+  db
+}
+
+test "an offer would be accepted, and it's the best unless the search stops early" (
+  wanted: [(Bool, Quantity, Day, Bool); 20],
+  is_icy: Bool,
+  quantity: Quantity,
+  day: Soon,
+  most_checks: u8,
+) {
+  set_time_limit(120s)
+  db = line_with(wanted)
+  request = Request { model_id: model_id(is_icy), quantity, ship_by: march(day) }
+  refused = refusal_of(db, request) else return
+  unmoved = refused.miss.earliest else panic("these orders don't fill the line")
+  dates = request.ship_by.through(unmoved)
+    .filter(ship_by => is_accepted_now(db, Request { ..request, ship_by }))
+  var quantities: List<Int> = [0]
+  for fewer in 1..quantity {
+    if is_accepted_now(db, Request { ..request, quantity: fewer }) { quantities.push(fewer) }
+  }
+
+  whole = later_date(db, request, refused, "ann", now).0
+  expect whole == Miss { ..refused.miss, earliest: dates[0] }
+  expect fewer_units(db, request, refused, "ann", now) == quantities.last()
+
+  hurried = later_date(db, request, refused, "ann", now, most_checks: most_checks).0
+  expect hurried == whole or hurried == Miss { ..refused.miss, is_cut_short: true }
+  expect dates.has(unmoved) and quantities.has(refused.miss.in_time)
+  in_time = fewer_units(db, request, refused, "ann", now, most_checks: most_checks)
+  expect in_time == quantities.last() or in_time == refused.miss.in_time
+}
+
+test "a search that runs out of checks offers what fits with nothing moved" {
+  db = line_with(List.filled(3, (false, Quantity(20), Day(19), true)))
+  request = Request { model_id: "plain", quantity: 13, ship_by: march(2) }
+  refused = refusal_of(db, request) else panic("a day has only 12 positions")
+  (most_checks, day, is_cut_short, fewer) = each((1000, 3, false, 12), (0, 5, true, 0))
+  miss = later_date(db, request, refused, "ann", now, most_checks: most_checks).0
+  expect miss.earliest == march(day) and miss.is_cut_short == is_cut_short
+  expect fewer_units(db, request, refused, "ann", now, most_checks: most_checks) == fewer
+}
