@@ -29,12 +29,12 @@ Proved of every change that the server can make, including any that's added late
 
 What's proved about limits and positions, here and below, holds for a line that has kept them from the start, as a new one does. Data from an earlier release can have a past run that's over its limit, since that release let a built model gain a feature. On such a line they're only checked, from today on.
 
-Proved of an order (src/orders.stet, src/quotes.stet, src/moves.stet, src/order_form.stet and src/order_book.stet):
+Proved of an order (src/orders.stet, src/quotes.stet, src/moves.stet, src/offers.stet, src/order_form.stet and src/order_book.stet):
 - It's accepted if its model is on sale and there's any way to build it by its shipping date, and within the next 180 days, without moving a unit. Nothing moves then.
 - It's saved with the model and quantity that were asked for, and its last unit is no later than its shipping date. It's promised for that unit's day, or for its shipping date if it can wait. If nothing moved for it, no other choice of open positions would be sooner.
 - The reply names each order that moved for it. Their units are still built by their promised dates, and no other order has changed.
-- If it doesn't fit, the date that's worked out instead is the earliest that's possible with nothing moved. A sooner date may still be accepted by making room. The date that it's said to miss is never beyond the 180 days.
-- A quote promises a date only if the order could be placed for that date at that moment, within every limit, by moving just the movable orders that it names. That a quote does promise a date whenever the order would be accepted is only tested, and so is passing a refusal's dates on to the seller.
+- If it's refused, a later date or a smaller quantity that its quote offers would be accepted at that moment, and so would the date that's found for its refusal. That date is no later than the earliest that's possible with nothing moved, even if the search stops early. The date that it's said to miss is never beyond the 180 days.
+- A quote promises a date only if the order could be placed for that date at that moment, within every limit, by moving just the movable orders that it names. That a quote does promise a date whenever the order would be accepted is only tested, and so is putting a refusal's dates into words.
 - Its seller, planners and admins can open it, and can cancel it once, until the day of its first unit. Nobody else can do either.
 
 Proved of canceling all for a customer (src/customer_orders.stet):
@@ -64,12 +64,13 @@ Checked on every change, which isn't saved if it fails:
 
 Also only tested:
 - That making room follows the four steps in NOTES.md, and so which rush orders get room, which orders move, and which positions they all get.
+- That no sooner date or larger quantity than the one that's offered would be accepted, and the days that a refused quote draws.
 - That a planner's change is accepted whenever the booked units allow it, and is saved as it was asked for.
 - The words of each refusal, the drawings, accounts and roles, and everything that the page shows.
 
-src/histories.tests plays generated orders, cancellations and planners' changes through the real server, and compares the answers, the features and limits that are named, the dates that are offered, the moves and the drawn schedule with a plain planner's. Other tests have orders and cancellations that race, lost replies, crashes and midnight, and open the data in test/before_waiting/, which the release before orders could wait saved.
+src/histories.tests plays generated orders, cancellations and planners' changes through the real server, and compares the answers, the features and limits that are named, the dates and quantities that are offered, the moves and the drawn schedule with a plain planner's. Other tests have orders and cancellations that race, lost replies, crashes and midnight, and open the data in test/before_waiting/, which the release before orders could wait saved.
 
-The times here are the server's, and leave out drawing the page. test/busy_line.py runs a line of 500 units a day through the built server. Each order rereads the plan and glances at every earlier order, which took about 20 ms on average while booking 50,000 units. slow/solid_line.py, which is run by hand, books that line solid and checks that rush orders and their quotes take under a second. They took up to 0.1 s there, and up to 0.4 s on lines of up to 90,000 one-unit orders with 12 features. It then cancels some 4,500 orders for one customer, which took 0.2 s, where 90,000 took 0.8 s. An order's page looks through all the orders that its reader may open for another with that customer, which took up to 0.07 s for 90,000.
+The times here are the server's, and leave out drawing the page. test/busy_line.py runs a line of 500 units a day through the built server. Each order rereads the plan and glances at every earlier order, which took about 20 ms on average while booking 50,000 units. slow/solid_line.py, which is run by hand, books that line solid and checks that rush orders and their quotes take under a second. They took up to 0.1 s there, refused or not, and 0.2 s when the search for an offer had to stop early. On lines of up to 90,000 one-unit orders with 30 features, they took up to 0.6 s. It also cancels some 4,500 orders for one customer, which took 0.2 s, where 90,000 took 0.8 s. An order's page looks through all the orders that its reader may open for another with that customer, which took up to 0.07 s for 90,000.
 
     stet prove --thorough
     stet test --thorough --scripts
@@ -79,6 +80,7 @@ The times here are the server's, and leave out drawing the page. test/busy_line.
 - src/state.stet and src/order.stet are what's saved, src/rules.stet guards it, and src/access.stet says who may see an order.
 - An order goes from src/orders.stet to src/quotes.stet, which lays out the line with src/stretch.stet and places the units with src/sequence.stet. If they don't fit, src/obstacles.stet finds out why.
 - src/moves.stet then tries to make room. src/lifting.stet chooses the orders that have to move, and src/layout.stet takes them off the line and finds their new positions. A quote does all of that on a copy of the data.
+- If that fails too, src/offers.stet looks for a later date and a smaller quantity.
 - src/customer_orders.stet finds a customer's orders and cancels them in one go.
 - src/line.stet, src/privacy.stet and the files that end in _proofs.stet are only for the prover.
 - site/src/ has a file for each screen, and share/ has what both sides use.

@@ -171,9 +171,10 @@ pub fn Room.seems_to_have(self, db: State, request: Request, edit trials: Trials
 
 // The numbers of the orders that have to move, in the order that they choose their new positions.
 fn Room.in_the_way(self, db: State, request: Request) -> List<Int>? {
+  proved require @shows(db, @layout.today)
   claim if result is some(numbers) {
     every number in numbers {
-      any (listed, order) in @waiting { listed == number and order.promised > request.ship_by }
+      db.orders.row(number) is some(order) and order.is_movable(@layout.today, request.ship_by)
     }
   }
 

@@ -1,9 +1,12 @@
 // What to offer for an order that's refused. A date can be refused though an earlier one isn't, and
 // a quantity though a larger one isn't, so each is tried in turn. A quick trial proposes an offer,
 // and making room for it on a copy of the data decides.
+import time { Date }
 import ./days
 import ./lifting { Trials }
+import ./line
 import ./moves { Rebooked }
+import ./order { Slot }
 import ./orders
 import ./orders { NoRoom }
 import ./quotes { Miss, Request }
@@ -12,6 +15,47 @@ import ./state { State }
 // A search tries nothing more once it has checked this many positions against a limit, so that the
 // largest line is answered within a second.
 const usual_checks = 5_000_000
+
+// Whether the date is later and the quantity is smaller, and the order would be accepted with
+// either.
+pub spec fn are_good(db: State, request: Request, miss: Miss, seller_id: Str, now: Moment) -> Bool {
+  is_good_date(db, request, miss.earliest, seller_id, now)
+    and is_good_quantity(db, request, miss.in_time, seller_id, now)
+}
+
+// Whether there's a date if the order could be built with nothing moved, and it's no later than
+// that.
+pub spec fn is_no_worse(db: State, today: Date, request: Request, offer: Date?) -> Bool {
+  every slots: List<Slot> {
+    if slots.size == request.quantity and line.can_take(db, today, request.model_id, slots) {
+      offer is some(date) and any slot in slots { date <= slot.date }
+    }
+  }
+}
+
+spec fn is_good_date(
+  db: State,
+  request: Request,
+  offer: Date?,
+  seller_id: Str,
+  now: Moment,
+) -> Bool {
+  ship_by = offer else return true
+  ship_by > request.ship_by
+    and orders.is_acceptable(db, Request { ..request, ship_by }, seller_id, now)
+}
+
+spec fn is_good_quantity(
+  db: State,
+  request: Request,
+  quantity: Int,
+  seller_id: Str,
+  now: Moment,
+) -> Bool {
+  quantity == 0
+    or (0 < quantity < request.quantity
+      and orders.is_acceptable(db, Request { ..request, quantity }, seller_id, now))
+}
 
 // Returns the miss with the first later date that would be accepted. If that needs room, it also
 // returns the data as it would then be.
@@ -23,6 +67,11 @@ pub fn later_date(
   now: Moment,
   most_checks: Int = usual_checks,
 ) -> (Miss, Rebooked?) {
+  proved require refused.is_for(db, request, now)
+  claim is_good_date(db, request, result.0.earliest, seller_id, now)
+  claim is_no_worse(db, days.today(db, now), request, result.0.earliest)
+
+  proof unmoved_date_is_good(db, request, refused, seller_id, now)
   miss = refused.miss
   room = refused.room else return (miss, none)
   var trials = Trials(room.row())
@@ -30,7 +79,7 @@ pub fn later_date(
   // A date that adds no positions only leaves fewer orders movable. So there's no need to try a day
   // off, or any day beyond the horizon.
   for date in request.ship_by.through(days.horizon(days.today(db, now))) {
-    if date == miss.earliest { break }
+    if miss.earliest is some(unmoved) and date >= unmoved { break }
     if date == request.ship_by or days.positions_on(db, date) == 0 { continue }
     if trials.checks >= most_checks { return (Miss { ..miss, is_cut_short: true }, none) }
 
@@ -53,6 +102,10 @@ pub fn fewer_units(
   now: Moment,
   most_checks: Int = usual_checks,
 ) -> Int {
+  proved require refused.is_for(db, request, now)
+  claim is_good_quantity(db, request, result, seller_id, now) and result >= refused.miss.in_time
+
+  proof unmoved_quantity_is_good(db, request, refused, seller_id, now)
   in_time = refused.miss.in_time
   room = refused.room else return in_time
   var trials = Trials(room.row())
@@ -67,4 +120,50 @@ pub fn fewer_units(
   }
 
   in_time
+}
+
+// ## What fits with nothing moved
+
+proof fn unmoved_date_is_good(
+  db: State,
+  request: Request,
+  refused: NoRoom,
+  seller_id: Str,
+  now: Moment,
+) {
+  require refused.is_for(db, request, now)
+  claim is_good_date(db, request, refused.miss.earliest, seller_id, now)
+
+  slots = refused.slots
+  if refused.miss.earliest is some(ship_by) {
+    prove every i in 0..slots.size { slots[i].date <= ship_by }
+    prove ship_by > request.ship_by
+    prove orders.is_acceptable(db, Request { ..request, ship_by }, seller_id, now)
+  }
+}
+
+// The units that are in time keep every limit without the rest.
+proof fn unmoved_quantity_is_good(
+  db: State,
+  request: Request,
+  refused: NoRoom,
+  seller_id: Str,
+  now: Moment,
+) {
+  require refused.is_for(db, request, now)
+  claim is_good_quantity(db, request, refused.miss.in_time, seller_id, now)
+
+  in_time = refused.slots.filter(slot => slot.date <= request.ship_by)
+  prove every i in 0..refused.slots.size, j in 0..refused.slots.size {
+    if i < j { line.is_before(refused.slots[i], refused.slots[j]) }
+  }
+
+  prove every i in 1..in_time.size { line.is_before(in_time[i - 1], in_time[i]) }
+  prove every feature_id: Text, run: List<Slot> {
+    run.count(slot => line.is_fitted(db, feature_id, slot) or in_time.has(slot))
+      <= run.count(slot => line.is_fitted(db, feature_id, slot) or refused.slots.has(slot))
+  }
+
+  prove line.has_room(db, request.model_id, in_time)
+  prove line.can_take(db, days.today(db, now), request.model_id, in_time)
 }

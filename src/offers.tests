@@ -87,3 +87,26 @@ test "a search that runs out of checks offers what fits with nothing moved" {
   expect miss.earliest == march(day) and miss.is_cut_short == is_cut_short
   expect fewer_units(db, request, refused, "ann", now, most_checks: most_checks) == fewer
 }
+
+test "there's no later date to offer for one that's beyond the horizon" {
+  var db = line_with([])
+  db.paces.first = Pace { units_per_day: 1, weekdays: [:tuesday] }
+  far = time.Date { year: 9999, month: 12, day: 31 }
+  _ = orders.book(
+    edit db,
+    Request { model_id: "plain", quantity: 20, ship_by: far, can_wait: true },
+    "bo",
+    now,
+  )
+
+  // The 180 days have 26 Tuesdays.
+  request = Request {
+    model_id: "plain",
+    quantity: 7,
+    ship_by: time.Date { ..far, day: each(30, 31) },
+  }
+
+  refused = refusal_of(db, request) else panic("only 6 positions are open")
+  expect later_date(db, request, refused, "ann", now).0 == Miss { ..refused.miss, earliest: none }
+  expect fewer_units(db, request, refused, "ann", now) == 6
+}

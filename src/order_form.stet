@@ -53,6 +53,13 @@ export query quote(user: User, now: Now, db: State, request: Request?) -> Quote?
       }
   }
 
+  // Whatever it offers would be accepted, and its date is no worse than with nothing moved.
+  claim if succeeds and result?.outcome is some(:missed(miss)) {
+    request is some(wanted)
+      and offers.are_good(db, wanted, miss, user.id, now)
+      and offers.is_no_worse(db, days.today(db, now), wanted, miss.earliest)
+  }
+
   asked = try request
   today = days.today(db, now)
   order_number = orders.next_number(db)
@@ -76,6 +83,11 @@ export query quote(user: User, now: Now, db: State, request: Request?) -> Quote?
 }
 
 fn missed(db: State, user: User, now: Now, request: Request, refused: NoRoom) -> Quote {
+  proved require refused.is_for(db, request, now)
+  claim result.outcome is :missed(miss)
+    and offers.are_good(db, request, miss, user.id, now)
+    and offers.is_no_worse(db, days.today(db, now), request, miss.earliest)
+
   (miss, rebooked) = offers.later_date(db, request, refused, user.id, now)
   in_time = offers.fewer_units(db, request, refused, user.id, now)
   late = rebooked else with_nothing_moved(db, user, now, request, refused.slots)

@@ -28,6 +28,22 @@ pub data Promise { number: Int, date: Date, last_day: Date, moved: List<Int> = [
 // order can move.
 pub data NoRoom { miss: Miss, slots: List<Slot>, room: Room? }
 
+// Whether this is how `book` would refuse the request.
+pub spec fn NoRoom.is_for(self, db: State, request: Request, now: Moment) -> Bool {
+  today = days.today(db, now)
+  request.ship_by > today
+    and db.models.row(request.model_id)?.is_retired == false
+    and @slots.size <= request.quantity
+    and line.can_take(db, today, request.model_id, @slots)
+    and @miss.in_time == @slots.count(slot => slot.date <= request.ship_by)
+    and @miss.in_time < request.quantity
+    and @miss.earliest == (if @slots.size == request.quantity { @slots.last()?.date } else { none })
+    and offers.is_no_worse(db, today, request, @miss.earliest)
+    and if @room is some(room) {
+      room.shows(db, today) and identical(Room.of(db, today), some(room))
+    }
+}
+
 // Orders are never removed, so no number is used twice.
 pub fn next_number(db: State) -> Int { first_number + db.orders.size() }
 
@@ -51,6 +67,22 @@ pub spec fn is_booked(
       line.can_take(before, today, request.model_id, order.slots)
         and quotes.is_soonest(before, today, request, order.slots)
     }
+}
+
+// Whether the order fits as things are, or room can be made for it. `place` accepts any such order.
+pub spec fn is_acceptable(db: State, request: Request, seller_id: Str, now: Moment) -> Bool {
+  today = days.today(db, now)
+  fits = any slots: List<Slot> {
+    slots.size == request.quantity
+      and line.can_take(db, today, request.model_id, slots)
+      and every slot in slots { slot.date <= request.ship_by }
+  }
+
+  has_room = Room.of(db, today) is some(room)
+    and room.try_out(db, next_number(db), request, seller_id, now) is not none
+  db.models.row(request.model_id)?.is_retired == false
+    and request.ship_by > today
+    and (fits or has_room)
 }
 
 export mutation place(
@@ -97,6 +129,8 @@ export mutation place(
     }
   }
 
+  claim if is_acceptable(old db, request, (old tx).user_id, (old tx).now) { succeeds }
+
   before = copy db
   promise = book(edit db, request, tx.user_id, tx.now) catch NoRoom(refused) {
     fail calls.invalid(refusal(offers.later_date(before, request, refused, tx.user_id, tx.now).0))
@@ -113,6 +147,9 @@ pub fn book(edit db: State, request: Request, seller_id: Str, now: Moment) -> Pr
       and line.is_safely_rebooked(old db, db)
       and is_booked(old db, db, request, result, seller_id, now)
   }
+
+  claim if fails NoRoom(refused) { refused.is_for(old db, request, now) }
+  claim if is_acceptable(old db, request, seller_id, now) { succeeds }
 
   answer = quotes.answer(db, days.today(db, now), request)
   number = next_number(db)
