@@ -12,6 +12,9 @@ with scenarios
 // What's left of a sheet's width in pixels, with Chromium's usual margins.
 const upright_a4 = 718
 
+// Those are A4 and Letter both ways up, and A4 with margins of an inch.
+const sheets = [upright_a4, 1047, 740, 980, 602]
+
 fn is_within(inner: BoundingBox, outer: BoundingBox) -> Bool {
   outer.x <= inner.x
     and inner.x + inner.width <= outer.x + outer.width
@@ -19,9 +22,9 @@ fn is_within(inner: BoundingBox, outer: BoundingBox) -> Bool {
     and inner.y + inner.height <= outer.y + outer.height
 }
 
-// No position is off the page or has to be scrolled to, and each number keeps clear of the next.
-fn check_positions(tab: BrowserTab) {
-  expect not tab.overflows_horizontally(css("html, .sequence, .position-number"))
+// Each number keeps clear of the next.
+fn check_numbers(tab: BrowserTab) {
+  expect not tab.overflows_horizontally(css("html, .position-number"))
   numbers = tab.bounding_boxes(css(".position-number"))
   for i in 1..numbers.size {
     expect not BoundingBox { ..numbers[i - 1], width: numbers[i - 1].width + 2.0 }.overlaps(
@@ -49,10 +52,43 @@ fn check_printed(tab: BrowserTab, units: Int) {
   expect tab.texts(css("{own} .position-number")) == List.filled_by(units, index => "{index + 1}")
   expect tab.texts(css("{own} .fridge")) == List.filled(units, Text("TF18"))
   expect tab.bounding_boxes(css("{own} .mark")).size == units * 4
-  check_positions(tab)
+  expect not tab.overflows_horizontally(css(".sequence"))
+  check_numbers(tab)
 }
 
 test "a day of 200 prints every position on A4, with no scroll bar and no numbers that touch"
     with test_tabs {
   play(() => check_printed(printed_day(200, upright_a4), 200))
+}
+
+// These are the lengths at which a row is fullest, or the numbers get another digit.
+test "a day of any length prints whole on any sheet" with test_tabs {
+  set_time_limit(120s)
+  units = each(1, 26, 36, 62, 99, 100, 134, 500)
+  play(() => {
+    tab = printed_day(units, upright_a4)
+    for width in sheets {
+      tab.resize(width, 1000)
+      check_printed(tab, units)
+    }
+  })
+}
+
+// These tests don't split a page into sheets, which is when Chromium prints a scroll bar.
+test "a printed drawing isn't a box that scrolls, even where it doesn't fit" with test_tabs {
+  play(() => {
+    tab = printed_day(200, 300)
+    expect tab.overflows_horizontally(css(".sequence")) and tab.overflows_horizontally(css(".day"))
+  })
+}
+
+test "the numbers keep clear of each other on a screen too, where a row may scroll" with test_tabs {
+  play(() => {
+    tab = printed_day(134, upright_a4)
+    tab.set_printing(false)
+    for width in [320, 390, 700, 1200] {
+      tab.resize(width, 800)
+      check_numbers(tab)
+    }
+  })
 }
