@@ -60,4 +60,9 @@ hgroup p, dialog h2, td.wrap { overflow-wrap: anywhere }
   .shell > header nav svg, .account-link .wide-only { display: none }
 }
 
-@media print { .screen-only, .shell > header .row { display: none } }
+@media print {
+  .screen-only, .shell > header .row { display: none }
+
+  /* A drawing needs the whole width of the sheet. */
+  .day { padding-inline: 0; border-inline: 0; border-radius: 0 }
+}

@@ -26,8 +26,9 @@
 .lane-name span { flex: 1; overflow: hidden; text-overflow: ellipsis }
 .lane-name small { color: var(--muted-foreground); font-size: 0.75rem; font-variant-numeric: tabular-nums }
 
-.position { display: flex; flex: 1 0 1.25rem; flex-direction: column; width: 1.25rem; max-width: 3rem; padding-inline: 2px }
-.position-number { height: var(--number-height); color: var(--muted-foreground); font-size: 0.6875rem; line-height: 1.2; text-align: center }
+/* A position is never narrower than its number. */
+.position { display: flex; flex: 1 0 1.25rem; flex-direction: column; max-width: 3rem; padding-inline: 2px }
+.position-number { align-self: center; height: var(--number-height); color: var(--muted-foreground); font-size: 0.6875rem; line-height: 1.2 }
 .neighbor > * { opacity: 0.45 }
 .position + .day-start { margin-inline-start: 3px; border-inline-start: 2px solid var(--foreground); padding-inline-start: 4px }
 
@@ -88,7 +89,12 @@
   .position + .day-start { margin-inline-start: 0; padding-inline-start: 2px }
 }
 
+/* Chromium prints a scroll bar over any box that could scroll, once it runs onto a second sheet. */
 @media print {
-  .position { flex: 1 1 0; width: 0; padding-inline: 1px }
+  .sequence { display: block; overflow: visible }
   .belt { min-width: 0; break-inside: avoid }
+  .belt + .belt { margin-top: 0.75rem }
+  .lane-names { position: static; flex-shrink: 1; min-width: 0; padding-inline-end: 0.25rem }
+  .position { flex: 1 1 0; padding-inline: 1px }
+  .position-number { font-size: 0.625rem }
 }

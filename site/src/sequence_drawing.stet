@@ -4,16 +4,13 @@ import ../../share/dates
 import ../../src/drawings { Column, DrawnLane, DrawnUnit, Drawing, Mark }
 import ../../src/features { Tag }
 
-// A longer day is folded into rows of equal length.
-const most_in_a_row = 36
-
 // The order that the pointer is on, whose units stand out in every drawing.
 var pointed_at: Int? = none
 
 // `featured` is an order whose units are to stand out.
 pub view SequenceDrawing(day: Drawing, featured: Int? = none, with_neighbors: Bool = false) {
   live columns = if with_neighbors { day.lead_in + day.columns + day.lead_out } else { day.columns }
-  live row_length = max(1, @columns.size.ceil_div(max(1, @columns.size.ceil_div(most_in_a_row))))
+  live row_length = row_length_for(@columns)
 
   <div class="sequence" role="group" aria-label="Sequence for {dates.short(day.date)}" tabindex="0">
     for i, row in @columns.chunks(@row_length) key i {
@@ -26,6 +23,12 @@ pub view SequenceDrawing(day: Drawing, featured: Int? = none, with_neighbors: Bo
       </div>
     }
   </div>
+}
+
+// A long day is folded into rows of equal length, whose numbers fit across an upright sheet.
+fn row_length_for(columns: [Column]) -> Int {
+  most = if columns.any(column => column.position >= 100) { 25 } else { 36 }
+  max(1, columns.size.ceil_div(max(1, columns.size.ceil_div(most))))
 }
 
 view LaneNames(lanes: List<DrawnLane>) {
