@@ -1,6 +1,6 @@
 // These measure the drawings, so they run in Chromium.
 import test_tabs { BoundingBox, BrowserTab, css }
-import server/scenarios { TestClient }
+import server/scenarios
 import ./calendar { build_daily }
 import ./example { example_line }
 import ./main { march, play }
@@ -91,4 +91,44 @@ test "the numbers keep clear of each other on a screen too, where a row may scro
       check_numbers(tab)
     }
   })
+}
+
+// ## Codes
+
+// Each code is inside its unit, below the freezer door.
+fn check_codes(tab: BrowserTab, codes: [Text]) {
+  expect tab.texts(css(".sequence .fridge")) == codes
+  units = tab.bounding_boxes(css(".sequence .fridge"))
+  for i, code in tab.bounding_boxes(css(".sequence .fridge span")) {
+    door = BoundingBox { ..units[i], y: units[i].y + 12.0, height: units[i].height - 12.0 }
+    expect is_within(code, door) and code.width >= 11.0
+  }
+}
+
+// Orders one of each, and checks them on each of these pages, at each size and in print.
+fn check_everywhere(codes: [Text], addresses: [Str]) {
+  planner = example_line()
+  for code in codes {
+    _ = planner.send(ordering(add_model(planner, code, []), 1, 2))
+  }
+
+  tab = planner.open_tab("/")
+  for address in addresses {
+    tab.visit(address)
+    for (width, is_printing) in [(1200, false), (390, false), (upright_a4, true)] {
+      tab.resize(width, 800)
+      tab.set_printing(is_printing)
+      check_codes(tab, codes)
+    }
+  }
+}
+
+test "codes that differ only in their first letter are shown whole" with test_tabs {
+  set_time_limit(120s)
+  play(
+    () => check_everywhere(
+      ["GWM28W", "CWM28W", "WM28W", "WWWWWW"],
+      ["/days/2027-03-02", "/", "/orders/1001", "/orders/1002", "/orders/1003", "/orders/1004"],
+    )
+  )
 }
