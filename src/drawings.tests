@@ -1,6 +1,7 @@
 // These measure the drawings, so they run in Chromium.
 import test_tabs { BoundingBox, BrowserTab, css }
 import server/scenarios
+import ./account { signed_in }
 import ./calendar { build_daily }
 import ./example { example_line }
 import ./main { march, play }
@@ -131,4 +132,23 @@ test "codes that differ only in their first letter are shown whole" with test_ta
       ["/days/2027-03-02", "/", "/orders/1001", "/orders/1002", "/orders/1003", "/orders/1004"],
     )
   )
+}
+
+// The widest and tallest characters of several kinds. The last is the widest in Unicode.
+const characters: List<Text> = ["W", "m", "@", "%", "Å", "Щ", "Ǆ", "—", "冷", "🧊", "ﷺ", "⸻", "﷽"]
+
+test "so is a code of any length and in any characters, and its marks stay by their names"
+    with test_tabs {
+  set_time_limit(120s)
+  length = each(1, 3, 6)
+  play(() => {
+    check_everywhere(characters.map(it => it.repeat(length)), ["/days/2027-03-02", "/"])
+
+    tab = signed_in("admin").open_tab("/orders/1001")
+    names = tab.bounding_boxes(css(".lane-name"))
+    for i, mark in tab.bounding_boxes(css(".sequence .mark")) {
+      name = names[i % names.size]
+      expect name.y <= mark.y and mark.y + mark.height <= name.y + name.height
+    }
+  })
 }
