@@ -62,7 +62,7 @@ What the page shows:
 - A quote holds no positions, and moves no order. If someone else orders first, the promise can be later than the quote, but never later than the shipping date.
 - Once there are orders, the plant can't move to a time zone where it's still an earlier date.
 - A quote that's on the screen follows the plan and the date, and is taken back if its order could no longer be placed.
-- A day of up to 500 units prints with every position's number, code and marks, on A4 and Letter, either way up. A drawing folds into rows of up to 36, or 25 if it has three-digit numbers.
+- A day of up to 500 units prints with every position's number, code and marks, on A4 and Letter, either way up. A drawing folds into rows of up to 36, or 24 if it has three-digit numbers.
 - A long customer name wraps on a phone, even if it has no spaces.
 
 A half-filled order:

@@ -85,11 +85,14 @@ test "a printed drawing isn't a box that scrolls, even where it doesn't fit" wit
 
 test "the numbers keep clear of each other on a screen too, where a row may scroll" with test_tabs {
   play(() => {
-    tab = printed_day(134, upright_a4)
+    tab = printed_day(each(26, 134), upright_a4)
     tab.set_printing(false)
     for width in [320, 390, 700, 1200] {
       tab.resize(width, 800)
       check_numbers(tab)
+
+      // Otherwise the lanes' names would scroll away before the row's end.
+      expect not tab.overflows_horizontally(css(".belt"))
     }
   })
 }

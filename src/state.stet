@@ -22,7 +22,7 @@ pub type UserName = Text
 pub type FeatureName = Text
   where not it.is_blank() and it.char_count() <= 30, "Enter a name of up to 30 characters."
 
-// A code has to fit on a unit in the drawing of a day.
+// A code is written along a unit in the drawing of a day.
 pub type ModelCode = Text
   where not it.is_blank() and it.char_count() <= 6, "Enter a code of up to 6 characters."
 

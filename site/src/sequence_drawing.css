@@ -1,5 +1,4 @@
 .sequence {
-  --number-height: 1.125rem;
   --unit-height: 3.375rem;
   --lane-height: 1.25rem;
   display: grid;
@@ -14,9 +13,12 @@
   position: sticky;
   inset-inline-start: 0;
   z-index: 1;
+  display: grid;
+  grid-template-columns: minmax(0, 1fr);
   flex: 0 0 10.5rem;
+  align-content: end;
   width: 10.5rem;
-  padding: calc(var(--number-height) + var(--unit-height) + 0.5rem) 0.75rem 0 0;
+  padding-inline-end: 0.75rem;
   background: var(--card);
 }
 
@@ -28,11 +30,13 @@
 
 /* A position is never narrower than its number. */
 .position { display: flex; flex: 1 0 1.25rem; flex-direction: column; max-width: 3rem; padding-inline: 2px }
-.position-number { align-self: center; height: var(--number-height); color: var(--muted-foreground); font-size: 0.6875rem; line-height: 1.2 }
+.position-number { align-self: center; height: 1.125rem; color: var(--muted-foreground); font-size: 0.6875rem; line-height: 1.2 }
 .neighbor > * { opacity: 0.45 }
 .position + .day-start { margin-inline-start: 3px; border-inline-start: 2px solid var(--foreground); padding-inline-start: 4px }
 
-.carrier { display: block; height: var(--unit-height); margin-bottom: 0.5rem; border: 1px dashed var(--input); border-radius: 5px }
+/* The units of a row are all as tall as its longest code needs. */
+.position .carrier { flex-grow: 1 }
+.carrier { display: block; min-height: var(--unit-height); margin-bottom: 0.5rem; border: 1px dashed var(--input); border-radius: 5px }
 
 /* A freezer door above a taller one, which has the model's code along it. */
 .fridge {
@@ -40,8 +44,7 @@
   position: relative;
   display: grid;
   place-items: center;
-  padding-top: 0.75rem;
-  overflow: hidden;
+  padding-block: 1rem 0.25rem;
   border: 1px solid var(--edge);
   background: color-mix(in oklab, var(--foreground) 7%, var(--card));
   color: var(--foreground);
@@ -50,7 +53,7 @@
 
 .fridge::before { content: ""; position: absolute; inset: 0.75rem 0 auto; border-top: 1px solid var(--edge) }
 .fridge::after { content: ""; position: absolute; top: 0.1875rem; left: 0.1875rem; width: 2px; height: 0.375rem; border-radius: 1px; background: var(--edge) }
-.fridge span { font-size: 0.6875rem; font-weight: 650; line-height: 1; white-space: nowrap; writing-mode: vertical-rl; rotate: 180deg }
+.fridge span { font-size: 0.6875rem; font-weight: 650; line-height: 1; white-space: nowrap; writing-mode: vertical-rl; text-orientation: sideways; rotate: 180deg }
 .mine, .featured { --edge: color-mix(in oklab, var(--primary-foreground) 55%, var(--primary)); border-color: var(--primary); background: var(--primary); color: var(--primary-foreground) }
 .pointed-at { outline: 2px solid var(--foreground) }
 

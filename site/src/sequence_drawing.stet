@@ -27,7 +27,7 @@ pub view SequenceDrawing(day: Drawing, featured: Int? = none, with_neighbors: Bo
 
 // A long day is folded into rows of equal length, whose numbers fit across an upright sheet.
 fn row_length_for(columns: [Column]) -> Int {
-  most = if columns.any(column => column.position >= 100) { 25 } else { 36 }
+  most = if columns.any(column => column.position >= 100) { 24 } else { 36 }
   max(1, columns.size.ceil_div(max(1, columns.size.ceil_div(most))))
 }
 
