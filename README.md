@@ -14,7 +14,7 @@ NOTES.md has the rules, and the questions that the brief left open.
 
 Open http://127.0.0.1:8081 and sign in. Press "Load an example", or enter your own line under Line setup, and set the plant's time zone there. Then invite planners and sales staff under People. Nobody can join without an invitation, so with no ADMIN_EMAIL a new server starts but has no accounts. `stet run` prints its mail, and a built server does too if SMTP is set to `log`.
 
-Admins give roles, and can demote or disable each other. `stet run --watch` and the tests need Node 22.15 or later.
+Admins give roles, and can demote or disable each other. `stet run --watch` and the tests need Node 22.15 or later, and the tests of the drawings need Chromium.
 
 ## What's proved, checked and tested
 
@@ -70,6 +70,8 @@ Also only tested:
 
 src/histories.tests plays generated orders, cancellations and planners' changes through the real server, and compares the answers, the features and limits that are named, the dates and quantities that are offered, the moves and the drawn schedule with a plain planner's. Other tests have orders and cancellations that race, lost replies, crashes and midnight, and open the data in test/before_waiting/, which the release before orders could wait saved.
 
+src/order_form.tests leaves a half-filled order in generated ways, and checks that it comes back as it was. src/drawings.tests measures each number and code in Chromium, on a desktop, on a phone and at each sheet's width. It can't split a page into sheets, so that was looked at by hand, in Chromium's PDFs.
+
 The times here are the server's, and leave out drawing the page. test/busy_line.py runs a line of 500 units a day through the built server. Each order rereads the plan and glances at every earlier order, which took about 20 ms on average while booking 50,000 units. slow/solid_line.py, which is run by hand, books that line solid and checks that rush orders and their quotes take under a second. They took up to 0.1 s there, refused or not, and 0.2 s when the search for an offer had to stop early. On lines of up to 90,000 one-unit orders with 30 features, they took up to 0.6 s. It also cancels some 4,500 orders for one customer, which took 0.2 s, where 90,000 took 0.8 s. An order's page looks through all the orders that its reader may open for another with that customer, which took up to 0.07 s for 90,000.
 
     stet prove --thorough
@@ -86,7 +88,7 @@ The times here are the server's, and leave out drawing the page. test/busy_line.
 - site/src/ has a file for each screen, and share/ has what both sides use.
 - After changing a saved type, run `stet accept`.
 
-The page uses Stet's look, data tables, dialogs, toasts, tabs, menus, tooltips, combobox and icons. It leaves out extra/sortable, since nobody moves a unit by hand, and extra/zoomable, since a long day folds into rows that stay readable and printable. The features are checkboxes and not a MultiSelect, since a line has few enough to show them all. The orders in a confirmation are a plain list and not a data table, since they're only to be read, in a fixed order.
+The page uses Stet's look, drafts, data tables, dialogs, toasts, tabs, menus, tooltips, combobox and icons. It leaves out extra/sortable, since nobody moves a unit by hand, and extra/zoomable, since a long day folds into rows that stay readable and printable. The features are checkboxes and not a MultiSelect, since a line has few enough to show them all. The orders in a confirmation are a plain list and not a data table, since they're only to be read, in a fixed order.
 
 ## Putting it online
 Stet's pages are experimental, and `stet doc KNOWN.pages` lists their known bugs.
