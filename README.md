@@ -2,11 +2,11 @@
 
 An order planner for a refrigerator line. The planner enters each station's limit, such as two ice makers in any five units, and defines the models. Sales staff order a few units by a shipping date. The app puts them in the earliest open positions that work, draws each day's sequence, and either promises a date or names the feature in the way. An order can be marked as able to wait until its shipping date, and may then be moved, within that promise, for a rush order that wouldn't otherwise fit. When a deal falls through, a customer's orders can be canceled in one go.
 
-An order that's refused is offered the first later date, and the largest smaller quantity, that would be accepted, making room included. Each is found by trying them in turn. To answer within a second, **a search tries nothing more once it has checked 5 million positions against a limit.** It then offers what fits with nothing moved, and doesn't call that date the earliest. It takes a large line, with a feature booked solid for months, to get that far.
+An order that's refused is offered the first later date, and the largest smaller quantity, that would be accepted, making room included. Each is found by trying them in turn. To answer within a second, **a search tries nothing more once it has checked 5 million positions against a limit.** It then offers what fits with nothing moved, says that another date may work, and doesn't call its own the earliest. It takes a large line, with a feature booked solid for months, to get that far.
 
 Two names are one customer's if they differ only in case, in spacing, in straight or curled quotes (' ‘ ’ and " “ ”), or in characters that can't be seen, such as a zero-width space, a soft hyphen or a direction mark. Nothing else is guessed. So OBrien, O´Brien and O'Brien are three customers, Weiß and WEISS are two, and so are names with letters that only look alike, such as a Latin and a Cyrillic O.
 
-NOTES.md has the rules, and the questions that the brief left open.
+NOTES.md has the rules.
 
 ## Starting it
 
