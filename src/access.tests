@@ -5,17 +5,18 @@ import server/two_worlds
 import ../share/limits { Limit }
 import ../share/timeline { Timeline }
 import ./account { joined, signed_in }
-import ./features { add_feature, change_limit }
+import ./calendar
+import ./customer_orders
+import ./example
+import ./features
+import ./helpers { add_feature, add_model, change_limit, ordering, small_line }
 import ./main { march, play }
-import ./models { Details, add_model }
+import ./models { Details }
+import ./order_book
 import ./order_form
-import ./orders { ordering, small_line }
+import ./orders
 import ./people { invited }
 import ./quotes { Request }
-import ./order_book
-import ./calendar
-import ./example
-import ./customer_orders
 
 // This fails if a user can see or change what's another's, or use what's only for staff. It finds
 // each export by itself. What everyone is meant to see is listed here.

@@ -1,21 +1,10 @@
 import test_tabs { css }
-import server/scenarios { TestClient }
+import server/scenarios
 import ./account { joined, signed_in }
+import ./helpers { build_daily, move_plant }
 import ./main { march, play }
 
 with scenarios
-
-pub fn build_daily(planner: TestClient, units_per_day: Int, from: Date) {
-  paces = planner.send(Server.calendar.get()).paces
-  planner.send(
-    Server.calendar.set_pace(Seen.of(paces), Pace { ..paces.first, units_per_day }, from)
-  )
-}
-
-pub fn move_plant(planner: TestClient, name: Str) {
-  was = planner.send(Server.calendar.get()).time_zone
-  _ = planner.send(Server.calendar.set_time_zone(Edit.of(some(was), some(Text(name)))))
-}
 
 test "a day has positions if it's a build day and the line isn't closed" {
   var db = State {}

@@ -2,11 +2,10 @@ import tasks
 import test_tabs { BrowserTab, css }
 import server/scenarios { TestClient, kill, start, wait }
 import ./account { joined }
+import ./helpers { line_of_five, ordering, places_of }
 import ./main { play }
-import ./moves { line_of_five }
 import ./order_book
 import ./orders
-import ./orders { ordering, places_of }
 import ./people { invited }
 
 with scenarios

@@ -2,11 +2,8 @@
 import test_tabs { BoundingBox, BrowserTab, css }
 import server/scenarios
 import ./account { signed_in }
-import ./calendar { build_daily }
-import ./example { example_line }
+import ./helpers { add_model, build_daily, example_line, id_of, ordering }
 import ./main { march, play }
-import ./models { add_model, id_of }
-import ./orders { ordering }
 
 with scenarios
 

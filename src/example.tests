@@ -1,17 +1,10 @@
 import test_tabs { css }
-import server/scenarios { TestClient }
+import server/scenarios
 import ./account { joined, signed_in }
 import ./main { play }
 import ./models
 
 with scenarios
-
-// Loads the example, and returns its planner.
-pub fn example_line() -> TestClient {
-  planner = signed_in("admin")
-  planner.send(Server.example.load())
-  planner
-}
 
 test "only a planner can load the example, and only into an empty line" with test_tabs {
   play(() => {

@@ -1,20 +1,10 @@
 import test_tabs { css }
-import server/scenarios { TestClient }
+import server/scenarios
 import ./account { joined, signed_in }
+import ./helpers { add_feature, add_model, change_limit, edit_model }
 import ./main { march, play }
-import ./models { add_model, edit_model }
 
 with scenarios
-
-pub fn add_feature(planner: TestClient, name: Str, most: Int, span: Int) -> Text {
-  planner.send(Server.features.add(name, Limit { most, span }))
-}
-
-pub fn change_limit(planner: TestClient, id: Str, most: Int, span: Int, from: Date) {
-  listed = planner.send(Server.features.list()).features
-  seen = (listed.first_where(feature => feature.id == id) else panic("not listed")).limits
-  planner.send(Server.features.set_limit(id, Seen.of(seen), Limit { most, span }, from))
-}
 
 test "a planner adds a feature, and its limit is listed" with test_tabs {
   play(() => {

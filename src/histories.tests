@@ -5,14 +5,13 @@ import time { Date }
 import server/scenarios { TestClient }
 import ../share/dates
 import ./account { signed_in }
-import ./calendar { build_daily }
+import ./calendar
 import ./customer_orders
 import ./drawings { Column, Drawing }
-import ./features { add_feature, change_limit }
+import ./helpers { add_feature, add_model, build_daily, change_limit, edit_model }
 import ./main { march, play }
-import ./models { add_model, edit_model }
-import ./order_form
 import ./order_book
+import ./order_form
 import ./orders { Promise }
 import ./plain_planner { Blame, FeatureNumber, ModelNumber, Place, Plain, Small, Spacing, Step }
 import ./plain_planner { Patience, feature_count }

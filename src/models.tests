@@ -1,28 +1,10 @@
 import test_tabs { css }
 import server/scenarios
-import server/scenarios { TestClient }
 import ./account { joined, signed_in }
-import ./features { add_feature }
+import ./helpers { add_feature, add_model, edit_model }
 import ./main { play }
 
 with scenarios
-
-pub fn add_model(planner: TestClient, code: Str, feature_ids: List<Text>) -> Text {
-  planner.send(Server.models.add(Details { code, name: "Model {code}", feature_ids }))
-}
-
-pub fn id_of(planner: TestClient, code: Str) -> Text {
-  planner.send(Server.models.list()).first_where(it => it.details.code == code)?.id
-    else panic("not listed")
-}
-
-pub fn edit_model(planner: TestClient, id: Str, make_edit: fn(edit Details)) {
-  all_models = planner.send(Server.models.list())
-  was = (all_models.first_where(model => model.id == id) else panic("not listed")).details
-  var now = copy was
-  make_edit(edit now)
-  _ = planner.send(Server.models.update(id, Edit.of(was, now)))
-}
 
 test "a model needs a code of its own, and features that exist" {
   play(() => {

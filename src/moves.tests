@@ -1,21 +1,14 @@
 import tasks
 import server/scenarios { TestClient, kill, start, wait }
 import ./account { joined, signed_in }
-import ./calendar { build_daily }
+import ./calendar
+import ./helpers { build_daily, edit_model, line_of_five, ordering, places_of, small_line }
 import ./main { march, play }
-import ./models { edit_model }
 import ./order_book
 import ./order_form
-import ./orders { Line, ordering, places_of, small_line }
+import ./orders
 
 with scenarios
-
-// Tuesday, Wednesday and Thursday are March 2, 3 and 4.
-pub fn line_of_five() -> Line {
-  line = small_line()
-  build_daily(line.planner, 5, march(2))
-  line
-}
 
 // Each move as the order that it was for, and the days of the last unit before and after.
 fn moves_of(client: TestClient, number: Int) -> List<(Int, Int, Int)> {

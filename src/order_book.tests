@@ -1,11 +1,9 @@
 import test_tabs { BrowserTab, css }
-import server/scenarios { becomes_true, wait }
+import server/scenarios { wait }
 import ./account { joined }
-import ./calendar { move_plant }
+import ./helpers { move_plant, ordering, read_drawing, small_line }
 import ./main { march, play }
 import ./orders
-import ./orders { ordering, small_line }
-import ./schedule { read_drawing }
 
 with scenarios
 

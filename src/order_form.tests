@@ -1,15 +1,13 @@
 import test_tabs { BrowserTab, css }
 import server/scenarios { TestClient, becomes_true, wait }
 import ./account { joined, sign_in_by_form }
-import ./calendar { build_daily }
-import ./example { example_line }
-import ./features { change_limit }
+import ./helpers {
+  Line, add_model, edit_model, example_line, id_of, line_of_five, ordering, places_of, read_drawing,
+  slow_line, small_line,
+}
 import ./main { march, play }
-import ./models { add_model, edit_model, id_of }
-import ./moves { line_of_five }
 import ./order_book
-import ./orders { Line, ordering, places_of, small_line }
-import ./schedule { read_drawing }
+import ./schedule
 
 with scenarios
 
@@ -195,14 +193,6 @@ test "a date is offered even if the one after it would be refused" {
     expect ann.send(ordering(line.icy, 1, 4)) fails e and e.message.ends_with(" is Fri, Mar 5.")
     expect ann.send(ordering(line.icy, 1, 3)).moved == [1002]
   })
-}
-
-// Only 13 units of ICE fit in the 180 days, which end on Saturday, August 28.
-fn slow_line() -> Line {
-  line = small_line()
-  build_daily(line.planner, 1, march(2))
-  change_limit(line.planner, line.ice_maker, 1, 10, march(2))
-  line
 }
 
 test "an order for next year is told that the line isn't planned that far" with test_tabs {

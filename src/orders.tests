@@ -1,42 +1,11 @@
 import tasks
-import server/scenarios { TestClient, anonymous, kill, start, wait }
-import ./account { joined, signed_in }
-import ./calendar { build_daily, move_plant }
-import ./features { add_feature }
+import server/scenarios { anonymous, kill, start, wait }
+import ./account { joined }
+import ./helpers { move_plant, ordering, places_of, small_line }
 import ./main { march, play }
-import ./models { add_model }
 import ./order_book
 
 with scenarios
-
-// The ids are those of an ice maker, and of the models ICE, which has one, and BASE, which doesn't.
-pub data Line { planner: TestClient, ice_maker: Text, icy: Text, plain: Text }
-
-// Sets up a line that builds 8 a day, with two ice makers in any five. Since 5 doesn't divide 8,
-// a run that was cut off at the end of a day would give different positions.
-pub fn small_line() -> Line {
-  planner = signed_in("admin")
-  build_daily(planner, 8, march(2))
-  ice_maker = add_feature(planner, "Ice maker", 2, 5)
-  (icy, plain) = (add_model(planner, "ICE", [copy ice_maker]), add_model(planner, "BASE", []))
-  Line { planner, ice_maker, icy, plain }
-}
-
-pub fn ordering(
-  model_id: Str,
-  quantity: Int,
-  by_day: Int,
-  customer: Str = "Acme",
-  can_wait: Bool = false,
-) -> calls.ExportCall<Promise> {
-  Server.orders.place(Request { model_id, quantity, ship_by: march(by_day), can_wait }, customer)
-}
-
-// An order's units, each as a day in March and a position.
-pub fn places_of(client: TestClient, number: Int) -> List<(Int, Int)> {
-  batches = client.send(Server.order_book.get(number)).batches
-  batches.flat_map(batch => batch.positions.map(position => (Int(batch.date.day), position)))
-}
 
 test "an order is spaced out across days, and later orders fill the gaps" {
   play(() => {

@@ -2,11 +2,12 @@
 import tasks
 import server/scenarios
 import ./account { joined, signed_in }
-import ./calendar { build_daily, move_plant }
-import ./features { change_limit }
+import ./calendar
+import ./helpers {
+  add_model, build_daily, change_limit, edit_model, move_plant, ordering, places_of, small_line,
+}
 import ./main { march, play }
-import ./models { add_model, edit_model }
-import ./orders { ordering, places_of, small_line }
+import ./orders
 
 with scenarios
 

@@ -1,29 +1,12 @@
-import test_tabs { BrowserTab, css }
+import test_tabs { css }
 import server/scenarios { anonymous, becomes_true }
 import ./account { joined }
-import ./features { change_limit }
-import ./main { march, play }
-import ./moves { line_of_five }
-import ./orders { ordering, small_line }
 import ./calendar
-import ./calendar { build_daily }
+import ./helpers { build_daily, change_limit, line_of_five, ordering, read_drawing, small_line }
+import ./main { march, play }
+import ./orders
 
 with scenarios
-
-// Reads a drawing back from the screen, as a word for each position. That's the model's code, or
-// "." if it's open, and then "*" for each feature that's fitted, or "x" for each that's blocked.
-pub fn read_drawing(tab: BrowserTab, date: Str) -> Text {
-  belt = "[aria-label='Sequence for {date}'] .belt"
-  var words = List<Text>()
-  for child in 2..2 + tab.count(css("{belt} .position")) {
-    column = "{belt} > :nth-child({child})"
-    code = tab.texts(css("{column} .fridge")).first() else "."
-    (fitted, blocked) = (tab.count(css("{column} .fitted")), tab.count(css("{column} .blocked")))
-    words.push("{code}{"*".repeat(fitted)}{"x".repeat(blocked)}")
-  }
-
-  words.join(" ")
-}
 
 test "the week shows each unit, each blocked position and the totals" with test_tabs {
   play(() => {
