@@ -2,7 +2,7 @@ import tasks
 import test_tabs { BrowserTab, css }
 import server/scenarios { TestClient, kill, start, wait }
 import ./account { joined }
-import ./helpers { line_of_five, ordering, places_of }
+import ./helpers { let_pages_catch_up, line_of_five, ordering, places_of, refusal_of }
 import ./main { play }
 import ./order_book
 import ./orders
@@ -21,6 +21,8 @@ fn order(
   seller.send(ordering(model_id, quantity, 12, customer: customer, can_wait: can_wait)).number
 }
 
+fn canceling(numbers: List<Int>) -> calls.ExportCall<()> { Server.customer_orders.cancel(numbers) }
+
 fn numbers_with(client: TestClient, number: Int) -> List<Int> {
   client.send(Server.customer_orders.list(number)).map(it => it.number)
 }
@@ -32,11 +34,6 @@ fn is_offered(client: TestClient, number: Int) -> Bool {
 // Who canceled each of the first `count` orders, or "-" if nobody has.
 fn cancelers(planner: TestClient, count: Int) -> List<Text> {
   List.filled_by(count, i => planner.send(Server.order_book.get(1001 + i)).canceled_by else "-")
-}
-
-fn refusal_of(client: TestClient, numbers: List<Int>) -> Text? {
-  client.send(Server.customer_orders.cancel(numbers)) catch e { return e.message }
-  none
 }
 
 test "the list has the customer's orders that can still be canceled, firm or not" {
@@ -78,10 +75,10 @@ test "if some can no longer be canceled, none is, and the lowest is named" {
     (line, ann) = (line_of_five(), joined("ann"))
     for quantity in [5, 1, 1, 1] { _ = order(ann, line.plain, quantity) }
     ann.send(Server.orders.cancel(1003))
-    expect refusal_of(ann, [1001, 1002, 1003, 1004])
+    expect refusal_of(() => ann.send(canceling([1001, 1002, 1003, 1004])))
       == "Order 1003 can no longer be canceled, so none were."
     wait(24h)
-    expect refusal_of(ann, [1004, 1003, 1001, 1002])
+    expect refusal_of(() => ann.send(canceling([1004, 1003, 1001, 1002])))
       == "Order 1001 can no longer be canceled, so none were."
     expect cancelers(ann, 4) == ["-", "-", "ann", "-"]
   })
@@ -92,15 +89,18 @@ test "a list that the page would never send cancels nobody else's order, and no 
     (line, ann, bo) = (line_of_five(), joined("ann"), joined("bo"))
     _ = (order(ann, line.plain, 1), order(bo, line.plain, 1), order(ann, line.plain, 1))
     _ = order(ann, line.plain, 1, customer: "Harbor Hotels East")
-    expect refusal_of(ann, [1001, 1002]) == "Order 1002 can no longer be canceled, so none were."
-    expect refusal_of(ann, [1001, 1005]) == "Order 1005 can no longer be canceled, so none were."
+    expect refusal_of(() => ann.send(canceling([1001, 1002])))
+      == "Order 1002 can no longer be canceled, so none were."
+    expect refusal_of(() => ann.send(canceling([1001, 1005])))
+      == "Order 1005 can no longer be canceled, so none were."
     for client in [ann, copy line.planner] {
-      expect refusal_of(client, [1001, 1003, 1004])
+      expect refusal_of(() => client.send(canceling([1001, 1003, 1004])))
         == "Those orders aren't all for one customer, so none were canceled."
     }
 
-    expect refusal_of(ann, []) is none and cancelers(line.planner, 4) == ["-", "-", "-", "-"]
-    expect refusal_of(ann, [1003, 1003]) is none
+    expect refusal_of(() => ann.send(canceling([]))) is none
+      and cancelers(line.planner, 4) == ["-", "-", "-", "-"]
+    expect refusal_of(() => ann.send(canceling([1003, 1003]))) is none
     expect cancelers(line.planner, 4) == ["-", "-", "ann", "-"]
   })
 }
@@ -111,8 +111,8 @@ test "of three cancellations that race for one order, just one takes effect, and
     for _ in 0..3 { _ = order(ann, line.plain, 1) }
     simulate(only: [], () => {
       replies = tasks.map_index(3, i => match i {
-        0 => ann.post_call(Server.customer_orders.cancel([1001, 1002]))
-        1 => line.planner.post_call(Server.customer_orders.cancel([1002, 1003]))
+        0 => ann.post_call(canceling([1001, 1002]))
+        1 => line.planner.post_call(canceling([1002, 1003]))
         else => line.planner.post_call(Server.orders.cancel(1002))
       })
 
@@ -131,9 +131,9 @@ test "all or none are canceled, even if the server crashes or its disk fails" {
     (line, ann) = (line_of_five(), joined("ann"))
     numbers = List.filled_by(3, _ => order(ann, line.plain, 2))
     same_call = ann.with_header("idempotency-key", "deal-fell-through")
-    _ = simulate(() => same_call.post_call(Server.customer_orders.cancel(numbers)))
+    _ = simulate(() => same_call.post_call(canceling(numbers)))
     expect cancelers(ann, 3) is ["-", "-", "-"] | ["ann", "ann", "ann"]
-    expect refusal_of(same_call, numbers) is none
+    expect refusal_of(() => same_call.send(canceling(numbers))) is none
     kill()
     start([])
     expect cancelers(ann, 3) == ["ann", "ann", "ann"]
@@ -249,7 +249,7 @@ test "an order that's placed while the confirmation is open is neither listed no
     for _ in 0..2 { _ = order(ann, line.plain, 1) }
     tab = asking(ann, 1001)
     _ = order(ann, line.plain, 1)
-    wait(15s)
+    let_pages_catch_up()
     expect confirmation(tab) == ["Order 1001 1 × BASE", "Order 1002 1 × BASE", "2 units in all"]
     tab.click("Cancel them")
     expect statuses(ann) == ["Canceled", "Canceled", "Scheduled"]
@@ -265,7 +265,7 @@ test "if a listed order is canceled meanwhile, even the page's own, the rest are
     tab = asking(ann, 1001)
     listed = confirmation(tab)
     line.planner.send(Server.orders.cancel(gone))
-    wait(15s)
+    let_pages_catch_up()
     expect listed.size == 4 and confirmation(tab) == listed
     tab.click("Cancel them")
     expect tab.is_visible("Order {gone} can no longer be canceled, so none were.")
@@ -281,7 +281,7 @@ test "a planner cancels a seller's orders, and her open list follows" with test_
     for _ in 0..2 { _ = order(ann, line.plain, 1) }
     her_list = ann.open_tab("/orders")
     asking(pat, 1002).click("Cancel them")
-    wait(15s)
+    let_pages_catch_up()
     expect cancelers(ann, 2) == ["pat", "pat"]
     expect her_list.texts(css("tbody .status")) == ["Canceled", "Canceled"]
   })
@@ -297,7 +297,7 @@ test "if the other order goes just as the button is pressed, this one is listed 
     tab.click(cancel_all)
     ann.send(Server.orders.cancel(1002))
     tab.set_network(:ok)
-    wait(15s)
+    let_pages_catch_up()
     expect confirmation(tab) == ["Order 1001 1 × BASE", "1 unit in all"]
     tab.click("Cancel them")
     expect tab.is_visible("Order 1001 has been canceled.")

@@ -1,8 +1,8 @@
 // What scenes share. The people in them come from account.tests and people.tests.
-import calls { Edit, ExportCall, Seen }
+import calls { CallError, Edit, ExportCall, Seen }
 import test_tabs { BrowserTab, css }
 import time { Date }
-import server/scenarios { TestClient }
+import server/scenarios { TestClient, wait }
 import ../share/limits { Limit }
 import ../share/pace { Pace }
 import ./account { signed_in }
@@ -110,6 +110,26 @@ pub fn places_of(client: TestClient, number: Int) -> List<(Int, Int)> {
   batches = client.send(Server.order_book.get(number)).batches
   batches.flat_map(batch => batch.positions.map(position => (Int(batch.date.day), position)))
 }
+
+// Returns none if the call was accepted. Any answer but that or a plain refusal fails the test.
+pub fn refusal_of<T>(call: fn() -> T fails CallError) -> Text? {
+  _ = call() catch e {
+    expect e.kind is :invalid
+    return e.message
+  }
+
+  none
+}
+
+// ## Time
+
+// An open page hears of someone else's change, or gets the reply to a delayed call, within this.
+pub const catch_up_time = 15s
+
+pub fn let_pages_catch_up() { wait(catch_up_time) }
+
+// A scene starts just after 09:00 on Monday, so this leaves under two minutes before Tuesday.
+pub fn wait_until_nearly_midnight() { wait(14h + 58m) }
 
 // ## Pages
 

@@ -1,6 +1,5 @@
 // Plays generated histories through the real server, and compares each answer with the plain
 // planner's. A change that only `State.rules` stopped would answer 500, and fail here.
-import calls { CallError }
 import time { Date }
 import server/scenarios { TestClient }
 import ../share/dates
@@ -8,7 +7,7 @@ import ./account { signed_in }
 import ./calendar
 import ./customer_orders
 import ./drawings { Column, Drawing }
-import ./helpers { add_feature, add_model, build_daily, change_limit, edit_model }
+import ./helpers { add_feature, add_model, build_daily, change_limit, edit_model, refusal_of }
 import ./main { march, play }
 import ./order_book
 import ./order_form
@@ -51,16 +50,6 @@ fn new_game() -> Game {
   })
 
   Game { planner, plain, feature_ids, model_ids }
-}
-
-// Returns none if the call was accepted. Any answer but that or a plain refusal fails the test.
-fn refusal_of(call: fn() fails CallError) -> Text? {
-  call() catch e {
-    expect e.kind is :invalid
-    return e.message
-  }
-
-  none
 }
 
 fn Game.take(edit self, step: Step) {
@@ -125,7 +114,7 @@ fn Game.order(edit self, model: Int, quantity: Int, last_day: Int, can_wait: Boo
     none => "This order can't be built in the next 180 days."
   }
 
-  expect refusal_of(() => { _ = @planner.send(Server.orders.place(request, "Acme")) })
+  expect refusal_of(() => @planner.send(Server.orders.place(request, "Acme")))
     == "{miss.reason} {offer}"
 }
 

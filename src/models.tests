@@ -1,7 +1,7 @@
 import test_tabs { css }
 import server/scenarios
 import ./account { joined, signed_in }
-import ./helpers { add_feature, add_model, edit_model }
+import ./helpers { add_feature, add_model, edit_model, let_pages_catch_up }
 import ./main { play }
 
 with scenarios
@@ -70,7 +70,7 @@ test "a model can still be saved after a feature that was ticked has been remove
     tab.type("Name", "Top freezer")
     tab.click("Screen")
     planner.send(Server.features.remove(screen))
-    scenarios.wait(15s)
+    let_pages_catch_up()
 
     tab.click("Save")
     expect tab.is_visible("One of those features has been removed.")
@@ -93,7 +93,7 @@ test "a model's form sends no feature that it doesn't show, whichever are remove
     tab.click("Ice maker")
     tab.click("Screen")
     for id in ids[each(0, 1)..] { planner.send(Server.features.remove(id)) }
-    scenarios.wait(15s)
+    let_pages_catch_up()
 
     for box in reverse 1..=tab.count(css("fieldset input")) {
       tab.click(css("fieldset label:nth-of-type({box}) input"))

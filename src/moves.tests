@@ -2,7 +2,9 @@ import tasks
 import server/scenarios { TestClient, kill, start, wait }
 import ./account { joined, signed_in }
 import ./calendar
-import ./helpers { build_daily, edit_model, line_of_five, ordering, places_of, small_line }
+import ./helpers {
+  build_daily, edit_model, line_of_five, ordering, places_of, refusal_of, small_line,
+}
 import ./main { march, play }
 import ./order_book
 import ./order_form
@@ -14,11 +16,6 @@ with scenarios
 fn moves_of(client: TestClient, number: Int) -> List<(Int, Int, Int)> {
   moves = client.send(Server.order_book.get(number)).moves
   moves.map(move => (move.for_number, Int(move.from.day), Int(move.to.day)))
-}
-
-fn refusal_of(seller: TestClient, model_id: Str, quantity: Int, by_day: Int) -> Text? {
-  _ = seller.send(ordering(model_id, quantity, by_day)) catch e { return e.message }
-  none
 }
 
 test "a rush order moves someone else's that can wait, and canceling it moves nothing back" {
@@ -42,7 +39,7 @@ test "a firm order makes no room" {
   play(() => {
     (line, ann, bo) = (line_of_five(), joined("ann"), joined("bo"))
     expect ann.send(ordering(line.plain, 5, 12)).date == march(2)
-    expect refusal_of(bo, line.plain, 2, 2)
+    expect refusal_of(() => bo.send(ordering(line.plain, 2, 2)))
       == "The line has no open positions by Tue, Mar 2. The earliest date for this order is Wed, Mar 3."
   })
 }
@@ -105,7 +102,7 @@ test "an order whose first day has begun makes no room, even on its later days" 
     (line, ann) = (line_of_five(), joined("ann"))
     _ = ann.send(ordering(line.plain, 8, 12, can_wait: true))
     wait(24h)
-    expect refusal_of(ann, line.plain, 3, 3)
+    expect refusal_of(() => ann.send(ordering(line.plain, 3, 3)))
       == "The line has only 2 open positions by Wed, Mar 3. The earliest date for this order is Thu, Mar 4."
   })
 }
@@ -123,7 +120,7 @@ test "of equal promises the newest moves first, and none moves for its own date"
     expect ann.send(ordering(line.plain, 3, 2)).moved == [1001]
     expect places_of(ann, 1004) == [(2, 1), (2, 2), (2, 3)]
     expect places_of(ann, 1001) == [(3, 3), (3, 4), (3, 5)]
-    expect refusal_of(ann, line.plain, 1, 2)
+    expect refusal_of(() => ann.send(ordering(line.plain, 1, 2)))
       == "The line has no open positions by Tue, Mar 2. The earliest date for this order is Wed, Mar 3."
   })
 }
@@ -172,7 +169,7 @@ test "no order is moved beyond the 180 days, however long it can wait" {
     expect ann.send(ordering(line.plain, 1, 2)).moved == [1001]
     expect ann.send(Server.order_book.get(1001)).summary.last_day
       == Date { year: 2027, month: 8, day: 27 }
-    expect refusal_of(ann, line.plain, 1, 3)
+    expect refusal_of(() => ann.send(ordering(line.plain, 1, 3)))
       == "The line has no open positions by Wed, Mar 3. This order can't be built in the next 180 days."
     expect places_of(ann, 1002) == [(3, 1)]
   })
@@ -208,7 +205,8 @@ test "orders that an earlier release saved are firm, and keep their positions an
     base = admin.send(Server.order_form.choices()).models[0].id
 
     // Every scene makes up the same keys, and that one's are saved with its orders.
-    expect refusal_of(admin.with_header("idempotency-key", "rush-order"), base, 1, 2)
+    with_new_key = admin.with_header("idempotency-key", "rush-order")
+    expect refusal_of(() => with_new_key.send(ordering(base, 1, 2)))
       == "The line has no open positions by Tue, Mar 2. The earliest date for this order is Wed, Mar 3."
     expect places_of(admin, 1001) == [(2, 1), (2, 2), (2, 6), (2, 7), (3, 3)]
     expect places_of(admin, 1002) == [(2, 3), (2, 4), (2, 5), (2, 8)]

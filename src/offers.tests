@@ -3,9 +3,9 @@
 import ../share/pace { Pace }
 import ./main { march }
 import ./quotes { Quantity }
-import ./state { sample_state }
+import ./samples { monday_morning, sample_state }
 
-const now = march(1).start_of_day() + 9h
+const now = monday_morning
 
 type Day = Int where 2 <= it <= 19
 type Soon = Int where 2 <= it <= 5
@@ -22,7 +22,7 @@ fn is_accepted_now(db: State, request: Request) -> Bool {
   true
 }
 
-fn refusal_of(db: State, request: Request) -> NoRoom? {
+fn no_room_for(db: State, request: Request) -> NoRoom? {
   var trial = copy db
 
   // allow(lost-edit): only the answer matters.
@@ -58,7 +58,7 @@ test "an offer would be accepted, and it's the best unless the search stops earl
   set_time_limit(120s)
   db = line_with(wanted)
   request = Request { model_id: model_id(is_icy), quantity, ship_by: march(day) }
-  refused = refusal_of(db, request) else return
+  refused = no_room_for(db, request) else return
   unmoved = refused.miss.earliest else panic("these orders don't fill the line")
   dates = request.ship_by.through(unmoved)
     .filter(ship_by => is_accepted_now(db, Request { ..request, ship_by }))
@@ -81,7 +81,7 @@ test "an offer would be accepted, and it's the best unless the search stops earl
 test "a search that runs out of checks offers what fits with nothing moved" {
   db = line_with(List.filled(3, (false, Quantity(20), Day(19), true)))
   request = Request { model_id: "plain", quantity: 13, ship_by: march(2) }
-  refused = refusal_of(db, request) else panic("a day has only 12 positions")
+  refused = no_room_for(db, request) else panic("a day has only 12 positions")
   (most_checks, day, is_cut_short, fewer) = each((1000, 3, false, 12), (0, 5, true, 0))
   miss = later_date(db, request, refused, "ann", now, most_checks: most_checks).0
   expect miss.earliest == march(day) and miss.is_cut_short == is_cut_short
@@ -106,7 +106,7 @@ test "there's no later date to offer for one that's beyond the horizon" {
     ship_by: time.Date { ..far, day: each(30, 31) },
   }
 
-  refused = refusal_of(db, request) else panic("only 6 positions are open")
+  refused = no_room_for(db, request) else panic("only 6 positions are open")
   expect later_date(db, request, refused, "ann", now).0 == Miss { ..refused.miss, earliest: none }
   expect fewer_units(db, request, refused, "ann", now) == 6
 }

@@ -1,7 +1,7 @@
 import test_tabs { BrowserTab, css }
 import server/scenarios { wait }
 import ./account { joined }
-import ./helpers { move_plant, ordering, read_drawing, small_line }
+import ./helpers { let_pages_catch_up, move_plant, ordering, read_drawing, small_line }
 import ./main { march, play }
 import ./orders
 
@@ -87,7 +87,7 @@ test "an order's open page and the list follow a move, which is dated at the pla
     expect not page.is_visible("Moves")
 
     _ = bo.send(ordering(line.plain, 2, 2))
-    wait(15s)
+    let_pages_catch_up()
     expect page.texts(css("[aria-label=Moves] li"))
       == ["Moved for order 1002 on Mon, Mar 1, 2027 Last unit: from Tue, Mar 2 to Wed, Mar 3"]
     expect page.texts(css(".batch")) == ["Positions 3, 4, 5, 6, 7, 8", "Positions 1, 2"]

@@ -2,8 +2,8 @@ import test_tabs { BrowserTab, css }
 import server/scenarios { TestClient, becomes_true, wait }
 import ./account { joined, sign_in_by_form }
 import ./helpers {
-  Line, add_model, edit_model, example_line, id_of, line_of_five, ordering, places_of, read_drawing,
-  slow_line, small_line,
+  Line, add_model, catch_up_time, edit_model, example_line, id_of, let_pages_catch_up, line_of_five,
+  ordering, places_of, read_drawing, slow_line, small_line, wait_until_nearly_midnight,
 }
 import ./main { march, play }
 import ./order_book
@@ -115,7 +115,7 @@ test "a confirmation names the orders that did move, even if the quote named oth
     tab.click("Place the order")
     _ = ann.send(ordering(line.plain, 1, 2))
     news = "Order 1007 is promised for Tue, Mar 2. Orders 1002, 1003 and 1004 moved to make room."
-    expect becomes_true(15s, () => tab.is_visible(news))
+    expect becomes_true(catch_up_time, () => tab.is_visible(news))
   })
 }
 
@@ -227,7 +227,7 @@ test "a quote follows other people's orders" with test_tabs {
     fill_in(tab, 2, 9)
     expect quote_in(tab)[1] == "Tue, Mar 2"
     _ = joined("bo").send(ordering(line.icy, 3, 9))
-    expect becomes_true(15s, () => quote_in(tab)[1] == "Wed, Mar 3")
+    expect becomes_true(catch_up_time, () => quote_in(tab)[1] == "Wed, Mar 3")
   })
 }
 
@@ -236,7 +236,7 @@ test "an open quote is taken back when its model is retired" with test_tabs {
     (line, tab) = (small_line(), joined("ann").open_tab("/new-order"))
     fill_in(tab, 2, 9)
     edit_model(line.planner, line.icy, model => model.is_retired = true)
-    wait(15s)
+    let_pages_catch_up()
     expect quote_in(tab) == ["ICE has been retired, so it can't be ordered."]
     expect tab.count(css(".sequence")) == 0
     tab.click("BASE")
@@ -247,7 +247,7 @@ test "an open quote is taken back when its model is retired" with test_tabs {
 test "an open quote is taken back when its shipping date begins" with test_tabs {
   play(() => {
     (_, ann) = (small_line(), joined("ann"))
-    wait(14h + 58m)
+    wait_until_nearly_midnight()
     tab = ann.open_tab("/new-order")
     fill_in(tab, 2, 2)
     expect quote_in(tab)[..2] == ["Can be promised for", "Tue, Mar 2"]
@@ -268,7 +268,7 @@ test "a seller who is overtaken is told of the later date, or of the refusal" wi
     tab.set_network(:late_request(2s))
     tab.click("Place the order")
     _ = bo.send(ordering(line.icy, 3, 2))
-    expect becomes_true(15s, () => tab.has_text(css("body"), news))
+    expect becomes_true(catch_up_time, () => tab.has_text(css("body"), news))
     expect bo.send(Server.order_book.get(1001)).summary.promised.day == 2
   })
 }
@@ -363,7 +363,7 @@ test "it says so even if no model is left, and selects none that's added" with t
 
     expect quote_in(tab) == ["BASE has been retired, so it can't be ordered."]
     _ = add_model(line.planner, "NEW", [])
-    wait(15s)
+    let_pages_catch_up()
     expect chosen_model(tab) is none
     tab.click("Discard")
     tab.reload()
@@ -408,7 +408,7 @@ test "nor does one that was placed after she had left the form" with test_tabs {
     tab.set_network(:late_request(2s))
     tab.click("Place the order")
     tab.click("Schedule")
-    wait(15s)
+    let_pages_catch_up()
     tab.back()
     expect booked(line.planner, 1001) == (4, "ICE", march(2)) and tab.value("Customer") == ""
   })
@@ -438,7 +438,7 @@ test "whatever she enters and however she comes back, the form is as she left it
   set_time_limit(120s)
   play(() => {
     (planner, ann) = (example_line(), joined("ann"))
-    wait(14h + 58m)  // Only a long break gets past midnight.
+    wait_until_nearly_midnight()  // Only a long break gets past midnight.
     tab = ann.open_tab("/new-order")
     var model = "BF20", retired = List<Text>()
     blank = (copy model, other_entries(tab))

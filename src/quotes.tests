@@ -2,7 +2,8 @@ import ../share/limits { Limit }
 import ../share/pace { Pace }
 import ../share/timeline { Timeline }
 import ./main { march }
-import ./state { Feature, order_at, sample_state }
+import ./samples { build_from, limit_from, order_at, sample_state }
+import ./state { Feature }
 
 // In the sample, Friday the 5th ends with two ice makers.
 fn ask(db: State, today: Int, model_id: Str, quantity: Quantity, ship_by: Int) -> Answer {
@@ -36,16 +37,15 @@ test "a run reaches forward into the next day, past the shipping date" {
 
 test "a run can cover several short days, and skips one that's closed" {
   var db = sample_state()
-  db.paces.set_from(march(6), Pace { ..db.paces.first, units_per_day: 1 })
+  build_from(edit db, 6, 1)
   db.closures.put(march(9), "Snow")
   expect ask(db, 5, "icy", 1, 31) == fits_at([(12, 1)])
 }
 
 test "the longest run reaches back through weeks of short days" {
   var db = sample_state()
-  db.paces.set_from(march(6), Pace { ..db.paces.first, units_per_day: 1 })
-  longest = Limit { most: 1, span: 20 }
-  _ = db.features.update("ice", feature => feature.limits.set_from(march(8), longest))
+  build_from(edit db, 6, 1)
+  limit_from(edit db, 8, 1, 20)
   db.orders.insert(4, order_at("ann", "icy", 8, [1]))
 
   // Twenty build days from March 8 end on Friday, April 2.
@@ -60,11 +60,7 @@ test "the longest run reaches back through weeks of short days" {
 
 test "a run is held to the limit of the day on which it begins" {
   var db = sample_state()
-  _ = db.features.update("ice", feature => feature.limits.set_from(march(8), Limit {
-    most: 1,
-    span: 10,
-  }))
-
+  limit_from(edit db, 8, 1, 10)
   expect ask(db, 5, "icy", 2, 31) == fits_at([(8, 4), (8, 14)])
 }
 
@@ -107,16 +103,9 @@ test "each feature that's in the way is named" {
     == "Ice maker (2 in any 5), loose (1 in any 3) and screen (1 in any 4) are each in the way."
 }
 
-fn limit_from(edit db: State, day: Int, most: Int, span: Int) {
-  _ = db.features.update("ice", feature => feature.limits.set_from(march(day), Limit {
-    most,
-    span,
-  }))
-}
-
 test "a refusal shows the limit that's in the way, and not one that has replaced it" {
   var db = sample_state()
-  db.paces.set_from(march(6), Pace { ..db.paces.first, units_per_day: 3 })
+  build_from(edit db, 6, 3)
   limit_from(edit db, 8, 5, 5)
   expect ask(db, 5, "icy", 1, 8).miss?.reason == "Ice maker (2 in any 5) is in the way."
 }

@@ -2,7 +2,10 @@ import test_tabs { css }
 import server/scenarios { anonymous, becomes_true }
 import ./account { joined }
 import ./calendar
-import ./helpers { build_daily, change_limit, line_of_five, ordering, read_drawing, small_line }
+import ./helpers {
+  build_daily, catch_up_time, change_limit, line_of_five, ordering, read_drawing, small_line,
+  wait_until_nearly_midnight,
+}
 import ./main { march, play }
 import ./orders
 
@@ -60,7 +63,7 @@ test "units are marked while they can move, and the legend says what that means"
     (line, ann, bo) = (line_of_five(), joined("ann"), joined("bo"))
     _ = ann.send(ordering(line.plain, 8, 12, can_wait: true))
     _ = ann.send(ordering(line.plain, 1, 12))
-    scenarios.wait(14h + 58m)
+    wait_until_nearly_midnight()
     tab = bo.open_tab("/")
     expect tab.count(css(".sequence .can-move")) == 8
     expect tab.count(css("[aria-label='Position 5: BASE. Order 1001, ann. Can still move.']")) == 1
@@ -79,7 +82,7 @@ test "the marks follow a move, and leave out an order that can wait only until t
     _ = ann.send(ordering(line.plain, 5, 3, can_wait: true))
     tab = ann.open_tab("/")
     _ = joined("bo").send(ordering(line.plain, 2, 2, can_wait: true))
-    expect becomes_true(15s, () => read_drawing(tab, "Wed, Mar 3") == "BASE BASE . . .")
+    expect becomes_true(catch_up_time, () => read_drawing(tab, "Wed, Mar 3") == "BASE BASE . . .")
     expect tab.count(css("[aria-label='Sequence for Tue, Mar 2'] .can-move")) == 3
   })
 }
@@ -88,7 +91,7 @@ test "the schedule follows other people's orders, and pages by week" with test_t
   play(() => {
     (line, tab) = (small_line(), joined("ann").open_tab("/"))
     _ = joined("bo").send(ordering(line.plain, 3, 9))
-    expect becomes_true(15s, () => tab.is_visible("3 of 8 booked"))
+    expect becomes_true(catch_up_time, () => tab.is_visible("3 of 8 booked"))
     tab.click("Later")
     expect tab.is_visible("Mon, Mar 8 to Sun, Mar 14, 2027")
     expect tab.texts(css(".stats dd")) == ["0 of 40", "40", "0"]

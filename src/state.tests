@@ -1,55 +1,11 @@
 // These tests break each rule in rules.stet on purpose. The mutations never do, so nothing else
 // would notice if a rule were weakened or removed.
 import ./main { march }
-import ./order { Cancellation, Slot }
-
-const ice_maker = Feature {
-  name: "Ice maker",
-  color: 1,
-  limits: Timeline { first: Limit { most: 2, span: 5 } },
+import ./samples {
+  build_from, cancel, ice_maker, limit_from, model_with, monday_morning, order_at, sample_state,
 }
 
-const monday_morning = march(1).start_of_day() + 9h
 const cant_be_built = "every unit has a position, and every run is within its limits"
-
-fn model_with(feature_ids: List<Text>) -> Model {
-  Model { code: "M1", name: "A model", feature_ids, is_retired: false }
-}
-
-// An order of one unit for each position, all on the same day in March.
-pub fn order_at(seller_id: Str, model_id: Str, day: Int, positions: [Int]) -> Order {
-  slots = positions.map(position => Slot { date: march(day), position })
-  (promised, ship_by) = (march(day), march(31))
-  Order { seller_id, model_id, slots, promised, ship_by, placed_at: Moment.epoch() }
-}
-
-// Ann's first order is being built today, on Monday the 1st. Her second ends Friday the 5th with
-// two ice makers, and her third has been canceled.
-pub fn sample_state() -> State {
-  var db = State {}
-  db.features.insert("ice", ice_maker)
-  db.models.insert("icy", model_with(["ice"]))
-  db.models.insert("plain", model_with([]))
-  db.orders.insert(1, order_at("ann", "plain", 1, [1, 2, 3]))
-  db.orders.insert(2, order_at("ann", "icy", 5, [23, 24]))
-  db.orders.insert(3, order_at("ann", "icy", 9, [1]))
-  cancel(edit db, 3)
-  db.customers.insert(1, Private("ann", Customer { name: "Acme" }))
-  db
-}
-
-fn cancel(edit db: State, number: Int) {
-  cancellation = Cancellation { user_id: "someone", at: Moment.epoch() }
-  _ = db.orders.update(number, order => { order.cancellation = cancellation })
-}
-
-fn build_from(edit db: State, day: Int, units_per_day: Int) {
-  db.paces.set_from(march(day), Pace { ..db.paces.first, units_per_day })
-}
-
-fn tighten_from(edit db: State, day: Int) {
-  _ = db.features.update("ice", it => it.limits.set_from(march(day), Limit { most: 1, span: 5 }))
-}
 
 // Returns the rule that this edit breaks, if any. Pat is a planner, and the others are in sales.
 fn broken_rule(user_id: Str, make_edit: fn(edit State)) -> Text? {
@@ -84,7 +40,7 @@ test "only a planner can change the line" {
 test "a day that has begun keeps its positions and its limits" {
   rule = "a day that has begun keeps its positions and its limits"
   expect broken_rule("pat", db => build_from(edit db, 1, 30)) == rule
-  expect broken_rule("pat", db => tighten_from(edit db, 1)) == rule
+  expect broken_rule("pat", db => limit_from(edit db, 1, 1, 5)) == rule
   expect broken_rule("pat", db => db.closures.put(march(1), "Snow")) == rule
   expect broken_rule("pat", db => db.time_zone = "Pacific/Honolulu") == rule
 }
@@ -199,7 +155,7 @@ test "a run that's long been over its limit doesn't stop new orders" {
 }
 
 test "a planner can't change the line out from under an order" {
-  expect broken_rule("pat", db => tighten_from(edit db, 2)) == cant_be_built
+  expect broken_rule("pat", db => limit_from(edit db, 2, 1, 5)) == cant_be_built
   expect broken_rule("pat", db => {
     db.features.put("screen", Feature {
       ..ice_maker,
