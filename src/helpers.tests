@@ -147,3 +147,15 @@ pub fn read_drawing(tab: BrowserTab, date: Str) -> Text {
 
   words.join(" ")
 }
+
+pub const can_wait_box = "Can wait until its shipping date"
+
+// Enters an order of ICE in the form for a new order.
+pub fn fill_in(tab: BrowserTab, quantity: Int, by_day: Int) {
+  tab.click("ICE")
+  tab.type("Customer", "Harbor Hotels")
+  tab.type("Units", "{quantity}")
+  tab.type("Ship by", "2027-03-{by_day.zero_pad(2)}")
+}
+
+pub fn quote_in(tab: BrowserTab) -> List<Text> { tab.texts(css(".quote p")) }
