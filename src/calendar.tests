@@ -1,7 +1,7 @@
 import test_tabs { css }
 import server/scenarios
 import ./account { joined, signed_in }
-import ./helpers { build_daily, move_plant }
+import ./helpers { build_daily, line_of_five, move_plant, ordering, refusal_of }
 import ./main { march, play }
 
 with scenarios
@@ -33,6 +33,18 @@ test "a closure can't end before it begins, or last for years" {
     last = each(march(3), Date { year: 9999, month: 12, day: 31 })
     expect signed_in("admin").send(Server.calendar.close(march(4), last, "Refit")) fails e
       and e.field == "last"
+  })
+}
+
+test "a closure can last 62 days, and an order is then offered the day after it" {
+  play(() => {
+    line = line_of_five()
+    (may_2, may_3) = (Date { year: 2027, month: 5, day: 2 }, Date { year: 2027, month: 5, day: 3 })
+    expect refusal_of(() => line.planner.send(Server.calendar.close(march(2), may_3, "Refit")))
+      == "Choose a last day within two months after the first."
+    line.planner.send(Server.calendar.close(march(2), may_2, "Refit"))
+    expect refusal_of(() => line.planner.send(ordering(line.plain, 1, 31)))
+      == "The line has no open positions by Wed, Mar 31. The earliest date for this order is Mon, May 3."
   })
 }
 

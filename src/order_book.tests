@@ -1,7 +1,9 @@
 import test_tabs { BrowserTab, css }
 import server/scenarios { wait }
 import ./account { joined }
-import ./helpers { let_pages_catch_up, move_plant, ordering, read_drawing, small_line }
+import ./helpers {
+  let_pages_catch_up, line_of_five, move_plant, ordering, read_drawing, small_line,
+}
 import ./main { march, play }
 import ./orders
 
@@ -110,6 +112,22 @@ test "a seller cancels an order, after being asked" with test_tabs {
     tab.click("Cancel it")
     expect tab.is_visible("ann canceled this order, so its positions have been given up.")
     expect not tab.is_visible("Cancel the order") and tab.count(css(".sequence")) == 0
+  })
+}
+
+test "a canceled order's page keeps its dates and its moves, and draws no day" with test_tabs {
+  play(() => {
+    (line, ann) = (line_of_five(), joined("ann"))
+    _ = ann.send(ordering(line.plain, 5, 12, can_wait: true))
+    _ = joined("bo").send(ordering(line.plain, 2, 2))
+    ann.send(Server.orders.cancel(1001))
+    tab = ann.open_tab("/orders/1001")
+    expect tab.texts(css(".stats dt"))[..2] == ["Was promised", "Last unit was due"]
+    expect tab.texts(css(".stats dd"))[..3]
+      == ["Fri, Mar 12", "To ship by Fri, Mar 12, 2027", "Wed, Mar 3"]
+    expect tab.count(css(".day")) == 0
+    expect tab.texts(css("[aria-label=Moves] li"))
+      == ["Moved for order 1002 on Mon, Mar 1, 2027 Last unit: from Tue, Mar 2 to Wed, Mar 3"]
   })
 }
 

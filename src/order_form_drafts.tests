@@ -48,6 +48,18 @@ test "a half-filled order comes back with the model and date that it showed" wit
   })
 }
 
+test "discarding it goes back to how its form began, and a reload then begins afresh"
+    with test_tabs {
+  play(() => {
+    planner = example_line()
+    tab = half_filled(by_reload: false, () => { _ = add_model(planner, "BF18", []) })
+    tab.click("Discard")
+    expect chosen_model(tab) == "BF20" and other_entries(tab) == ("", "1", "2027-03-15", false)
+    tab.reload()
+    expect chosen_model(tab) == "BF18" and other_entries(tab) == ("", "1", "2027-03-16", false)
+  })
+}
+
 test "if its model has been retired, it says so and places nothing until another is chosen"
     with test_tabs {
   play(() => {

@@ -2,10 +2,11 @@
 import test_tabs { BrowserTab, css }
 import server/scenarios
 import ./account { joined }
+import ./calendar
 import ./helpers {
-  Line, fill_in, line_of_five, ordering, places_of, quote_in, slow_line, small_line,
+  Line, can_wait_box, fill_in, line_of_five, ordering, places_of, quote_in, slow_line, small_line,
 }
-import ./main { play }
+import ./main { march, play }
 
 with scenarios
 
@@ -63,6 +64,23 @@ test "the date and the quantity that are offered include making room, and move n
   })
 }
 
+test "the date that's offered skips a closed day, and news of the move stays on the screen"
+    with test_tabs {
+  play(() => {
+    line = line_of_five()
+    line.planner.send(Server.calendar.close(march(3), none, "Snow"))
+    tab = six_by_tuesday(line, can_wait: true)
+    tab.click(can_wait_box)
+    expect offers_in(tab) == ["Ship by Thu, Mar 4", "Order only 5"]
+    tab.click("Ship by Thu, Mar 4")
+    tab.click("Place the order")
+    news = "Order 1003 is promised for Thu, Mar 4. Its last unit is planned for Thu, Mar 4. Order 1001 moved to make room."
+    expect tab.is_visible(news)
+    scenarios.wait(1m)
+    expect tab.is_visible(news)
+  })
+}
+
 test "behind firm orders, the only offer is the first date with open positions" with test_tabs {
   play(() => {
     tab = six_by_tuesday(line_of_five(), can_wait: false)
@@ -82,6 +100,21 @@ test "a date is offered even if the one after it would be refused" {
     expect ann.send(ordering(line.icy, 1, 2)) fails e and e.message.ends_with(" is Wed, Mar 3.")
     expect ann.send(ordering(line.icy, 1, 4)) fails e and e.message.ends_with(" is Fri, Mar 5.")
     expect ann.send(ordering(line.icy, 1, 3)).moved == [1002]
+  })
+}
+
+test "with no date to offer, a quote draws the units that would fit at all" with test_tabs {
+  play(() => {
+    tab = slow_line().planner.open_tab("/new-order")
+    fill_in(tab, 20, 31)
+    expect quote_in(tab)
+      == ["Can't be built by Wed, Mar 31", "Ice maker (1 in any 10) is in the way."]
+    expect offers_in(tab) == ["Order only 3"]
+    days = tab.texts(css(".day h2"))
+    expect days.size == 13 and days[12] == "Tue, Aug 17"
+    expect tab.texts(css(".day .badge")) == List.filled(10, Text("After the shipping date"))
+    tab.click("Order only 3")
+    expect quote_in(tab)[..2] == ["Can be promised for", "Tue, Mar 30"]
   })
 }
 

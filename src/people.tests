@@ -1,7 +1,10 @@
-import test_tabs { open_tab }
+import test_tabs
 import server/scenarios { TestClient, anonymous, checkpoint }
 import ./account { mailed_code, signed_in }
+import ./helpers { line_of_five, ordering, places_of }
 import ./main { play }
+import ./order_book
+import ./orders
 import ./people
 import ./reset
 import ./roles { Role }
@@ -56,5 +59,23 @@ test "an admin can disable another, even the first, but not themselves" with sce
     ann.send(Server.people.set_disabled(id_of(ann, "admin"), true))
     expect first.send(Server.people.list()) fails e and e.kind is :signed_out
     expect ann.send(Server.people.set_disabled(ann_id, true)) fails e and e.kind is :forbidden
+  })
+}
+
+test "a disabled seller's order keeps its positions, and is hers again once she's enabled"
+    with scenarios {
+  play(() => {
+    (line, (ann, ann_id)) = (line_of_five(), invited("ann"))
+    admin = line.planner
+    _ = ann.send(ordering(line.icy, 2, 31))
+    admin.send(Server.people.set_disabled(ann_id, true))
+    expect ann.send(Server.orders.cancel(1001)) fails e and e.kind is :signed_out
+    expect places_of(admin, 1001) == [(2, 1), (2, 2)]
+    summary = admin.send(Server.order_book.get(1001)).summary
+    expect summary.seller == "ann" and summary.status is :scheduled
+
+    admin.send(Server.people.set_disabled(ann_id, false))
+    signed_in("ann").send(Server.orders.cancel(1001))
+    expect admin.send(Server.order_book.get(1001)).canceled_by == "ann"
   })
 }
