@@ -7,10 +7,12 @@ import ./state { State }
 
 pub const days_ahead = 180
 
-pub fn today(db: State, now: Moment) -> Date {
+pub fn date_at_plant(db: State, moment: Moment) -> Date {
   zone = tzdata.load(db.time_zone) else panic("only a known zone is saved")
-  zone.to_local(now).date
+  zone.to_local(moment).date
 }
+
+pub fn today(db: State, now: Moment) -> Date { date_at_plant(db, now) }
 
 // The last day that can have orders.
 pub fn horizon(today: Date) -> Date {

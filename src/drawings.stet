@@ -37,22 +37,22 @@ pub data Drawing {
   lead_out: List<Column>,
 }
 
-// `line` has to be a stretch around all of `dates`. `penciled` is an order that's only being
+// `nearby` has to be a stretch around all of `dates`. `penciled` is an order that's only being
 // quoted, so there's none to open.
 pub fn draw(
   db: State,
   user: User,
   today: Date,
-  line: Stretch,
+  nearby: Stretch,
   dates: [Date],
   penciled: Int? = none,
 ) -> List<Drawing> {
-  lanes = db.features.all().keys().map(id => line.lane(db, id))
+  lanes = db.features.all().keys().map(id => nearby.lane(db, id))
   dates.map(date => {
-    (start, end) = (line.start_of(date), line.end_of(date))
+    (start, end) = (nearby.start_of(date), nearby.end_of(date))
     (low, high) = reach_of_runs(lanes, start, end)
     columns = List.filled_by(high - low, index => {
-      position = line.positions[low + index]
+      position = nearby.positions[low + index]
       takes_orders = position.unit is none and position.slot.date > today
       Column {
         date: position.slot.date,

@@ -101,11 +101,11 @@ export query get(user: User, now: Now, db: State, number: Int) -> Details {
     summary: summarize(db, user, today, number, saved),
     model_name: model.name,
     tags: features.tags(db, model.feature_ids),
-    placed_on: days.today(db, saved.placed_at),
+    placed_on: days.date_at_plant(db, saved.placed_at),
     batches: batches_of(saved),
     moves: saved.moves.map(move => ListedMove {
       for_number: move.for_number,
-      on: days.today(db, move.at),
+      on: days.date_at_plant(db, move.at),
       from: move.from,
       to: move.to,
     }),

@@ -75,7 +75,7 @@ test "an order's page shows its promise, and picks out its units" with test_tabs
     ]
     expect tab.texts(css(".batch")) == ["Positions 2, 3, 7, 8", "Position 4"]
     expect read_drawing(tab, "Tue, Mar 2") == "BASE ICE* ICE* .x .x .x ICE* ICE*"
-    expect tab.count(css(".sequence .featured")) == 5
+    expect tab.count(css(".sequence .highlighted")) == 5
   })
 }
 

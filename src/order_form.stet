@@ -126,8 +126,8 @@ fn preview(db: State, trial: State, user: User, today: Date, moved: [Int]) -> Li
   }
 
   dates = order.dates_of(changed).sorted()
-  shown = stretch.around(trial, dates[0], dates[dates.size - 1])
-  drawings.draw(trial, user, today, shown, dates, penciled: penciled)
+  nearby = stretch.around(trial, dates[0], dates[dates.size - 1])
+  drawings.draw(trial, user, today, nearby, dates, penciled: penciled)
 }
 
 fn slots_of(db: State, number: Int) -> List<Slot> {

@@ -24,7 +24,7 @@ test "a seller sees the date and the positions, and then places the order" with 
       == ["Can be promised for", "Wed, Mar 3", "That's 2 days before the shipping date."]
     expect read_drawing(tab, "Tue, Mar 2") == "BASE ICE* ICE* .x .x .x ICE* ICE*"
     expect tab.texts(css(".batch")) == ["Positions 2, 3, 7, 8", "Position 4"]
-    expect tab.count(css(".featured[href]")) == 0
+    expect tab.count(css(".highlighted[href]")) == 0
     expect ann.send(Server.order_book.get(1002)) fails e and e.kind is :not_found
 
     tab.click("Place the order")

@@ -41,12 +41,12 @@ export query week(user: User, now: Now, db: State, from: Date?) -> Week {
 pub data Day { today: Date, drawing: Drawing, previous: Date?, next: Date? }
 
 export query day(user: User, now: Now, db: State, date: Date) -> Day {
-  (today, line) = (days.today(db, now), stretch.around(db, date, date))
+  (today, nearby) = (days.today(db, now), stretch.around(db, date, date))
   Day {
     today,
-    drawing: drawings.draw(db, user, today, line, [date])[0],
-    previous: line.positions[..line.start_of(date)].last()?.slot.date,
-    next: line.positions[line.end_of(date)..].first()?.slot.date,
+    drawing: drawings.draw(db, user, today, nearby, [date])[0],
+    previous: nearby.positions[..nearby.start_of(date)].last()?.slot.date,
+    next: nearby.positions[nearby.end_of(date)..].first()?.slot.date,
   }
 }
 
@@ -59,6 +59,6 @@ export query days_of_order(user: User, now: Now, db: State, number: Int) -> List
 
   saved = access.order(db, user, number)
   if saved.cancellation is not none { return [] }
-  line = stretch.around(db, saved.slots[0].date, saved.last_day())
-  drawings.draw(db, user, days.today(db, now), line, order.dates_of(saved.slots))
+  nearby = stretch.around(db, saved.slots[0].date, saved.last_day())
+  drawings.draw(db, user, days.today(db, now), nearby, order.dates_of(saved.slots))
 }

@@ -18,7 +18,7 @@ import ./feature_tags { FeatureTags }
 import ./first_steps { FirstSteps }
 import ./layout { Field, Shell }
 import ./quote_panel { QuotePanel, name_orders }
-import ./sequence_drawing { FeaturedDays }
+import ./sequence_drawing { OrderDays }
 
 const draft_name = "order"
 
@@ -124,11 +124,7 @@ view OrderForm(choices: Choices) {
   </form>
   if @quote is some(shown) and not shown.days.is_empty() {
     <h2>"Where the units would go"</h2>
-    <FeaturedDays
-      days={shown.days}
-      order_number={shown.order_number}
-      ship_by={shown.request.ship_by}
-    />
+    <OrderDays days={shown.days} order_number={shown.order_number} ship_by={shown.request.ship_by}/>
   }
 }
 

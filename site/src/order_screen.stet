@@ -10,7 +10,7 @@ import ./cancel_all_dialog { CancelAllDialog }
 import ./feature_tags { FeatureTags }
 import ./layout { Shell }
 import ./quote_panel { name_orders }
-import ./sequence_drawing { FeaturedDays }
+import ./sequence_drawing { OrderDays }
 
 view OrderScreen(number: Int) at "/orders/{number}" in Shell {
   live details = await Server.order_book.get(number)
@@ -52,7 +52,7 @@ view OrderScreen(number: Int) at "/orders/{number}" in Shell {
     <p class="alert warning">"{name} canceled this order, so its positions have been given up."</p>
   }
   <Facts details={@details}/>
-  <FeaturedDays days={@days} order_number={number} ship_by={@order.ship_by}/>
+  <OrderDays days={@days} order_number={number} ship_by={@order.ship_by}/>
   if not @details.moves.is_empty() { <Moves moves={@details.moves}/> }
 }
 

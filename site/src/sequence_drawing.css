@@ -54,7 +54,7 @@
 .fridge::before { content: ""; position: absolute; inset: 0.75rem 0 auto; border-top: 1px solid var(--edge) }
 .fridge::after { content: ""; position: absolute; top: 0.1875rem; left: 0.1875rem; width: 2px; height: 0.375rem; border-radius: 1px; background: var(--edge) }
 .fridge span { font-size: 0.6875rem; font-weight: 650; line-height: 1; white-space: nowrap; writing-mode: vertical-rl; text-orientation: sideways; rotate: 180deg }
-.mine, .featured { --edge: color-mix(in oklab, var(--primary-foreground) 55%, var(--primary)); border-color: var(--primary); background: var(--primary); color: var(--primary-foreground) }
+.mine, .highlighted { --edge: color-mix(in oklab, var(--primary-foreground) 55%, var(--primary)); border-color: var(--primary); background: var(--primary); color: var(--primary-foreground) }
 .pointed-at { outline: 2px solid var(--foreground) }
 
 /* A two-way arrow takes the place of the freezer door's handle. */

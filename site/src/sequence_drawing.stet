@@ -7,8 +7,8 @@ import ../../src/features { Tag }
 // The order that the pointer is on, whose units stand out in every drawing.
 var pointed_at: Int? = none
 
-// `featured` is an order whose units are to stand out.
-pub view SequenceDrawing(day: Drawing, featured: Int? = none, with_neighbors: Bool = false) {
+// `highlighted` is an order whose units are to stand out.
+pub view SequenceDrawing(day: Drawing, highlighted: Int? = none, with_neighbors: Bool = false) {
   live columns = if with_neighbors { day.lead_in + day.columns + day.lead_out } else { day.columns }
   live row_length = row_length_for(@columns)
 
@@ -17,7 +17,7 @@ pub view SequenceDrawing(day: Drawing, featured: Int? = none, with_neighbors: Bo
       <div class="belt">
         <LaneNames lanes={day.lanes}/>
         for column in row key (column.date, column.position) {
-          <PositionColumn column={column} day={day} featured={featured}/>
+          <PositionColumn column={column} day={day} highlighted={highlighted}/>
         }
         for spare in row.size..@row_length { <div class="position"></div> }
       </div>
@@ -42,7 +42,7 @@ view LaneNames(lanes: List<DrawnLane>) {
   </div>
 }
 
-view PositionColumn(column: Column, day: Drawing, featured: Int?) {
+view PositionColumn(column: Column, day: Drawing, highlighted: Int?) {
   live description = describe(column, day)
 
   <div
@@ -53,7 +53,7 @@ view PositionColumn(column: Column, day: Drawing, featured: Int?) {
   >
     <span class="position-number" aria-hidden="true">"{column.position}"</span>
     if column.unit is some(unit) {
-      <Fridge unit={unit} label={@description} featured={featured}/>
+      <Fridge unit={unit} label={@description} highlighted={highlighted}/>
     } else {
       <span class="carrier" role="img" aria-label={@description}></span>
     }
@@ -63,12 +63,12 @@ view PositionColumn(column: Column, day: Drawing, featured: Int?) {
   </div>
 }
 
-view Fridge(unit: DrawnUnit, label: Str, featured: Int?) {
+view Fridge(unit: DrawnUnit, label: Str, highlighted: Int?) {
   // The keyboard reaches orders by the day's table, and not by a stop at every unit.
   <a
     class="carrier fridge"
-    class.mine={unit.is_mine and featured is none}
-    class.featured={featured == unit.order_number}
+    class.mine={unit.is_mine and highlighted is none}
+    class.highlighted={highlighted == unit.order_number}
     class.can-move={unit.can_move}
     class.pointed-at={@pointed_at == unit.order_number}
     href={if unit.may_open { "/orders/{unit.order_number}" }}
@@ -116,10 +116,10 @@ pub fn tags_marked(column: Column, day: Drawing, wanted: Mark) -> List<Tag> {
 
 // The days on which one order is built, with its units picked out. A quote also has the days on
 // which other orders would move.
-pub view FeaturedDays(days: List<Drawing>, order_number: Int, ship_by: Date) {
+pub view OrderDays(days: List<Drawing>, order_number: Int, ship_by: Date) {
   if not days.is_empty() {
     <div class="stack">
-      <Legend solid="This order" is_featured={true}/>
+      <Legend solid="This order" is_highlighted={true}/>
       for day in days {
         own = day.columns.filter(column => column.unit?.order_number == order_number)
         noun = if own.size == 1 { "Position" } else { "Positions" }
@@ -135,7 +135,7 @@ pub view FeaturedDays(days: List<Drawing>, order_number: Int, ship_by: Date) {
               </span>
             }
           </div>
-          <SequenceDrawing day={day} featured={order_number}/>
+          <SequenceDrawing day={day} highlighted={order_number}/>
         </article>
       }
     </div>
@@ -143,10 +143,14 @@ pub view FeaturedDays(days: List<Drawing>, order_number: Int, ship_by: Date) {
 }
 
 // `solid` says what the solid units are.
-pub view Legend(solid: Str, is_featured: Bool = false) {
+pub view Legend(solid: Str, is_highlighted: Bool = false) {
   <ul class="legend" aria-label="Legend">
     <li>
-      <span class="carrier fridge" class.mine={not is_featured} class.featured={is_featured}></span>
+      <span
+        class="carrier fridge"
+        class.mine={not is_highlighted}
+        class.highlighted={is_highlighted}
+      ></span>
       {solid}
     </li>
     <li><span class="carrier fridge"></span>"Other orders"</li>
