@@ -8,7 +8,6 @@ import ./customer_names
 import ./days
 import ./line
 import ./order { Cancellation, Order }
-import ./order_book
 import ./roles { Role }
 import ./state { State }
 
@@ -152,6 +151,6 @@ fn listed(db: State, number: Int) -> ListedOrder {
   ListedOrder {
     number,
     quantity: saved.slots.size,
-    model_code: order_book.model_of(db, saved).code,
+    model_code: db.ordered_model(saved.model_id).code,
   }
 }

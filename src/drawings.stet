@@ -101,7 +101,7 @@ fn mark(lane: Lane, at: Size, takes_orders: Bool) -> Mark {
 }
 
 fn draw_unit(db: State, user: User, today: Date, unit: Unit, penciled: Int?) -> DrawnUnit {
-  model = db.models.get(unit.model_id) else panic("an order's model exists")
+  model = db.ordered_model(unit.model_id)
   DrawnUnit {
     order_number: unit.order_number,
     model_code: model.code,

@@ -41,7 +41,7 @@ pub fn Layout.new(db: State, today: Date) -> Layout {
 
 // The indexes of the lanes of this model's features.
 pub fn Layout.features_of(self, db: State, model_id: Str) -> List<Size> {
-  model = db.models.get(model_id) else panic("an order's model exists")
+  model = db.ordered_model(model_id)
   model.feature_ids.map(id => @feature_ids.find(id) else panic("a model's features exist"))
 }
 
@@ -90,15 +90,11 @@ pub fn Layout.insert_order(edit self, edit db: State, number: Int, order: Order)
   }
 
   claim @today == old @today and @shows(db) by {
-    stays_in_step(old self, self, old db, db, number, order.slots, unit_of(number, order))
+    stays_in_step(old self, self, old db, db, number, order.slots, Unit.of(number, order))
   }
 
   db.orders.insert(number, order)
-  @fill(db, order.slots, unit_of(number, order))
-}
-
-fn unit_of(number: Int, order: Order) -> Unit {
-  Unit { order_number: number, model_id: order.model_id, seller_id: order.seller_id }
+  @fill(db, order.slots, Unit.of(number, order))
 }
 
 fn Layout.fill(edit self, db: State, slots: [Slot], unit: Unit?) {

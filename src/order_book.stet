@@ -12,7 +12,7 @@ import ./features
 import ./features { Tag }
 import ./order { Order }
 import ./roles { Role }
-import ./state { Model, State }
+import ./state { State }
 
 pub table Status | label: Str {
   scheduled      | "Scheduled"
@@ -96,7 +96,7 @@ export query get(user: User, now: Now, db: State, number: Int) -> Details {
       and (asked.seller_id == user.id or user.role >= Role.planner.rank()))
 
   saved = access.order(db, user, number)
-  (today, model) = (days.today(db, now), model_of(db, saved))
+  (today, model) = (days.today(db, now), db.ordered_model(saved.model_id))
   Details {
     summary: summarize(db, user, today, number, saved),
     model_name: model.name,
@@ -119,7 +119,7 @@ fn summarize(db: State, user: User, today: Date, number: Int, saved: Order) -> S
     number,
     customer: access.customer(db, user, number) else panic("they may open the order"),
     seller: account.name_of(db, saved.seller_id),
-    model_code: model_of(db, saved).code,
+    model_code: db.ordered_model(saved.model_id).code,
     quantity: saved.slots.size,
     promised: saved.promised,
     last_day: saved.last_day(),
@@ -127,10 +127,6 @@ fn summarize(db: State, user: User, today: Date, number: Int, saved: Order) -> S
     can_wait: saved.can_wait,
     status: status_of(saved, today),
   }
-}
-
-pub fn model_of(db: State, saved: Order) -> Model {
-  db.models.get(saved.model_id) else panic("an order's model exists")
 }
 
 fn status_of(saved: Order, today: Date) -> Status {

@@ -63,6 +63,11 @@ pub type State {
 
 pub State is store.Tables
 
+// A model is never removed, so this is for the id of any order or unit.
+pub fn State.ordered_model(self, model_id: Str) -> Model {
+  @models.get(model_id) else panic("an order's model exists")
+}
+
 // Whether this model has a unit on a day that has begun.
 pub fn State.has_begun_building(self, model_id: Str, today: Date) -> Bool {
   claim result == any number: Int, slot: Slot {

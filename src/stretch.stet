@@ -6,11 +6,15 @@ import time { Date }
 import ../share/limits { max_span }
 import ./days
 import ./line
-import ./order { Slot }
+import ./order { Order, Slot }
 import ./sequence { Cell, Lane }
 import ./state { State }
 
 pub data Unit { order_number: Int, model_id: Text, seller_id: Text }
+
+pub fn Unit.of(number: Int, order: Order) -> Unit {
+  Unit { order_number: number, model_id: order.model_id, seller_id: order.seller_id }
+}
 
 // `unit` is none while the position is open.
 pub data Position { slot: Slot, unit: Unit? }
@@ -144,8 +148,7 @@ fn one_day(db: State, date: Date) -> List<Position> {
 
     order = db.orders.get(number) else panic("an index finds only rows that exist")
     prove order.cancellation is none
-    unit = Unit { order_number: number, model_id: order.model_id, seller_id: order.seller_id }
-    fill_in(edit positions, date, order.slots, unit)
+    fill_in(edit positions, date, order.slots, Unit.of(number, order))
   }
 
   prove every position in positions { position.is_as_saved(db) }
