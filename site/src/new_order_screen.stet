@@ -17,7 +17,7 @@ import ../../src/state { CustomerName }
 import ./feature_tags { FeatureTags }
 import ./first_steps { FirstSteps }
 import ./layout { Field, Shell }
-import ./quote_panel { QuotePanel, name_orders }
+import ./quote_panel { QuotePanel }
 import ./sequence_drawing { OrderDays }
 
 const draft_name = "order"
@@ -162,7 +162,7 @@ fn announce(promise: orders.Promise, can_wait: Bool, quoted: Date?) {
   }
 
   if not promise.moved.is_empty() {
-    details.add(" {name_orders(promise.moved)} moved to make room.")
+    details.add(" {words.name_orders(promise.moved)} moved to make room.")
   }
 
   if quoted is some(expected) and expected < promise.date {

@@ -2,6 +2,7 @@
 import widgets/dialog
 import widgets/toasts
 import ../../share/dates
+import ../../share/words
 import ../../src/customer_orders { ListedOrder }
 import ../../src/order_book { Details, ListedMove, Summary }
 import ../../src/orders
@@ -9,7 +10,6 @@ import ../../src/schedule
 import ./cancel_all_dialog { CancelAllDialog }
 import ./feature_tags { FeatureTags }
 import ./layout { Shell }
-import ./quote_panel { name_orders }
 import ./sequence_drawing { OrderDays }
 
 view OrderScreen(number: Int) at "/orders/{number}" in Shell {
@@ -124,6 +124,6 @@ fn cancel(order: Summary) {
 fn cancel_all(numbers: List<Int>) {
   await Server.customer_orders.cancel(numbers)
   toasts.show(
-    "{name_orders(numbers)} {if numbers.size == 1 { "has" } else { "have" }} been canceled."
+    "{words.name_orders(numbers)} {if numbers.size == 1 { "has" } else { "have" }} been canceled."
   )
 }

@@ -14,22 +14,10 @@ view OrdersScreen(
   edit page_size: Int = 25,
 ) at "/orders" in Shell {
   live is_planner = await Server.account.is_planner()
-  live found = await Server.order_book.list(Query {
-    search: @search,
-    filter: @filter,
-    sort: @sort,
-    page: @page,
-    page_size: @page_size,
-  })
 
-  live query = Query {
-    search: @search,
-    filter: @filter,
-    sort: @sort,
-    page: @page,
-    page_size: @page_size,
-  }
-
+  // An awaited call is made before the view exists, so it can't be passed `@query`.
+  live found = await Server.order_book.list(query_of(@search, @filter, @sort, @page, @page_size))
+  live query = query_of(@search, @filter, @sort, @page, @page_size)
   live table = data_table.table(
     @found.rows,
     order => "{order.number}",
@@ -47,6 +35,10 @@ view OrdersScreen(
   <data_table.DataTable table={@table} label={@heading} empty="There are no orders yet.">
     view cell(order, field) { <OrderCell order={order} field={field}/> }
   </data_table.DataTable>
+}
+
+fn query_of(search: Str, filter: Str, sort: Str, page: Int, page_size: Int) -> Query {
+  Query { search, filter, sort, page, page_size }
 }
 
 fn columns(is_planner: Bool) -> List<data_table.Column> {

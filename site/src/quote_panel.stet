@@ -52,15 +52,9 @@ view Promised(promise: Promise, request: Request) {
       }
     </p>
     if not promise.moved.is_empty() {
-      <p>"{name_orders(promise.moved)} would move to make room."</p>
+      <p>"{words.name_orders(promise.moved)} would move to make room."</p>
     }
   </div>
-}
-
-// As in "Orders 1001 and 1002".
-pub fn name_orders(numbers: [Int]) -> Text {
-  noun = if numbers.size == 1 { "Order" } else { "Orders" }
-  "{noun} {words.listed(numbers.map(number => "{number}"))}"
 }
 
 view Missed(miss: Miss, request: Request, on.pick_date: Date, on.pick_quantity: Quantity) {
