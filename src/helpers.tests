@@ -6,13 +6,14 @@ import server/scenarios { TestClient, wait }
 import ../share/limits { Limit }
 import ../share/pace { Pace }
 import ./account { signed_in }
+import ./booking { Promise }
 import ./calendar
 import ./example
 import ./features
 import ./main { march }
 import ./models { Details }
 import ./order_book
-import ./orders { Promise }
+import ./orders
 import ./quotes { Request }
 
 // ## Lines to begin with

@@ -4,6 +4,7 @@ import time { Date }
 import server/scenarios { TestClient }
 import ../share/dates
 import ./account { signed_in }
+import ./booking { Promise }
 import ./calendar
 import ./customer_orders
 import ./drawings { Column, Drawing }
@@ -11,7 +12,7 @@ import ./helpers { add_feature, add_model, build_daily, change_limit, edit_model
 import ./main { march, play }
 import ./order_book
 import ./order_form
-import ./orders { Promise }
+import ./orders
 import ./plain_planner { Blame, FeatureNumber, ModelNumber, Place, Plain, Small, Spacing, Step }
 import ./plain_planner { Patience, feature_count }
 import ./quotes { Request }

@@ -2,13 +2,14 @@
 // a quantity though a larger one isn't, so each is tried in turn. A quick trial proposes an offer,
 // and making room for it on a copy of the data decides.
 import time { Date }
+import ./booking
+import ./booking { NoRoom }
 import ./days
 import ./lifting { Trials }
 import ./line
 import ./moves { Rebooked }
 import ./order { Slot }
-import ./orders
-import ./orders { NoRoom }
+import ./quotes
 import ./quotes { Miss, Request }
 import ./state { State }
 
@@ -23,16 +24,6 @@ pub spec fn are_good(db: State, request: Request, miss: Miss, seller_id: Str, no
     and is_good_quantity(db, request, miss.in_time, seller_id, now)
 }
 
-// Whether there's a date if the order could be built with nothing moved, and it's no later than
-// that.
-pub spec fn is_no_worse(db: State, today: Date, request: Request, offer: Date?) -> Bool {
-  every slots: List<Slot> {
-    if slots.size == request.quantity and line.can_take(db, today, request.model_id, slots) {
-      offer is some(date) and any slot in slots { date <= slot.date }
-    }
-  }
-}
-
 spec fn is_good_date(
   db: State,
   request: Request,
@@ -42,7 +33,7 @@ spec fn is_good_date(
 ) -> Bool {
   ship_by = offer else return true
   ship_by > request.ship_by
-    and orders.is_acceptable(db, Request { ..request, ship_by }, seller_id, now)
+    and booking.is_acceptable(db, Request { ..request, ship_by }, seller_id, now)
 }
 
 spec fn is_good_quantity(
@@ -54,7 +45,7 @@ spec fn is_good_quantity(
 ) -> Bool {
   quantity == 0
     or (0 < quantity < request.quantity
-      and orders.is_acceptable(db, Request { ..request, quantity }, seller_id, now))
+      and booking.is_acceptable(db, Request { ..request, quantity }, seller_id, now))
 }
 
 // Returns the miss with the first later date that would be accepted. If that needs room, it also
@@ -69,7 +60,7 @@ pub fn later_date(
 ) -> (Miss, Rebooked?) {
   proved require refused.is_for(db, request, now)
   claim is_good_date(db, request, result.0.earliest, seller_id, now)
-  claim is_no_worse(db, days.today(db, now), request, result.0.earliest)
+  claim quotes.is_no_worse(db, days.today(db, now), request, result.0.earliest)
 
   proof unmoved_date_is_good(db, request, refused, seller_id, now)
   miss = refused.miss
@@ -85,7 +76,7 @@ pub fn later_date(
 
     later = Request { ..request, ship_by: date }
     if room.seems_to_have(db, later, edit trials)
-        and room.try_out(db, orders.next_number(db), later, seller_id, now) is some(rebooked) {
+        and room.try_out(db, booking.next_number(db), later, seller_id, now) is some(rebooked) {
       return (Miss { ..miss, earliest: date }, rebooked)
     }
   }
@@ -114,7 +105,7 @@ pub fn fewer_units(
 
     fewer = Request { ..request, quantity }
     if room.seems_to_have(db, fewer, edit trials)
-        and room.try_out(db, orders.next_number(db), fewer, seller_id, now) is not none {
+        and room.try_out(db, booking.next_number(db), fewer, seller_id, now) is not none {
       return quantity
     }
   }
@@ -138,7 +129,7 @@ proof fn unmoved_date_is_good(
   if refused.miss.earliest is some(ship_by) {
     prove every i in 0..slots.size { slots[i].date <= ship_by }
     prove ship_by > request.ship_by
-    prove orders.is_acceptable(db, Request { ..request, ship_by }, seller_id, now)
+    prove booking.is_acceptable(db, Request { ..request, ship_by }, seller_id, now)
   }
 }
 

@@ -18,7 +18,7 @@ fn is_accepted_now(db: State, request: Request) -> Bool {
   var trial = copy db
 
   // allow(lost-edit): only the answer matters.
-  _ = orders.book(edit trial, request, "ann", now) catch _ { return false }
+  _ = booking.book(edit trial, request, "ann", now) catch _ { return false }
   true
 }
 
@@ -26,7 +26,7 @@ fn no_room_for(db: State, request: Request) -> NoRoom? {
   var trial = copy db
 
   // allow(lost-edit): only the answer matters.
-  _ = orders.book(edit trial, request, "ann", now) catch NoRoom(refused) { return refused }
+  _ = booking.book(edit trial, request, "ann", now) catch NoRoom(refused) { return refused }
   none
 }
 
@@ -42,7 +42,7 @@ fn line_with(wanted: [(Bool, Quantity, Day, Bool)]) -> State {
       can_wait,
     }
 
-    if is_accepted_now(db, request) { _ = orders.book(edit db, request, "bo", now) }
+    if is_accepted_now(db, request) { _ = booking.book(edit db, request, "bo", now) }
   }
 
   db
@@ -92,7 +92,7 @@ test "there's no later date to offer for one that's beyond the horizon" {
   var db = line_with([])
   db.paces.first = Pace { units_per_day: 1, weekdays: [:tuesday] }
   far = time.Date { year: 9999, month: 12, day: 31 }
-  _ = orders.book(
+  _ = booking.book(
     edit db,
     Request { model_id: "plain", quantity: 20, ship_by: far, can_wait: true },
     "bo",

@@ -2,6 +2,8 @@
 import calls { CallError }
 import time { Date }
 import server/backend { Now, User }
+import ./booking
+import ./booking { NoRoom, Promise }
 import ./days
 import ./drawings
 import ./drawings { Drawing }
@@ -12,8 +14,6 @@ import ./moves { Rebooked }
 import ./offers
 import ./order
 import ./order { Slot }
-import ./orders
-import ./orders { NoRoom, Promise }
 import ./quotes
 import ./quotes { Miss, Request }
 import ./state { State }
@@ -49,7 +49,7 @@ export query quote(user: User, now: Now, db: State, request: Request?) -> Quote?
       and db.models.row(wanted.model_id)?.is_retired == false
       and any after: State {
         line.is_safely_rebooked(db, after)
-          and orders.is_booked(db, after, wanted, promised, user.id, now)
+          and booking.is_booked(db, after, wanted, promised, user.id, now)
       }
   }
 
@@ -57,16 +57,16 @@ export query quote(user: User, now: Now, db: State, request: Request?) -> Quote?
   claim if succeeds and result?.outcome is some(:missed(miss)) {
     request is some(wanted)
       and offers.are_good(db, wanted, miss, user.id, now)
-      and offers.is_no_worse(db, days.today(db, now), wanted, miss.earliest)
+      and quotes.is_no_worse(db, days.today(db, now), wanted, miss.earliest)
   }
 
   asked = try request
   today = days.today(db, now)
-  order_number = orders.next_number(db)
+  order_number = booking.next_number(db)
   var trial = copy db
 
   // allow(lost-edit): the order is tried on a copy, so that a quote is just what ordering would do.
-  promise = orders.book(edit trial, asked, user.id, now) catch failure {
+  promise = booking.book(edit trial, asked, user.id, now) catch failure {
     return match failure {
       CallError(refusal) => Quote {
         request: asked,
@@ -86,7 +86,7 @@ fn missed(db: State, user: User, now: Now, request: Request, refused: NoRoom) ->
   proved require refused.is_for(db, request, now)
   claim result.outcome is :missed(miss)
     and offers.are_good(db, request, miss, user.id, now)
-    and offers.is_no_worse(db, days.today(db, now), request, miss.earliest)
+    and quotes.is_no_worse(db, days.today(db, now), request, miss.earliest)
 
   (miss, rebooked) = offers.later_date(db, request, refused, user.id, now)
   in_time = offers.fewer_units(db, request, refused, user.id, now)
@@ -94,7 +94,7 @@ fn missed(db: State, user: User, now: Now, request: Request, refused: NoRoom) ->
   Quote {
     request,
     outcome: :missed(Miss { ..miss, in_time }),
-    order_number: orders.next_number(db),
+    order_number: booking.next_number(db),
     days: preview(db, late.db, user, days.today(db, now), late.moved),
   }
 }
@@ -110,7 +110,7 @@ fn with_nothing_moved(
   var trial = copy db
   if slots.last() is some(last) {
     later = Request { ..request, ship_by: last.date }
-    trial.orders.insert(orders.next_number(db), later.as_order(slots, user.id, now))
+    trial.orders.insert(booking.next_number(db), later.as_order(slots, user.id, now))
   }
 
   Rebooked { db: trial, moved: [] }
@@ -118,7 +118,7 @@ fn with_nothing_moved(
 
 // Draws each day on which `trial`, which has the order, differs from `db`.
 fn preview(db: State, trial: State, user: User, today: Date, moved: [Int]) -> List<Drawing> {
-  penciled = orders.next_number(db)
+  penciled = booking.next_number(db)
   var changed = trial.orders.get(penciled)?.slots else return []
   for number in moved {
     (before, after) = (slots_of(db, number), slots_of(trial, number))

@@ -78,6 +78,16 @@ pub spec fn is_soonest(db: State, today: Date, request: Request, slots: [Slot]) 
   }
 }
 
+// Whether there's a date if the order could be built with nothing moved, and it's no later than
+// that.
+pub spec fn is_no_worse(db: State, today: Date, request: Request, offer: Date?) -> Bool {
+  every slots: List<Slot> {
+    if slots.size == request.quantity and line.can_take(db, today, request.model_id, slots) {
+      offer is some(date) and any slot in slots { date <= slot.date }
+    }
+  }
+}
+
 pub fn answer(db: State, today: Date, request: Request) -> Answer {
   claim succeeds
     == (request.ship_by > today and db.models.row(request.model_id)?.is_retired == false)

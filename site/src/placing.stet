@@ -3,16 +3,15 @@ import time { Date }
 import widgets/toasts
 import ../../share/dates
 import ../../share/words
+import ../../src/booking { Promise }
 import ../../src/orders
 import ./order_draft { Entry }
 
-pub fn place(entry: Entry) -> orders.Promise {
-  await Server.orders.place(entry.request, entry.customer)
-}
+pub fn place(entry: Entry) -> Promise { await Server.orders.place(entry.request, entry.customer) }
 
 // The seller may already have told their customer the quoted date, so a later one stays on the
 // screen until it's dismissed. So do the orders that moved, which no other screen lists.
-pub fn announce(promise: orders.Promise, can_wait: Bool, quoted: Date?) {
+pub fn announce(promise: Promise, can_wait: Bool, quoted: Date?) {
   news = "Order {promise.number} is promised for {dates.beside(promise.date, promise.last_day)}"
   var details = ""
   if can_wait {

@@ -2,8 +2,8 @@
 import time { Date }
 import ../../share/dates
 import ../../share/words
+import ../../src/booking { Promise }
 import ../../src/order_form { Quote }
-import ../../src/orders { Promise }
 import ../../src/quotes { Miss, Quantity, Request }
 
 // `problem` is why there's no quote. A stale one is for what was typed a moment ago.
