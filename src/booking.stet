@@ -6,7 +6,7 @@ import ./moves
 import ./moves { Room }
 import ./order { Slot }
 import ./quotes
-import ./quotes { Miss, Request }
+import ./quotes { Request, Shortfall }
 import ./state { State }
 
 const first_number = 1001
@@ -17,7 +17,7 @@ pub data Promise { number: Int, date: Date, last_day: Date, moved: List<Int> = [
 
 // `slots` are where the units would go with nothing lifted, which is too late. `room` is none if no
 // order can move.
-pub data NoRoom { miss: Miss, slots: List<Slot>, room: Room? }
+pub data NoRoom { shortfall: Shortfall, slots: List<Slot>, room: Room? }
 
 // Whether this is how `book` would refuse the request.
 pub spec fn NoRoom.is_for(self, db: State, request: Request, now: Moment) -> Bool {
@@ -26,10 +26,11 @@ pub spec fn NoRoom.is_for(self, db: State, request: Request, now: Moment) -> Boo
     and db.models.row(request.model_id)?.is_retired == false
     and @slots.size <= request.quantity
     and line.can_take(db, today, request.model_id, @slots)
-    and @miss.in_time == @slots.count(slot => slot.date <= request.ship_by)
-    and @miss.in_time < request.quantity
-    and @miss.earliest == (if @slots.size == request.quantity { @slots.last()?.date } else { none })
-    and quotes.is_no_worse(db, today, request, @miss.earliest)
+    and @shortfall.units_in_time == @slots.count(slot => slot.date <= request.ship_by)
+    and @shortfall.units_in_time < request.quantity
+    and @shortfall.last_day
+      == (if @slots.size == request.quantity { @slots.last()?.date } else { none })
+    and quotes.is_no_worse(db, today, request, @shortfall.last_day)
     and if @room is some(room) {
       room.shows(db, today) and identical(Room.of(db, today), some(room))
     }
@@ -90,11 +91,11 @@ pub fn book(edit db: State, request: Request, seller_id: Str, now: Moment) -> Pr
   answer = quotes.answer(db, days.today(db, now), request)
   number = next_number(db)
   var moved = List<Int>()
-  if answer.miss is some(miss) {
+  if answer.shortfall is some(shortfall) {
     room = Room.of(db, days.today(db, now))
-      else fail NoRoom { miss, slots: answer.slots, room: none }
+      else fail NoRoom { shortfall, slots: answer.slots, room: none }
     moved = moves.make_room(edit db, room, number, request, seller_id, now)
-      else fail NoRoom { miss, slots: answer.slots, room }
+      else fail NoRoom { shortfall, slots: answer.slots, room }
   } else {
     db.orders.insert(number, request.as_order(answer.slots, seller_id, now))
     prove line.is_safely_rebooked(old db, db) by {

@@ -10,21 +10,20 @@ import ./line
 import ./moves { Rebooked }
 import ./order { Slot }
 import ./quotes
-import ./quotes { Miss, Request }
+import ./quotes { Request }
 import ./state { State }
 
 // A search tries nothing more once it has checked this many positions against a limit, so that the
 // largest line is answered within a second.
 const usual_checks = 5_000_000
 
-// Whether the date is later and the quantity is smaller, and the order would be accepted with
-// either.
-pub spec fn are_good(db: State, request: Request, miss: Miss, seller_id: Str, now: Moment) -> Bool {
-  is_good_date(db, request, miss.earliest, seller_id, now)
-    and is_good_quantity(db, request, miss.in_time, seller_id, now)
-}
+// `ship_by` is the first later date that would be accepted, if there's one. If the search
+// `is_cut_short`, it's the date that works with nothing moved, and a sooner one may work too.
+// `rebooked` has the order booked for that date, or with no date, the units that would fit at all.
+pub data DateOffer { ship_by: Date?, is_cut_short: Bool, rebooked: Rebooked }
 
-spec fn is_good_date(
+// Whether the date, if there's one, is later, and the order would be accepted with it.
+pub spec fn is_good_date(
   db: State,
   request: Request,
   offer: Date?,
@@ -36,7 +35,8 @@ spec fn is_good_date(
     and booking.is_acceptable(db, Request { ..request, ship_by }, seller_id, now)
 }
 
-spec fn is_good_quantity(
+// Whether the quantity, unless it's 0, is smaller, and the order would be accepted with it.
+pub spec fn is_good_quantity(
   db: State,
   request: Request,
   quantity: Int,
@@ -48,8 +48,6 @@ spec fn is_good_quantity(
       and booking.is_acceptable(db, Request { ..request, quantity }, seller_id, now))
 }
 
-// Returns the miss with the first later date that would be accepted. If that needs room, it also
-// returns the data as it would then be.
 pub fn later_date(
   db: State,
   request: Request,
@@ -57,31 +55,33 @@ pub fn later_date(
   seller_id: Str,
   now: Moment,
   most_checks: Int = usual_checks,
-) -> (Miss, Rebooked?) {
+) -> DateOffer {
   proved require refused.is_for(db, request, now)
-  claim is_good_date(db, request, result.0.earliest, seller_id, now)
-  claim quotes.is_no_worse(db, days.today(db, now), request, result.0.earliest)
+  claim is_good_date(db, request, result.ship_by, seller_id, now)
+  claim quotes.is_no_worse(db, days.today(db, now), request, result.ship_by)
 
   proof unmoved_date_is_good(db, request, refused, seller_id, now)
-  miss = refused.miss
-  room = refused.room else return (miss, none)
+  room = refused.room
+    else return unmoved_offer(db, request, refused, seller_id, now, is_cut_short: false)
   var trials = Trials(room.row())
 
   // A date that adds no positions only leaves fewer orders movable. So there's no need to try a day
   // off, or any day beyond the horizon.
   for date in request.ship_by.through(days.horizon(days.today(db, now))) {
-    if miss.earliest is some(unmoved) and date >= unmoved { break }
+    if refused.shortfall.last_day is some(unmoved) and date >= unmoved { break }
     if date == request.ship_by or days.positions_on(db, date) == 0 { continue }
-    if trials.checks >= most_checks { return (Miss { ..miss, is_cut_short: true }, none) }
+    if trials.checks >= most_checks {
+      return unmoved_offer(db, request, refused, seller_id, now, is_cut_short: true)
+    }
 
     later = Request { ..request, ship_by: date }
     if room.seems_to_have(db, later, edit trials)
         and room.try_out(db, booking.next_number(db), later, seller_id, now) is some(rebooked) {
-      return (Miss { ..miss, earliest: date }, rebooked)
+      return DateOffer { ship_by: date, is_cut_short: false, rebooked }
     }
   }
 
-  (miss, none)
+  unmoved_offer(db, request, refused, seller_id, now, is_cut_short: false)
 }
 
 // The largest smaller quantity that would be accepted by the same date, or 0.
@@ -94,13 +94,14 @@ pub fn fewer_units(
   most_checks: Int = usual_checks,
 ) -> Int {
   proved require refused.is_for(db, request, now)
-  claim is_good_quantity(db, request, result, seller_id, now) and result >= refused.miss.in_time
+  claim is_good_quantity(db, request, result, seller_id, now)
+    and result >= refused.shortfall.units_in_time
 
   proof unmoved_quantity_is_good(db, request, refused, seller_id, now)
-  in_time = refused.miss.in_time
-  room = refused.room else return in_time
+  unmoved = refused.shortfall.units_in_time
+  room = refused.room else return unmoved
   var trials = Trials(room.row())
-  for quantity in reverse in_time + 1..request.quantity {
+  for quantity in reverse unmoved + 1..request.quantity {
     if trials.checks >= most_checks { break }
 
     fewer = Request { ..request, quantity }
@@ -110,10 +111,28 @@ pub fn fewer_units(
     }
   }
 
-  in_time
+  unmoved
 }
 
 // ## What fits with nothing moved
+
+fn unmoved_offer(
+  db: State,
+  request: Request,
+  refused: NoRoom,
+  seller_id: Str,
+  now: Moment,
+  is_cut_short: Bool,
+) -> DateOffer {
+  var trial = copy db
+  if refused.slots.last() is some(last) {
+    later = Request { ..request, ship_by: last.date }
+    trial.orders.insert(booking.next_number(db), later.as_order(refused.slots, seller_id, now))
+  }
+
+  rebooked = Rebooked { db: trial, moved: [] }
+  DateOffer { ship_by: refused.shortfall.last_day, is_cut_short, rebooked }
+}
 
 proof fn unmoved_date_is_good(
   db: State,
@@ -123,10 +142,10 @@ proof fn unmoved_date_is_good(
   now: Moment,
 ) {
   require refused.is_for(db, request, now)
-  claim is_good_date(db, request, refused.miss.earliest, seller_id, now)
+  claim is_good_date(db, request, refused.shortfall.last_day, seller_id, now)
 
   slots = refused.slots
-  if refused.miss.earliest is some(ship_by) {
+  if refused.shortfall.last_day is some(ship_by) {
     prove every i in 0..slots.size { slots[i].date <= ship_by }
     prove ship_by > request.ship_by
     prove booking.is_acceptable(db, Request { ..request, ship_by }, seller_id, now)
@@ -142,7 +161,7 @@ proof fn unmoved_quantity_is_good(
   now: Moment,
 ) {
   require refused.is_for(db, request, now)
-  claim is_good_quantity(db, request, refused.miss.in_time, seller_id, now)
+  claim is_good_quantity(db, request, refused.shortfall.units_in_time, seller_id, now)
 
   in_time = refused.slots.filter(slot => slot.date <= request.ship_by)
   prove every i in 0..refused.slots.size, j in 0..refused.slots.size {

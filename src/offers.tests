@@ -30,6 +30,8 @@ fn no_room_for(db: State, request: Request) -> NoRoom? {
   none
 }
 
+fn DateOffer.told(self) -> (Date?, Bool) { (@ship_by, @is_cut_short) }
+
 // A line of 12 a day, with whichever of these orders are accepted.
 fn line_with(wanted: [(Bool, Quantity, Day, Bool)]) -> State {
   var db = State { features: sample_state().features, models: sample_state().models }
@@ -59,7 +61,7 @@ test "an offer would be accepted, and it's the best unless the search stops earl
   db = line_with(wanted)
   request = Request { model_id: model_id(is_icy), quantity, ship_by: march(day) }
   refused = no_room_for(db, request) else return
-  unmoved = refused.miss.earliest else panic("these orders don't fill the line")
+  unmoved = refused.shortfall.last_day else panic("these orders don't fill the line")
   dates = request.ship_by.through(unmoved)
     .filter(ship_by => is_accepted_now(db, Request { ..request, ship_by }))
   var quantities: List<Int> = [0]
@@ -67,15 +69,15 @@ test "an offer would be accepted, and it's the best unless the search stops earl
     if is_accepted_now(db, Request { ..request, quantity: fewer }) { quantities.push(fewer) }
   }
 
-  whole = later_date(db, request, refused, "ann", now).0
-  expect whole == Miss { ..refused.miss, earliest: dates[0] }
+  whole = later_date(db, request, refused, "ann", now).told()
+  expect whole == (some(dates[0]), false)
   expect fewer_units(db, request, refused, "ann", now) == quantities.last()
 
-  hurried = later_date(db, request, refused, "ann", now, most_checks: most_checks).0
-  expect hurried == whole or hurried == Miss { ..refused.miss, is_cut_short: true }
-  expect dates.has(unmoved) and quantities.has(refused.miss.in_time)
+  hurried = later_date(db, request, refused, "ann", now, most_checks: most_checks).told()
+  expect hurried == whole or hurried == (some(unmoved), true)
+  expect dates.has(unmoved) and quantities.has(refused.shortfall.units_in_time)
   in_time = fewer_units(db, request, refused, "ann", now, most_checks: most_checks)
-  expect in_time == quantities.last() or in_time == refused.miss.in_time
+  expect in_time == quantities.last() or in_time == refused.shortfall.units_in_time
 }
 
 test "a search that runs out of checks offers what fits with nothing moved" {
@@ -83,8 +85,8 @@ test "a search that runs out of checks offers what fits with nothing moved" {
   request = Request { model_id: "plain", quantity: 13, ship_by: march(2) }
   refused = no_room_for(db, request) else panic("a day has only 12 positions")
   (most_checks, day, is_cut_short, fewer) = each((1000, 3, false, 12), (0, 5, true, 0))
-  miss = later_date(db, request, refused, "ann", now, most_checks: most_checks).0
-  expect miss.earliest == march(day) and miss.is_cut_short == is_cut_short
+  offer = later_date(db, request, refused, "ann", now, most_checks: most_checks)
+  expect offer.ship_by == march(day) and offer.is_cut_short == is_cut_short
   expect fewer_units(db, request, refused, "ann", now, most_checks: most_checks) == fewer
 }
 
@@ -107,6 +109,6 @@ test "there's no later date to offer for one that's beyond the horizon" {
   }
 
   refused = no_room_for(db, request) else panic("only 6 positions are open")
-  expect later_date(db, request, refused, "ann", now).0 == Miss { ..refused.miss, earliest: none }
+  expect later_date(db, request, refused, "ann", now).told() == (none, false)
   expect fewer_units(db, request, refused, "ann", now) == 6
 }

@@ -10,12 +10,11 @@ import ./drawings { Drawing }
 import ./line
 import ./models
 import ./models { ListedModel }
-import ./moves { Rebooked }
 import ./offers
 import ./order
 import ./order { Slot }
 import ./quotes
-import ./quotes { Miss, Request }
+import ./quotes { Request }
 import ./state { State }
 import ./stretch
 
@@ -29,6 +28,28 @@ export query choices(_: User, now: Now, db: State) -> Choices {
     models: listed.filter(model => not model.details.is_retired),
     retired: listed.filter(model => model.details.is_retired),
   }
+}
+
+// What a seller is told of an order that can't be built by `deadline`, and is offered instead.
+pub data Miss {
+  deadline: Date,
+  reason: Text,
+  in_time: Int,                // the smaller quantity that's offered, or 0
+  earliest: Date?,             // the later date that's offered
+  is_cut_short: Bool = false,  // whether the search for that date stopped early
+}
+
+// Whether each offer would be accepted, and the date is no worse than with nothing moved.
+spec fn Miss.has_good_offers(
+  self,
+  db: State,
+  request: Request,
+  seller_id: Str,
+  now: Moment,
+) -> Bool {
+  offers.is_good_date(db, request, @earliest, seller_id, now)
+    and offers.is_good_quantity(db, request, @in_time, seller_id, now)
+    and quotes.is_no_worse(db, days.today(db, now), request, @earliest)
 }
 
 // `refused` is for a request that can't be planned at all, such as one for a retired model.
@@ -53,11 +74,8 @@ export query quote(user: User, now: Now, db: State, request: Request?) -> Quote?
       }
   }
 
-  // Whatever it offers would be accepted, and its date is no worse than with nothing moved.
   claim if succeeds and result?.outcome is some(:missed(miss)) {
-    request is some(wanted)
-      and offers.are_good(db, wanted, miss, user.id, now)
-      and quotes.is_no_worse(db, days.today(db, now), wanted, miss.earliest)
+    request is some(wanted) and miss.has_good_offers(db, wanted, user.id, now)
   }
 
   asked = try request
@@ -84,36 +102,23 @@ export query quote(user: User, now: Now, db: State, request: Request?) -> Quote?
 
 fn missed(db: State, user: User, now: Now, request: Request, refused: NoRoom) -> Quote {
   proved require refused.is_for(db, request, now)
-  claim result.outcome is :missed(miss)
-    and offers.are_good(db, request, miss, user.id, now)
-    and quotes.is_no_worse(db, days.today(db, now), request, miss.earliest)
+  claim result.outcome is :missed(told) and told.has_good_offers(db, request, user.id, now)
 
-  (miss, rebooked) = offers.later_date(db, request, refused, user.id, now)
-  in_time = offers.fewer_units(db, request, refused, user.id, now)
-  late = rebooked else with_nothing_moved(db, user, now, request, refused.slots)
+  later = offers.later_date(db, request, refused, user.id, now)
+  miss = Miss {
+    deadline: refused.shortfall.deadline,
+    reason: refused.shortfall.reason,
+    in_time: offers.fewer_units(db, request, refused, user.id, now),
+    earliest: later.ship_by,
+    is_cut_short: later.is_cut_short,
+  }
+
   Quote {
     request,
-    outcome: :missed(Miss { ..miss, in_time }),
+    outcome: :missed(miss),
     order_number: booking.next_number(db),
-    days: preview(db, late.db, user, days.today(db, now), late.moved),
+    days: preview(db, later.rebooked.db, user, days.today(db, now), later.rebooked.moved),
   }
-}
-
-// If there's no date to offer, `slots` has only those of the units that would fit at all.
-fn with_nothing_moved(
-  db: State,
-  user: User,
-  now: Now,
-  request: Request,
-  slots: [Slot],
-) -> Rebooked {
-  var trial = copy db
-  if slots.last() is some(last) {
-    later = Request { ..request, ship_by: last.date }
-    trial.orders.insert(booking.next_number(db), later.as_order(slots, user.id, now))
-  }
-
-  Rebooked { db: trial, moved: [] }
 }
 
 // Draws each day on which `trial`, which has the order, differs from `db`.

@@ -12,8 +12,9 @@ import ./days
 import ./line
 import ./moves
 import ./offers
+import ./offers { DateOffer }
 import ./order { Cancellation, Slot }
-import ./quotes { Miss, Request }
+import ./quotes { Request }
 import ./roles { Role }
 import ./state { Customer, CustomerName, State }
 
@@ -67,22 +68,21 @@ export mutation place(
 
   before = copy db
   promise = booking.book(edit db, request, tx.user_id, tx.now) catch NoRoom(refused) {
-    fail calls.invalid(refusal(offers.later_date(before, request, refused, tx.user_id, tx.now).0))
+    later = offers.later_date(before, request, refused, tx.user_id, tx.now)
+    fail calls.invalid("{refused.shortfall.reason} {in_words(later)}")
   }
 
   db.customers.insert(promise.number, Private(tx.user_id, Customer { name: customer }))
   promise
 }
 
-fn refusal(miss: Miss) -> Text {
-  offer = match (miss.earliest, miss.is_cut_short) {
+fn in_words(offer: DateOffer) -> Text {
+  match (offer.ship_by, offer.is_cut_short) {
     (some(date), false) => "The earliest date for this order is {dates.short(date)}."
     (none, false) => "This order can't be built in the next {days.days_ahead} days."
     (some(date), true) => "This order can be built by {dates.short(date)}. {words.cut_short}"
     (none, true) => "No later date was found for this order. {words.cut_short}"
   }
-
-  "{miss.reason} {offer}"
 }
 
 export mutation cancel(user: User, edit db: State, edit tx: Tx, number: Int) {

@@ -31,18 +31,14 @@ test "an order that would be late is refused whole, and names the feature" {
 }
 
 test "a search that was cut short doesn't call its date the earliest, or say that there's none" {
-  (earliest, offer) = each(
+  (ship_by, offer) = each(
     (some(march(9)), "This order can be built by Tue, Mar 9."),
     (none, "No later date was found for this order."),
   )
 
-  expect refusal(Miss {
-    deadline: march(2),
-    reason: "Full.",
-    in_time: 0,
-    earliest,
-    is_cut_short: true,
-  }) == "Full. {offer} The line is too busy to try every date, so another may work."
+  rebooked = moves.Rebooked { db: State {}, moved: [] }
+  expect in_words(DateOffer { ship_by, is_cut_short: true, rebooked })
+    == "{offer} The line is too busy to try every date, so another may work."
 }
 
 test "an urgent order doesn't push aside a firm one that has time to spare" {

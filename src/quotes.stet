@@ -19,21 +19,13 @@ pub type Quantity = Int where 1 <= it <= 20, "Order from 1 to 20 units."
 
 pub data Request { model_id: Text, quantity: Quantity, ship_by: Date, can_wait: Bool = false }
 
-// The order can't be built by `deadline`, though `in_time` of its units could. `earliest` is the
-// first shipping date that would work for them all, if there's one within the horizon. `answer`
-// works those out with nothing moved, and offers.stet improves on them. If its search
-// `is_cut_short`, a sooner date may work too.
-pub data Miss {
-  deadline: Date,
-  reason: Text,
-  in_time: Int,
-  earliest: Date?,
-  is_cut_short: Bool = false,
-}
+// With nothing moved, only `units_in_time` of an order's units can be built by `deadline`. Its last
+// unit would be built on `last_day`, which is none if that's beyond the horizon.
+pub data Shortfall { deadline: Date, reason: Text, units_in_time: Int, last_day: Date? }
 
-// `slots` are the earliest that the units could have. `miss` is none if there's one for each unit,
-// and they're all in time.
-pub data Answer { slots: List<Slot>, miss: Miss? }
+// `slots` are the earliest that the units could have. `shortfall` is none if there's one for each
+// unit, and they're all in time.
+pub data Answer { slots: List<Slot>, shortfall: Shortfall? }
 
 // The order as it would be saved, with its units in `slots`.
 pub fn Request.as_order(self, slots: [Slot], seller_id: Str, now: Moment) -> Order {
@@ -97,32 +89,32 @@ pub fn answer(db: State, today: Date, request: Request) -> Answer {
   }
 
   claim if succeeds {
-    (result.miss is none)
+    (result.shortfall is none)
       == (result.slots.size == request.quantity
         and every slot in result.slots { slot.date <= request.ship_by })
   }
 
   claim if succeeds { is_soonest(db, today, request, result.slots) }
-  claim if succeeds and result.miss is some(miss) {
-    miss.in_time == result.slots.count(slot => slot.date <= request.ship_by)
-      and miss.earliest
+  claim if succeeds and result.shortfall is some(shortfall) {
+    shortfall.units_in_time == result.slots.count(slot => slot.date <= request.ship_by)
+      and shortfall.last_day
         == if result.slots.size == request.quantity { result.slots.last()?.date } else { none }
   }
 
   // A refusal speaks for the shipping date if it can, and never for a day that isn't planned yet.
-  claim if succeeds and result.miss is some(miss) {
-    miss.deadline <= days.horizon(today)
-      and (miss.deadline == request.ship_by
-        or miss.deadline == days.horizon(today) < request.ship_by)
+  claim if succeeds and result.shortfall is some(shortfall) {
+    shortfall.deadline <= days.horizon(today)
+      and (shortfall.deadline == request.ship_by
+        or shortfall.deadline == days.horizon(today) < request.ship_by)
   }
 
   // Nobody is turned away, or offered a later date, when the line could have built their order.
-  claim if succeeds and result.miss is some(miss) {
+  claim if succeeds and result.shortfall is some(shortfall) {
     every other: List<Slot> {
       if other.size == request.quantity and line.can_take(db, today, request.model_id, other) {
-        miss.earliest is some(earliest)
-          and request.ship_by < earliest
-          and any slot in other { earliest <= slot.date }
+        shortfall.last_day is some(last_day)
+          and request.ship_by < last_day
+          and any slot in other { last_day <= slot.date }
       }
     }
   } by {
@@ -137,13 +129,13 @@ pub fn answer(db: State, today: Date, request: Request) -> Answer {
   ahead = stretch.around(db, today, horizon)
   lanes = model.feature_ids.map(id => ahead.lane(db, id))
   slots = earliest_slots(db, today, request, ahead, lanes)
-  in_time = slots.count(slot => slot.date <= deadline)
-  if in_time == request.quantity { return Answer { slots, miss: none } }
+  units_in_time = slots.count(slot => slot.date <= deadline)
+  if units_in_time == request.quantity { return Answer { slots, shortfall: none } }
 
   is_open = ahead.openings(after: today, through: deadline)
   reason = explain(db, model, request.quantity, deadline, is_open, lanes)
-  earliest = slots.get(request.quantity - 1)?.date
-  Answer { slots, miss: Miss { deadline, reason, in_time, earliest } }
+  last_day = slots.get(request.quantity - 1)?.date
+  Answer { slots, shortfall: Shortfall { deadline, reason, units_in_time, last_day } }
 }
 
 pub fn earliest_slots(

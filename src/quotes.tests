@@ -11,7 +11,10 @@ fn ask(db: State, today: Int, model_id: Str, quantity: Quantity, ship_by: Int) -
 }
 
 fn fits_at(places: [(Int, Int)]) -> Answer {
-  Answer { slots: places.map(((day, position)) => Slot { date: march(day), position }), miss: none }
+  Answer {
+    slots: places.map(((day, position)) => Slot { date: march(day), position }),
+    shortfall: none,
+  }
 }
 
 test "units begin tomorrow, though today has open positions" {
@@ -27,11 +30,11 @@ test "a run reaches forward into the next day, past the shipping date" {
   db.orders.insert(4, order_at("ann", "plain", 2, List.filled_by(20, index => index + 1)))
   db.orders.insert(5, order_at("ann", "icy", 3, [1, 2]))
   expect ask(db, 1, "icy", 1, 2) == fits_at([(2, 21)])
-  expect ask(db, 1, "icy", 2, 2).miss == Miss {
+  expect ask(db, 1, "icy", 2, 2).shortfall == Shortfall {
     deadline: march(2),
     reason: "Ice maker (2 in any 5) is in the way.",
-    in_time: 1,
-    earliest: march(3),
+    units_in_time: 1,
+    last_day: march(3),
   }
 }
 
@@ -49,12 +52,12 @@ test "the longest run reaches back through weeks of short days" {
   db.orders.insert(4, order_at("ann", "icy", 8, [1]))
 
   // Twenty build days from March 8 end on Friday, April 2.
-  earliest = Date { year: 2027, month: 4, day: 5 }
-  expect ask(db, 30, "icy", 1, 31).miss == Miss {
+  last_day = Date { year: 2027, month: 4, day: 5 }
+  expect ask(db, 30, "icy", 1, 31).shortfall == Shortfall {
     deadline: march(31),
     reason: "Ice maker (1 in any 20) is in the way.",
-    in_time: 0,
-    earliest,
+    units_in_time: 0,
+    last_day,
   }
 }
 
@@ -65,20 +68,20 @@ test "a run is held to the limit of the day on which it begins" {
 }
 
 test "a line that's full says so, and blames no feature" {
-  expect ask(sample_state(), 5, "icy", 1, 7).miss == Miss {
+  expect ask(sample_state(), 5, "icy", 1, 7).shortfall == Shortfall {
     deadline: march(7),
     reason: "The line has no open positions by Sun, Mar 7.",
-    in_time: 0,
-    earliest: march(8),
+    units_in_time: 0,
+    last_day: march(8),
   }
 
   var db = sample_state()
   db.orders.insert(4, order_at("ann", "plain", 2, List.filled_by(23, index => index + 1)))
-  expect ask(db, 1, "plain", 2, 2).miss == Miss {
+  expect ask(db, 1, "plain", 2, 2).shortfall == Shortfall {
     deadline: march(2),
     reason: "The line has only 1 open position by Tue, Mar 2.",
-    in_time: 1,
-    earliest: march(3),
+    units_in_time: 1,
+    last_day: march(3),
   }
 }
 
@@ -93,13 +96,13 @@ test "each feature that's in the way is named" {
   }
 
   _ = db.models.update("icy", model => { model.feature_ids = ["ice", "loose", "screen"] })
-  expect ask(db, 1, "icy", 7, 2).miss is some(one)
+  expect ask(db, 1, "icy", 7, 2).shortfall is some(one)
     and one.reason == "screen (1 in any 4) is in the way."
-  expect ask(db, 1, "icy", 11, 2).miss is some(two)
+  expect ask(db, 1, "icy", 11, 2).shortfall is some(two)
     and two.reason == "Ice maker (2 in any 5) and screen (1 in any 4) are each in the way."
 
   _ = db.features.update("loose", feature => { feature.limits.first = Limit { most: 1, span: 3 } })
-  expect ask(db, 1, "icy", 11, 2).miss?.reason
+  expect ask(db, 1, "icy", 11, 2).shortfall?.reason
     == "Ice maker (2 in any 5), loose (1 in any 3) and screen (1 in any 4) are each in the way."
 }
 
@@ -107,7 +110,7 @@ test "a refusal shows the limit that's in the way, and not one that has replaced
   var db = sample_state()
   build_from(edit db, 6, 3)
   limit_from(edit db, 8, 5, 5)
-  expect ask(db, 5, "icy", 1, 8).miss?.reason == "Ice maker (2 in any 5) is in the way."
+  expect ask(db, 5, "icy", 1, 8).shortfall?.reason == "Ice maker (2 in any 5) is in the way."
 }
 
 test "a refusal shows each limit that's in the way, in the order of their dates" {
@@ -115,9 +118,9 @@ test "a refusal shows each limit that's in the way, in the order of their dates"
   limit_from(edit db, 3, 1, 10)
   limit_from(edit db, 4, 2, 5)
   limit_from(edit db, 6, 3, 4)
-  expect ask(db, 1, "icy", 20, 3).miss?.reason
+  expect ask(db, 1, "icy", 20, 3).shortfall?.reason
     == "Ice maker (2 in any 5, then 1 in any 10) is in the way."
-  expect ask(db, 4, "icy", 20, 7).miss?.reason == "Ice maker (2 in any 5) is in the way."
+  expect ask(db, 4, "icy", 20, 7).shortfall?.reason == "Ice maker (2 in any 5) is in the way."
 }
 
 test "nothing is placed beyond the horizon, however late the shipping date" {
@@ -132,9 +135,9 @@ test "nothing is placed beyond the horizon, however late the shipping date" {
   }
 
   // The 180 days have 26 Tuesdays.
-  expect answer(db, march(1), request).miss is some(miss)
-    and miss.in_time == 11
-    and miss.earliest is none
+  expect answer(db, march(1), request).shortfall is some(shortfall)
+    and shortfall.units_in_time == 11
+    and shortfall.last_day is none
 }
 
 test "a date that has begun, or a model that isn't on sale, is refused" {

@@ -3,8 +3,8 @@ import time { Date }
 import ../../share/dates
 import ../../share/words
 import ../../src/booking { Promise }
-import ../../src/order_form { Quote }
-import ../../src/quotes { Miss, Quantity, Request }
+import ../../src/order_form { Miss, Quote }
+import ../../src/quotes { Quantity, Request }
 
 // `problem` is why there's no quote. A stale one is for what was typed a moment ago.
 pub view QuotePanel(
