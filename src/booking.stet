@@ -57,7 +57,7 @@ pub spec fn is_booked(
     and moves.made_room(before, after, promise.number, promise.moved, request.ship_by, now)
     and if promise.moved.is_empty() {
       line.can_take(before, today, request.model_id, order.slots)
-        and quotes.is_soonest(before, today, request, order.slots)
+        and quotes.is_soonest(before, today, request.model_id, request.quantity, order.slots)
     }
 }
 

@@ -5,7 +5,6 @@ import ./days
 import ./line
 import ./order { Order, Slot }
 import ./quotes
-import ./quotes { Request }
 import ./sequence { Lane }
 import ./state { State }
 import ./stretch
@@ -45,20 +44,26 @@ pub fn Layout.features_of(self, db: State, model_id: Str) -> List<Size> {
   model.feature_ids.map(id => @feature_ids.find(id) else panic("a model's features exist"))
 }
 
-// The earliest open positions that work, or none if they aren't all in time.
-pub fn Layout.find_slots(self, db: State, request: Request) -> List<Slot>? {
+// The earliest open positions that work, or none if they aren't all by `deadline`.
+pub fn Layout.find_slots(
+  self,
+  db: State,
+  model_id: Str,
+  quantity: Size,
+  deadline: Date,
+) -> List<Slot>? {
   proved require @shows(db)
   claim if result is some(found) {
-    found.size == request.quantity
-      and every slot in found { slot.date <= request.ship_by }
-      and db.models.row(request.model_id) is not none
-      and line.can_take(db, @today, request.model_id, found)
-      and quotes.is_soonest(db, @today, request, found)
+    found.size == quantity
+      and every slot in found { slot.date <= deadline }
+      and db.models.row(model_id) is not none
+      and line.can_take(db, @today, model_id, found)
+      and quotes.is_soonest(db, @today, model_id, quantity, found)
   }
 
-  lanes = @features_of(db, request.model_id).map(index => copy @lanes[index])
-  slots = quotes.earliest_slots(db, @today, request, @ahead, lanes)
-  if slots.size < request.quantity or slots.any(slot => slot.date > request.ship_by) { return none }
+  lanes = @features_of(db, model_id).map(index => copy @lanes[index])
+  slots = quotes.earliest_slots(db, @today, model_id, quantity, @ahead, lanes)
+  if slots.size < quantity or slots.any(slot => slot.date > deadline) { return none }
   slots
 }
 

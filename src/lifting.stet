@@ -35,8 +35,13 @@ pub fn Trials.has_room(edit self, movable: [Movable], most: Size, rush: Rush) ->
     @booked.displace(movable[..count], rush.features, placed).map(index => copy movable[index])
   var moved = List<Movable>()
   for order in moving {
-    again = Rush { features: order.features, quantity: order.positions.size, end: order.end }
-    positions = @booked.earliest(again, from: 0, edit @checks) else break
+    positions = @booked.earliest(
+      order.features,
+      order.positions.size,
+      from: 0,
+      order.end,
+      edit @checks,
+    ) else break
     @booked.mark(order.features, positions, is_taken: true)
     moved.push(Movable { ..order, positions })
   }
@@ -50,10 +55,10 @@ pub fn Trials.has_room(edit self, movable: [Movable], most: Size, rush: Rush) ->
 // Returns the fewest orders that have to be lifted, and the positions that `rush` then gets.
 fn Trials.lift_for(edit self, movable: [Movable], most: Size, rush: Rush) -> (Size, List<Size>)? {
   @lift(movable, min(@lifted, most))
-  var first_try = @cleared.earliest(rush, from: 0, edit @checks)
+  var first_try = @place_rush(rush, from: 0)
   if first_try is none and @lifted < most {
     @lift(movable, most)
-    first_try = @cleared.earliest(rush, from: 0, edit @checks)
+    first_try = @place_rush(rush, from: 0)
   }
 
   // Putting an order back never makes room, or lets `rush` begin sooner. So this can stride to the
@@ -61,7 +66,7 @@ fn Trials.lift_for(edit self, movable: [Movable], most: Size, rush: Rush) -> (Si
   var placed = try first_try, enough = @lifted, low = 0, stride = 1
   while low < enough {
     @lift(movable, max(enough - stride, (low + enough) / 2))
-    if @cleared.earliest(rush, from: placed[0], edit @checks) is some(found) {
+    if @place_rush(rush, from: placed[0]) is some(found) {
       (enough, placed, stride) = (@lifted, found, stride * 2)
     } else {
       low = @lifted + 1
@@ -70,6 +75,10 @@ fn Trials.lift_for(edit self, movable: [Movable], most: Size, rush: Rush) -> (Si
 
   @lift(movable, enough)
   (enough, placed)
+}
+
+fn Trials.place_rush(edit self, rush: Rush, from: Size) -> List<Size>? {
+  @cleared.earliest(rush.features, rush.quantity, from, rush.end, edit @checks)
 }
 
 fn Trials.lift(edit self, movable: [Movable], count: Size) {
@@ -122,10 +131,17 @@ fn Row.mark(edit self, features: [Size], positions: [Size], is_taken: Bool) {
 
 // The positions that `sequence.place` would give, or none if they're too few. That needs its own
 // copy of the order's lanes, which takes longer than all the rest of a trial.
-fn Row.earliest(self, order: Rush, from: Size, edit checks: Int) -> List<Size>? {
-  var placed = List<Size>(), to_ask = copy order.features, next = from
-  while placed.size < order.quantity {
-    at = next + try @is_open[next..order.end].find(true)
+fn Row.earliest(
+  self,
+  features: [Size],
+  quantity: Size,
+  from: Size,
+  end: Size,
+  edit checks: Int,
+) -> List<Size>? {
+  var placed = List<Size>(), to_ask: List<Size> = features, next = from
+  while placed.size < quantity {
+    at = next + try @is_open[next..end].find(true)
     blocking = to_ask.find_where(feature => not @lanes[feature].has_room(placed, at))
     checks += 1 + (blocking else to_ask.size)
 

@@ -120,7 +120,8 @@ pub fn make_room(
     lifted.push(layout.remove_order(edit db, other))
   }
 
-  rush = request.as_order(try layout.find_slots(db, request), seller_id, now)
+  rush_slots = try layout.find_slots(db, request.model_id, request.quantity, request.ship_by)
+  rush = request.as_order(rush_slots, seller_id, now)
   layout.insert_order(edit db, number, rush)
 
   for done, was in lifted {
@@ -136,8 +137,7 @@ pub fn make_room(
         or identical(db.orders.row(each), (old db).orders.row(each))
     }
 
-    again = Request { model_id: was.model_id, quantity: was.slots.size, ship_by: was.promised }
-    slots = try layout.find_slots(db, again)
+    slots = try layout.find_slots(db, was.model_id, was.slots.size, was.promised)
     layout.insert_order(edit db, moving[done], was.moved_to(slots, number, now))
   }
 

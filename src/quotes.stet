@@ -62,9 +62,15 @@ pub spec fn Request.is_saved_as(self, order: Order, seller_id: Str, today: Date)
 }
 
 // Whether no other placement of this order has more of its units built by any date.
-pub spec fn is_soonest(db: State, today: Date, request: Request, slots: [Slot]) -> Bool {
+pub spec fn is_soonest(
+  db: State,
+  today: Date,
+  model_id: Str,
+  quantity: Size,
+  slots: [Slot],
+) -> Bool {
   every other: List<Slot>, date: Date {
-    if other.size <= request.quantity and line.can_take(db, today, request.model_id, other) {
+    if other.size <= quantity and line.can_take(db, today, model_id, other) {
       other.count(slot => slot.date <= date) <= slots.count(slot => slot.date <= date)
     }
   }
@@ -94,7 +100,10 @@ pub fn answer(db: State, today: Date, request: Request) -> Answer {
         and every slot in result.slots { slot.date <= request.ship_by })
   }
 
-  claim if succeeds { is_soonest(db, today, request, result.slots) }
+  claim if succeeds {
+    is_soonest(db, today, request.model_id, request.quantity, result.slots)
+  }
+
   claim if succeeds and result.shortfall is some(shortfall) {
     shortfall.units_in_time == result.slots.count(slot => slot.date <= request.ship_by)
       and shortfall.last_day
@@ -128,7 +137,7 @@ pub fn answer(db: State, today: Date, request: Request) -> Answer {
 
   ahead = stretch.around(db, today, horizon)
   lanes = model.feature_ids.map(id => ahead.lane(db, id))
-  slots = earliest_slots(db, today, request, ahead, lanes)
+  slots = earliest_slots(db, today, request.model_id, request.quantity, ahead, lanes)
   units_in_time = slots.count(slot => slot.date <= deadline)
   if units_in_time == request.quantity { return Answer { slots, shortfall: none } }
 
@@ -141,24 +150,25 @@ pub fn answer(db: State, today: Date, request: Request) -> Answer {
 pub fn earliest_slots(
   db: State,
   today: Date,
-  request: Request,
+  model_id: Str,
+  quantity: Size,
   ahead: Stretch,
   lanes: [Lane],
 ) -> List<Slot> {
-  proved require is_laid_out(db, today, request.model_id, ahead, lanes)
-  claim result.size <= request.quantity and line.can_take(db, today, request.model_id, result)
-  claim is_soonest(db, today, request, result)
+  proved require is_laid_out(db, today, model_id, ahead, lanes)
+  claim result.size <= quantity and line.can_take(db, today, model_id, result)
+  claim is_soonest(db, today, model_id, quantity, result)
 
   is_open = ahead.openings(after: today, through: days.horizon(today))
-  placed = sequence.place(is_open, lanes, request.quantity)
+  placed = sequence.place(is_open, lanes, quantity)
   slots = placed.map(at => ahead.positions[at].slot)
-  proof keeps_limits(db, today, request.model_id, ahead, lanes, placed, slots)
+  proof keeps_limits(db, today, model_id, ahead, lanes, placed, slots)
   prove every other: List<Slot>, date: Date {
-    if other.size <= request.quantity and line.can_take(db, today, request.model_id, other) {
+    if other.size <= quantity and line.can_take(db, today, model_id, other) {
       other.count(slot => slot.date <= date) <= slots.count(slot => slot.date <= date)
     }
   } by {
-    is_no_sooner(db, today, request, ahead, lanes, is_open, placed, slots, other, date)
+    is_no_sooner(db, today, model_id, quantity, ahead, lanes, is_open, placed, slots, other, date)
   }
 
   slots

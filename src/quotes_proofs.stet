@@ -102,7 +102,8 @@ proof fn counts_added(ahead: Stretch, placed: [Size], slots: [Slot], run: [Slot]
 proof fn is_no_sooner(
   db: State,
   today: Date,
-  request: Request,
+  model_id: Str,
+  quantity: Size,
   ahead: Stretch,
   lanes: [Lane],
   is_open: [Bool],
@@ -111,14 +112,14 @@ proof fn is_no_sooner(
   other: List<Slot>,
   date: Date,
 ) {
-  require is_laid_out(db, today, request.model_id, ahead, lanes) and are_at(ahead, placed, slots)
+  require is_laid_out(db, today, model_id, ahead, lanes) and are_at(ahead, placed, slots)
   require is_open.size == ahead.positions.size and lanes.size <= Size.max_items()
   require every at, position in ahead.positions {
     is_open[at] == (position.unit is none and today < position.slot.date <= days.horizon(today))
   }
 
-  require placed == sequence.place(is_open, lanes, request.quantity)
-  require other.size <= request.quantity and line.can_take(db, today, request.model_id, other)
+  require placed == sequence.place(is_open, lanes, quantity)
+  require other.size <= quantity and line.can_take(db, today, model_id, other)
   claim other.count(slot => slot.date <= date) <= slots.count(slot => slot.date <= date)
 
   prove every slot in other {
@@ -133,14 +134,14 @@ proof fn is_no_sooner(
   is_rising(ahead, theirs, other)
   prove every at in theirs { at < is_open.size and is_open[at] }
   sequence.counts_once(theirs)
-  model = db.models.row(request.model_id) else return
+  model = db.models.row(model_id) else return
   prove every i in 0..lanes.size { lanes[i].allows(theirs) } by {
-    is_allowed(db, request.model_id, ahead, model.feature_ids[i], lanes[i], theirs, other)
+    is_allowed(db, model_id, ahead, model.feature_ids[i], lanes[i], theirs, other)
   }
 
   prove sequence.works(is_open, lanes, theirs)
   end = ahead.end_of(date)
-  sequence.nothing_is_sooner(is_open, lanes, request.quantity, theirs, end)
+  sequence.nothing_is_sooner(is_open, lanes, quantity, theirs, end)
   counts_by_date(ahead, theirs, other, date)
   counts_by_date(ahead, placed, slots, date)
 }
@@ -226,7 +227,8 @@ proof fn counts_apart(db: State, feature_id: Text, slots: [Slot], run: [Slot]) {
 }
 
 proof fn is_refused_rightly(db: State, today: Date, request: Request, slots: [Slot]) {
-  require is_soonest(db, today, request, slots) and slots.size <= request.quantity
+  require is_soonest(db, today, request.model_id, request.quantity, slots)
+    and slots.size <= request.quantity
   require every i in 1..slots.size { line.is_before(slots[i - 1], slots[i]) }
   claim every i in 0..slots.size { slots[i].date <= slots[slots.size - 1].date }
   claim every other: List<Slot> {
