@@ -1,5 +1,6 @@
-// Which orders have to move for a rush order. Like sequence.stet, this sees only a row of
-// positions, and a feature is given by the index of its lane.
+// The four steps of making room (NOTES.md), tried on a row of positions without saving anything.
+// As in sequence.stet, a position is an index into the row, and a feature is that of its lane.
+import time { Date }
 import ../share/limits { max_span }
 import ./sequence { Lane }
 
@@ -7,88 +8,103 @@ import ./sequence { Lane }
 pub data Row { is_open: List<Bool>, lanes: List<Lane> }
 
 // An order that may be lifted off the row. Its promise keeps it before `end`.
-pub data Movable { features: List<Size>, positions: List<Size>, end: Size }
+pub data Movable {
+  number: Int,
+  promised: Date,
+  features: List<Size>,
+  positions: List<Size>,
+  end: Size,
+}
 
-// An order that needs positions before `end`.
+// The new order, which needs positions before `end`.
 pub data Rush { features: List<Size>, quantity: Size, end: Size }
 
-// Lifts `movable` orders in turn until `rush` fits, and puts them back in the reverse order.
-// Returns the indexes of those that can't go back, in that order, or none if `rush` never fits.
+// Steps 1 to 3. Returns the indexes of the `movable` orders that are left for step 4, in the order
+// that it takes them, or none if `rush` never fits.
 pub fn displaced(take row: Row, movable: [Movable], rush: Rush) -> List<Size>? {
-  var trials = Trials(row)
-  (count, placed) = try trials.lift_for(movable, movable.size, rush)
-  trials.booked.displace(movable[..count], rush.features, placed)
+  var trials = Trials(row, movable)
+  fit = try trials.lift_until_it_fits(rush, most: movable.size)
+  trials.booked.put_back_around(rush, fit.placed, movable[..fit.lifted])
 }
 
-// Tries one rush order after another on the same row and the same movable orders. `cleared` is the
-// row without the first `lifted` of them, and is left as it is, since the next order needs much the
-// same. `checks` counts how often a position has been checked against a limit.
-pub type Trials { booked: Row, cleared: Row, lifted: Size = 0, pub readonly checks: Int = 0 }
+// Tries one rush order after another on the same row. `movable` is in the order of step 1.
+pub type Trials {
+  movable: [Movable],
+  booked: Row,  // The row as it's booked. A trial undoes what it does to this.
 
-pub fn Trials.new(take row: Row) -> Trials { Trials { cleared: copy row, booked: row } }
+  // The row without the first `lifted` of `movable`. A trial leaves these as they are, since the
+  // next one needs much the same.
+  cleared: Row,
+  lifted: Size = 0,
 
-// Whether `rush` fits with no more than `most` of the orders lifted, and those that it displaces
-// then fit too.
-pub fn Trials.has_room(edit self, movable: [Movable], most: Size, rush: Rush) -> Bool {
-  (count, placed) = @lift_for(movable, most, rush) else return false
-  moving =
-    @booked.displace(movable[..count], rush.features, placed).map(index => copy movable[index])
-  var moved = List<Movable>()
-  for order in moving {
-    positions = @booked.earliest(
-      order.features,
-      order.positions.size,
-      from: 0,
-      order.end,
-      edit @checks,
-    ) else break
-    @booked.mark(order.features, positions, is_taken: true)
-    moved.push(Movable { ..order, positions })
-  }
+  pub readonly checks: Int = 0,  // how often a position has been checked against a limit
+}
 
-  @booked.mark(rush.features, placed, is_taken: false)
-  @booked.mark_all(moved, is_taken: false)
+pub fn Trials.new(take row: Row, movable: [Movable]) -> Trials {
+  Trials { movable, cleared: copy row, booked: row }
+}
+
+// Whether all four steps work, with no more than `most` of the orders lifted.
+pub fn Trials.has_room(edit self, rush: Rush, most: Size) -> Bool {
+  fit = @lift_until_it_fits(rush, most) else return false
+  left_over = @booked.put_back_around(rush, fit.placed, @movable[..fit.lifted])
+  moving = left_over.map(index => copy @movable[index])
+  can_move = @can_move_elsewhere(moving)
+
+  @booked.mark(rush.features, fit.placed, is_taken: false)
   @booked.mark_all(moving, is_taken: true)
-  moved.size == moving.size
+  can_move
 }
 
-// Returns the fewest orders that have to be lifted, and the positions that `rush` then gets.
-fn Trials.lift_for(edit self, movable: [Movable], most: Size, rush: Rush) -> (Size, List<Size>)? {
-  @lift(movable, min(@lifted, most))
-  var first_try = @place_rush(rush, from: 0)
-  if first_try is none and @lifted < most {
-    @lift(movable, most)
-    first_try = @place_rush(rush, from: 0)
-  }
+// ## Steps 1 and 2: orders are lifted until the rush order fits, and it takes its positions
 
-  // Putting an order back never makes room, or lets `rush` begin sooner. So this can stride to the
-  // answer, on a line that has too many orders to try in turn.
-  var placed = try first_try, enough = @lifted, low = 0, stride = 1
-  while low < enough {
-    @lift(movable, max(enough - stride, (low + enough) / 2))
-    if @place_rush(rush, from: placed[0]) is some(found) {
-      (enough, placed, stride) = (@lifted, found, stride * 2)
+// With the first `lifted` orders off the row, the earliest positions that work are `placed`.
+data Fit { lifted: Size, placed: List<Size> }
+
+// A line can have too many orders to lift in turn. But putting an order back never makes room, so
+// this can begin with any number that's enough, and search down from there for the fewest.
+fn Trials.lift_until_it_fits(edit self, rush: Rush, most: Size) -> Fit? {
+  // The last trial's number is likely to be close, so that's tried first.
+  var first_fit = @fit_with(min(@lifted, most), rush, from: 0)
+  if first_fit is none and @lifted < most { first_fit = @fit_with(most, rush, from: 0) }
+  var best = try first_fit
+
+  // The answer is from `at_least` to `best.lifted`. Each try puts back `stride` more orders, which
+  // doubles while the rush order still fits, so a close answer takes few tries and a far one not
+  // many more. No try goes past halfway, so it ends as a binary search.
+  var at_least = 0, stride = 1
+  while at_least < best.lifted {
+    count = max(best.lifted - stride, (at_least + best.lifted) / 2)
+
+    // With more orders in its way, the rush order can't begin any sooner.
+    if @fit_with(count, rush, from: best.placed[0]) is some(fit) {
+      (best, stride) = (fit, stride * 2)
     } else {
-      low = @lifted + 1
+      at_least = count + 1
     }
   }
 
-  @lift(movable, enough)
-  (enough, placed)
+  @set_lifted(best.lifted)
+  best
 }
 
-fn Trials.place_rush(edit self, rush: Rush, from: Size) -> List<Size>? {
-  @cleared.earliest(rush.features, rush.quantity, from, rush.end, edit @checks)
+fn Trials.fit_with(edit self, lifted: Size, rush: Rush, from: Size) -> Fit? {
+  @set_lifted(lifted)
+  placed = try @cleared.earliest(rush.features, rush.quantity, from, rush.end, edit @checks)
+  Fit { lifted, placed }
 }
 
-fn Trials.lift(edit self, movable: [Movable], count: Size) {
-  @cleared.mark_all(movable[min(count, @lifted)..max(count, @lifted)], is_taken: count < @lifted)
+fn Trials.set_lifted(edit self, count: Size) {
+  @cleared.mark_all(@movable[min(count, @lifted)..max(count, @lifted)], is_taken: count < @lifted)
   @lifted = count
 }
 
-// Gives `placed` to a rush order, and takes off those of `lifted` that can't then go back.
-fn Row.displace(edit self, lifted: [Movable], features: [Size], placed: [Size]) -> List<Size> {
-  // An order that shares no run with the rush order would only go straight back.
+// ## Step 3: in the reverse order, each lifted order goes back if it can
+
+// This row still has the `lifted` orders on it. Afterward it has `rush` in `placed`, and lacks the
+// orders that can't go back, whose indexes are returned.
+fn Row.put_back_around(edit self, rush: Rush, placed: [Size], lifted: [Movable]) -> List<Size> {
+  // An order that shares no run with the rush order would only go straight back, so it stays on.
   var is_near = List.filled(@is_open.size, false)
   for at in placed {
     is_near[max(0, at + 1 - max_span)..min(at + max_span, is_near.size)].fill(true)
@@ -103,7 +119,7 @@ fn Row.displace(edit self, lifted: [Movable], features: [Size], placed: [Size]) 
     @mark(lifted[index].features, lifted[index].positions, is_taken: false)
   }
 
-  @mark(features, placed, is_taken: true)
+  @mark(rush.features, placed, is_taken: true)
 
   var left_over = List<Size>()
   for index in near {
@@ -117,6 +133,37 @@ fn Row.displace(edit self, lifted: [Movable], features: [Size], placed: [Size]) 
 
   left_over
 }
+
+// A run that has none of the rush order's positions has no more units than it had before, so only
+// the positions near them need a look.
+fn Row.can_put_back(self, order: Movable, is_near: [Bool]) -> Bool {
+  for done, at in order.positions {
+    if not is_near[at] { continue }
+    has_room = order.features.all(feature => @lanes[feature].has_room(order.positions[..done], at))
+    if not (@is_open[at] and has_room) { return false }
+  }
+
+  true
+}
+
+// ## Step 4: the rest take the earliest open positions that work
+
+// This has to agree with the end of `moves.make_room`, which takes the same step on the saved
+// orders. If this were stricter, a date or a quantity that would be accepted wouldn't be offered.
+fn Trials.can_move_elsewhere(edit self, moving: [Movable]) -> Bool {
+  var moved = List<Movable>()
+  for order in moving {
+    quantity = order.positions.size
+    positions = @booked.earliest(order.features, quantity, 0, order.end, edit @checks) else break
+    @booked.mark(order.features, positions, is_taken: true)
+    moved.push(Movable { ..order, positions })
+  }
+
+  @booked.mark_all(moved, is_taken: false)
+  moved.size == moving.size
+}
+
+// ## The row
 
 fn Row.mark_all(edit self, orders: [Movable], is_taken: Bool) {
   for order in orders { @mark(order.features, order.positions, is_taken) }
@@ -151,16 +198,4 @@ fn Row.earliest(
   }
 
   placed
-}
-
-// A run that has none of the rush order's positions has no more units than it had before, so only
-// the positions near them need a look.
-fn Row.can_put_back(self, order: Movable, is_near: [Bool]) -> Bool {
-  for done, at in order.positions {
-    if not is_near[at] { continue }
-    has_room = order.features.all(feature => @lanes[feature].has_room(order.positions[..done], at))
-    if not (@is_open[at] and has_room) { return false }
-  }
-
-  true
 }

@@ -1,5 +1,12 @@
 import ../share/limits { Limit }
+import ./main { march }
 import ./sequence { lane_of, open_in, two_in_five }
+
+// Only moves.stet reads an order's number and its promise.
+fn movable_at(positions: [Size], is_fitted: Bool, end: Size) -> Movable {
+  features: List<Size> = if is_fitted { [0] } else { [] }
+  Movable { number: 1001, promised: march(31), features, positions, end }
+}
 
 // Each of `orders` is given by its positions in the picture, and they're lifted in that order.
 fn displaced_in(
@@ -8,11 +15,8 @@ fn displaced_in(
   rush: Rush,
   limit: Limit = two_in_five,
 ) -> List<Size>? {
-  movable = orders.map(positions => Movable {
-    features: if picture[positions[0]] == 'F' { [0] } else { [] },
-    positions,
-    end: picture.size,
-  })
+  movable =
+    orders.map(positions => movable_at(positions, picture[positions[0]] == 'F', picture.size))
 
   displaced(Row { is_open: open_in(picture), lanes: [lane_of(picture, limit)] }, movable, rush)
 }
@@ -53,11 +57,7 @@ type Few = Int where 1 <= it <= 4
 fn row_of(holders: [Holder], limit: Limit) -> (Row, List<Movable>) {
   picture = ".".repeat(holders.size)
   var row = Row { is_open: open_in(picture), lanes: [lane_of(picture, limit)] }
-  var orders = List.filled_by(7, index => Movable {
-    features: if index % 2 == 1 { [0] } else { [] },
-    positions: [],
-    end: holders.size,
-  })
+  var orders = List.filled_by(7, index => movable_at([], index % 2 == 1, holders.size))
 
   for at, holder in holders {
     if holder == orders.size or (holder % 2 == 1 and not row.lanes[0].has_room([], at)) { continue }
@@ -73,12 +73,12 @@ test "a trial's answer doesn't depend on those before it" (
   rushes: List<(Bool, Few, Few, Holder)>,
 ) {
   (row, movable) = row_of(holders, two_in_five)
-  var trials = Trials(row)
+  var trials = Trials(row, movable)
   for (is_fitted, quantity, quarters, allowed) in rushes {
     rush = if is_fitted { fitted(quantity, quarters * 4) } else { plain(quantity, quarters * 4) }
     most = min(allowed, movable.size)
-    var fresh = Trials(row)
-    expect trials.has_room(movable, most, rush) == fresh.has_room(movable, most, rush)
+    var fresh = Trials(row, movable)
+    expect trials.has_room(rush, most) == fresh.has_room(rush, most)
     expect trials.booked == row
   }
 }

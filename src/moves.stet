@@ -51,11 +51,13 @@ pub spec fn has_moved(
 
 // The line and the orders that can still move, laid out once so that several rush orders can be
 // tried. The latest promise comes first, and of equal promises the newest order.
-pub type Room { layout: Layout, waiting: List<(Int, Order)>, in_row: List<Movable> }
+pub type Room { layout: Layout, movable: List<Movable> }
 
 pub spec fn Room.shows(self, db: State, today: Date) -> Bool {
-  @layout.today == today and @layout.shows(db) and every (number, order) in @waiting {
-    identical(db.orders.row(number), some(order)) and order.can_still_move(today)
+  @layout.today == today and @layout.shows(db) and every listed in @movable {
+    db.orders.row(listed.number) is some(order)
+      and order.promised == listed.promised
+      and order.can_still_move(today)
   }
 }
 
@@ -68,13 +70,15 @@ pub fn Room.of(db: State, today: Date) -> Room? {
   if waiting.is_empty() { return none }
 
   layout = Layout(db, today)
-  in_row = waiting.map(((_, order)) => Movable {
+  movable = waiting.map(((number, order)) => Movable {
+    number,
+    promised: order.promised,
     features: layout.features_of(db, order.model_id),
     positions: order.slots.filter_map(slot => layout.ahead.find(slot)),
     end: layout.ahead.end_of(order.promised),
   })
 
-  Room { layout, waiting, in_row }
+  Room { layout, movable }
 }
 
 // Saves `request` as order `number`, and returns the numbers of the orders that moved for it. If
@@ -163,10 +167,10 @@ pub fn Room.try_out(
   Rebooked { db: trial, moved }
 }
 
-// A much quicker way to tell whether that would succeed. `trials` has to have begun with `@row()`.
+// A much quicker way to tell whether that would succeed. `trials` has to be from `@trials()`.
 pub fn Room.seems_to_have(self, db: State, request: Request, edit trials: Trials) -> Bool {
   count = @movable_count(request.ship_by)
-  count > 0 and trials.has_room(@in_row, count, @rush(db, request))
+  count > 0 and trials.has_room(@rush(db, request), most: count)
 }
 
 // The numbers of the orders that have to move, in the order that they choose their new positions.
@@ -178,17 +182,19 @@ fn Room.in_the_way(self, db: State, request: Request) -> List<Int>? {
     }
   }
 
-  count = @movable_count(request.ship_by)
-  displaced = try lifting.displaced(@row(), @in_row[..count], @rush(db, request))
-  displaced.map(index => @waiting[..count][index].0)
+  movable = @movable[..@movable_count(request.ship_by)]
+  displaced = try lifting.displaced(@row(), movable, @rush(db, request))
+  displaced.map(index => movable[index].number)
 }
 
 // The orders that may move for this shipping date are the first so many.
 fn Room.movable_count(self, ship_by: Date) -> Size {
-  @waiting.find_where(((_, order)) => order.promised <= ship_by) else @waiting.size
+  @movable.find_where(order => order.promised <= ship_by) else @movable.size
 }
 
-pub fn Room.row(self) -> Row {
+pub fn Room.trials(self) -> Trials { Trials(@row(), @movable) }
+
+fn Room.row(self) -> Row {
   is_open = @layout.ahead.openings(after: @layout.today, through: days.horizon(@layout.today))
   Row { is_open, lanes: @layout.lanes }
 }

@@ -5,7 +5,6 @@ import time { Date }
 import ./booking
 import ./booking { NoRoom }
 import ./days
-import ./lifting { Trials }
 import ./line
 import ./moves { Rebooked }
 import ./order { Slot }
@@ -63,7 +62,7 @@ pub fn later_date(
   proof unmoved_date_is_good(db, request, refused, seller_id, now)
   room = refused.room
     else return unmoved_offer(db, request, refused, seller_id, now, is_cut_short: false)
-  var trials = Trials(room.row())
+  var trials = room.trials()
 
   // A date that adds no positions only leaves fewer orders movable. So there's no need to try a day
   // off, or any day beyond the horizon.
@@ -100,7 +99,7 @@ pub fn fewer_units(
   proof unmoved_quantity_is_good(db, request, refused, seller_id, now)
   unmoved = refused.shortfall.units_in_time
   room = refused.room else return unmoved
-  var trials = Trials(room.row())
+  var trials = room.trials()
   for quantity in reverse unmoved + 1..request.quantity {
     if trials.checks >= most_checks { break }
 
