@@ -167,12 +167,6 @@ pub fn Room.try_out(
   Rebooked { db: trial, moved }
 }
 
-// A much quicker way to tell whether that would succeed. `trials` has to be from `@trials()`.
-pub fn Room.seems_to_have(self, db: State, request: Request, edit trials: Trials) -> Bool {
-  count = @movable_count(request.ship_by)
-  count > 0 and trials.has_room(@rush(db, request), most: count)
-}
-
 // The numbers of the orders that have to move, in the order that they choose their new positions.
 fn Room.in_the_way(self, db: State, request: Request) -> List<Int>? {
   proved require @shows(db, @layout.today)
@@ -192,8 +186,6 @@ fn Room.movable_count(self, ship_by: Date) -> Size {
   @movable.find_where(order => order.promised <= ship_by) else @movable.size
 }
 
-pub fn Room.trials(self) -> Trials { Trials(@row(), @movable) }
-
 fn Room.row(self) -> Row {
   is_open = @layout.ahead.openings(after: @layout.today, through: days.horizon(@layout.today))
   Row { is_open, lanes: @layout.lanes }
@@ -205,4 +197,21 @@ fn Room.rush(self, db: State, request: Request) -> Rush {
     quantity: request.quantity,
     end: @layout.ahead.end_of(min(request.ship_by, days.horizon(@layout.today))),
   }
+}
+
+// ## Trying one request after another
+
+// `trials` is on the row of this `room`, and of no other.
+pub type Search { room: read Room, trials: Trials }
+
+pub fn Room.search(self) -> Search { Search { room: self, trials: Trials(@row(), @movable) } }
+
+// How often it has checked a position against a limit.
+pub fn Search.checks(self) -> Int { @trials.checks }
+
+// Tells whether `Room.try_out` would succeed for an order that doesn't fit as things are. It's much
+// quicker, but only tested.
+pub fn Search.seems_to_have_room(edit self, db: State, request: Request) -> Bool {
+  count = @room.movable_count(request.ship_by)
+  count > 0 and @trials.has_room(@room.rush(db, request), most: count)
 }

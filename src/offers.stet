@@ -62,19 +62,19 @@ pub fn later_date(
   proof unmoved_date_is_good(db, request, refused, seller_id, now)
   room = refused.room
     else return unmoved_offer(db, request, refused, seller_id, now, is_cut_short: false)
-  var trials = room.trials()
+  var search = room.search()
 
   // A date that adds no positions only leaves fewer orders movable. So there's no need to try a day
   // off, or any day beyond the horizon.
   for date in request.ship_by.through(days.horizon(days.today(db, now))) {
     if refused.shortfall.last_day is some(unmoved) and date >= unmoved { break }
     if date == request.ship_by or days.positions_on(db, date) == 0 { continue }
-    if trials.checks >= most_checks {
+    if search.checks() >= most_checks {
       return unmoved_offer(db, request, refused, seller_id, now, is_cut_short: true)
     }
 
     later = Request { ..request, ship_by: date }
-    if room.seems_to_have(db, later, edit trials)
+    if search.seems_to_have_room(db, later)
         and room.try_out(db, booking.next_number(db), later, seller_id, now) is some(rebooked) {
       return DateOffer { ship_by: date, is_cut_short: false, rebooked }
     }
@@ -99,12 +99,12 @@ pub fn fewer_units(
   proof unmoved_quantity_is_good(db, request, refused, seller_id, now)
   unmoved = refused.shortfall.units_in_time
   room = refused.room else return unmoved
-  var trials = room.trials()
+  var search = room.search()
   for quantity in reverse unmoved + 1..request.quantity {
-    if trials.checks >= most_checks { break }
+    if search.checks() >= most_checks { break }
 
     fewer = Request { ..request, quantity }
-    if room.seems_to_have(db, fewer, edit trials)
+    if search.seems_to_have_room(db, fewer)
         and room.try_out(db, booking.next_number(db), fewer, seller_id, now) is not none {
       return quantity
     }

@@ -80,6 +80,22 @@ test "an offer would be accepted, and it's the best unless the search stops earl
   expect in_time == quantities.last() or in_time == refused.shortfall.units_in_time
 }
 
+// Each takes step 4 in its own way, one on a row and the other on the saved orders.
+test "a quick trial finds room just when making room does" (
+  wanted: [(Bool, Quantity, Day, Bool); 20],
+  rushes: [(Bool, Quantity, Soon); 6],
+) {
+  set_time_limit(120s)
+  db = line_with(wanted)
+  room = moves.Room.of(db, march(1)) else return
+  var search = room.search()
+  for (is_icy, quantity, day) in rushes {
+    request = Request { model_id: model_id(is_icy), quantity, ship_by: march(day) }
+    if quotes.answer(db, march(1), request).shortfall is none { continue }
+    expect search.seems_to_have_room(db, request) == is_accepted_now(db, request)
+  }
+}
+
 test "a search that runs out of checks offers what fits with nothing moved" {
   db = line_with(List.filled(3, (false, Quantity(20), Day(19), true)))
   request = Request { model_id: "plain", quantity: 13, ship_by: march(2) }
