@@ -148,7 +148,7 @@ fn Row.can_put_back(self, order: Movable, is_near: [Bool]) -> Bool {
 
 // ## Step 4: the rest take the earliest open positions that work
 
-// This has to agree with the end of `moves.make_room`, which takes the same step on the saved
+// This has to agree with `move_elsewhere` in moves.stet, which takes the same step on the saved
 // orders. If this were stricter, a date or a quantity that would be accepted wouldn't be offered.
 // offers.tests compares the two.
 fn Trials.can_move_elsewhere(edit self, moving: [Movable]) -> Bool {

@@ -1,4 +1,11 @@
-// Making room for an order that doesn't fit, by moving orders that can wait.
+// Making room for an order that doesn't fit, by the four steps in NOTES.md:
+// 1. Movable orders are lifted off the line until it fits.
+// 2. It takes the earliest open positions that work.
+// 3. Each lifted order goes back where it was, if it can.
+// 4. The rest move elsewhere.
+//
+// lifting.stet tries the first three on a row of positions, which tells `make_room` what's left for
+// step 4. Only those orders and the new one are then changed in the saved data.
 import time { Date }
 import ./days
 import ./layout { Layout }
@@ -42,7 +49,11 @@ pub spec fn has_moved(
     and was.cancellation is none
     and was.promised > ship_by
     and every slot in was.slots { slot.date > today }
-    and every slot in order.slots { today < slot.date <= min(was.promised, days.horizon(today)) }
+    and is_moved(was, order, for_number, today, now)
+}
+
+spec fn is_moved(was: Order, order: Order, for_number: Int, today: Date, now: Moment) -> Bool {
+  every slot in order.slots { today < slot.date <= min(was.promised, days.horizon(today)) }
     and order.slots.size == was.slots.size
     and order == Order { ..was, slots: order.slots, moves: order.moves }
     and order.moves
@@ -103,49 +114,110 @@ pub fn make_room(
       }
   }
 
-  spec today = days.today(db, now)
   moving = try room.in_the_way(db, request)
+
+  // Step 2 is taken again on the saved orders. Those that went back in step 3 fit around the new
+  // one, so it gets the same positions with them left where they are.
   var layout = copy room.layout
+  lifted = take_off(edit db, edit layout, moving)
+  slots = try layout.find_slots(db, request.model_id, request.quantity, request.ship_by)
+  layout.insert_order(edit db, number, request.as_order(slots, seller_id, now))
 
-  // The other lifted orders fit around the new one, so it gets the same positions with them left
-  // where they are.
-  var lifted = List<Order>()
-  for done, other in moving {
-    // The line is sound after each order comes off or goes on, and so it is at the end.
-    invariant layout.today == today and layout.shows(db) and line.is_safely_rebooked(old db, db)
-    invariant if done == 0 { identical(db, old db) }
-    invariant lifted.size == done
-      and every i, was in lifted { identical((old db).orders.row(moving[i]), some(was)) }
-    invariant every each: Int {
-      identical(db.orders.row(each), (old db).orders.row(each))
-        or (moving.has(each) and db.orders.row(each) is none)
+  if move_elsewhere(edit db, edit layout, lifted, number, now) { moving } else { none }
+}
+
+// Steps 1 to 3. Returns the numbers of the orders that are left for step 4, in the order that it
+// takes them.
+fn Room.in_the_way(self, db: State, request: Request) -> List<Int>? {
+  proved require @shows(db, @layout.today)
+  claim if result is some(numbers) {
+    every number in numbers {
+      db.orders.row(number) is some(order) and order.is_movable(@layout.today, request.ship_by)
     }
-
-    lifted.push(layout.remove_order(edit db, other))
   }
 
-  rush_slots = try layout.find_slots(db, request.model_id, request.quantity, request.ship_by)
-  rush = request.as_order(rush_slots, seller_id, now)
-  layout.insert_order(edit db, number, rush)
+  movable = @movable[..@movable_count(request.ship_by)]
+  displaced = try lifting.displaced(@row(), movable, @rush(db, request))
+  displaced.map(index => movable[index].number)
+}
 
-  for done, was in lifted {
-    invariant layout.today == today and layout.shows(db) and line.is_safely_rebooked(old db, db)
-    invariant identical(db.orders.row(number), some(rush))
-    invariant every i in 0..done {
-      has_moved(old db, db, moving[i], number, request.ship_by, now)
-    }
+// An order that's off the line, as it `was` saved.
+data Lifted { number: Int, was: Order }
 
-    invariant every each: Int {
-      each == number
-        or moving.has(each)
-        or identical(db.orders.row(each), (old db).orders.row(each))
-    }
+fn take_off(edit db: State, edit layout: Layout, numbers: [Int]) -> List<Lifted> {
+  proved require layout.shows(db)
+  proved require every number in numbers { db.orders.row(number)?.cancellation is none }
+  claim are_off(old db, db, numbers, result)
+  claim layout.today == old layout.today and layout.shows(db)
 
-    slots = try layout.find_slots(db, was.model_id, was.slots.size, was.promised)
-    layout.insert_order(edit db, moving[done], was.moved_to(slots, number, now))
+  var lifted = List<Lifted>()
+  for done, number in numbers {
+    invariant are_off(old db, db, numbers[..done], lifted)
+    invariant layout.today == old layout.today and layout.shows(db)
+
+    lifted.push(Lifted { number, was: layout.remove_order(edit db, number) })
   }
 
-  moving
+  lifted
+}
+
+// Whether just these orders have been removed, and `lifted` has them as they were.
+spec fn are_off(before: State, after: State, numbers: [Int], lifted: [Lifted]) -> Bool {
+  line.is_safely_rebooked(before, after)
+    and (not numbers.is_empty() or identical(after, before))
+    and lifted.size == numbers.size
+    and every i, order in lifted {
+      order.number == numbers[i] and identical(before.orders.row(order.number), some(order.was))
+    }
+    and every number: Int {
+      identical(after.orders.row(number), before.orders.row(number))
+        or (numbers.has(number) and after.orders.row(number) is none)
+    }
+}
+
+// Step 4. Returns false if an order has nowhere to go by its promised date. A search for offers
+// takes this step by `can_move_elsewhere` in lifting.stet, so the two have to agree.
+fn move_elsewhere(
+  edit db: State,
+  edit layout: Layout,
+  lifted: [Lifted],
+  for_number: Int,
+  now: Moment,
+) -> Bool {
+  proved require layout.shows(db) and every order in lifted { order.was.cancellation is none }
+  claim if result {
+    are_back_on(old db, db, lifted, for_number, old layout.today, now)
+  }
+
+  for done, Lifted { number, was } in lifted {
+    invariant are_back_on(old db, db, lifted[..done], for_number, old layout.today, now)
+    invariant layout.today == old layout.today and layout.shows(db)
+
+    slots = layout.find_slots(db, was.model_id, was.slots.size, was.promised) else return false
+    layout.insert_order(edit db, number, was.moved_to(slots, for_number, now))
+  }
+
+  true
+}
+
+// Whether just these orders have been added, each with its move.
+spec fn are_back_on(
+  before: State,
+  after: State,
+  lifted: [Lifted],
+  for_number: Int,
+  today: Date,
+  now: Moment,
+) -> Bool {
+  line.is_safely_rebooked(before, after)
+    and every each in lifted {
+      after.orders.row(each.number) is some(order)
+        and is_moved(each.was, order, for_number, today, now)
+    }
+    and every number: Int {
+      identical(after.orders.row(number), before.orders.row(number))
+        or (before.orders.row(number) is none and any each in lifted { each.number == number })
+    }
 }
 
 // The data as it would be with a new order, and the orders that would have moved for it.
@@ -165,20 +237,6 @@ pub fn Room.try_out(
   var trial = copy db
   moved = try make_room(edit trial, self, number, request, seller_id, now)
   Rebooked { db: trial, moved }
-}
-
-// The numbers of the orders that have to move, in the order that they choose their new positions.
-fn Room.in_the_way(self, db: State, request: Request) -> List<Int>? {
-  proved require @shows(db, @layout.today)
-  claim if result is some(numbers) {
-    every number in numbers {
-      db.orders.row(number) is some(order) and order.is_movable(@layout.today, request.ship_by)
-    }
-  }
-
-  movable = @movable[..@movable_count(request.ship_by)]
-  displaced = try lifting.displaced(@row(), movable, @rush(db, request))
-  displaced.map(index => movable[index].number)
 }
 
 // The orders that may move for this shipping date are the first so many.
