@@ -2,8 +2,9 @@
 // does, on longer days, and stop the search at any point.
 import ../share/pace { Pace }
 import ./main { march }
+import ./order { Order }
 import ./quotes { Quantity }
-import ./samples { monday_morning, sample_state }
+import ./samples { cancel, monday_morning, order_at, sample_state }
 
 const now = monday_morning
 
@@ -83,10 +84,17 @@ test "an offer would be accepted, and it's the best unless the search stops earl
 // Each takes step 4 in its own way, one on a row and the other on the saved orders.
 test "a quick trial finds room just when making room does" (
   wanted: [(Bool, Quantity, Day, Bool); 20],
-  rushes: [(Bool, Quantity, Soon); 6],
+  is_canceled: [Bool; 4],
+  rushes: [(Bool, Quantity, Day); 12],
 ) {
   set_time_limit(120s)
-  db = line_with(wanted)
+
+  // Canceling the first orders leaves gaps, so that an order can move to sooner positions.
+  var db = line_with(wanted)
+  for i in 0..is_canceled.size {
+    if is_canceled[i] { cancel(edit db, 1001 + i) }
+  }
+
   room = moves.Room.of(db, march(1)) else return
   var search = room.search()
   for (is_icy, quantity, day) in rushes {
@@ -94,6 +102,23 @@ test "a quick trial finds room just when making room does" (
     if quotes.answer(db, march(1), request).shortfall is none { continue }
     expect search.seems_to_have_room(db, request) == is_accepted_now(db, request)
   }
+}
+
+// The generated lines above seldom come to this.
+test "both find room if the only place for a moved order is sooner than it was" {
+  var db = line_with([])
+  db.orders.insert(1001, order_at("bo", "icy", 2, [1, 2, 6, 7, 11, 12]))
+  db.orders.insert(1002, order_at("bo", "plain", 3, [1, 2, 3, 7, 8, 9, 10, 11, 12]))
+  db.orders.insert(1003, order_at("bo", "plain", 4, List.filled_by(12, index => index + 1)))
+  waiting = Order { ..order_at("bo", "plain", 3, [4, 5, 6]), promised: march(4), can_wait: true }
+  db.orders.insert(1004, waiting)
+
+  // Tuesday has gaps, but not for an ice maker.
+  request = Request { model_id: "icy", quantity: 1, ship_by: march(3) }
+  room = moves.Room.of(db, march(1)) else panic("order 1004 can wait")
+  var search = room.search()
+  expect search.seems_to_have_room(db, request)
+  expect room.try_out(db, 1005, request, "ann", now)?.moved == some([1004])
 }
 
 test "a search that runs out of checks offers what fits with nothing moved" {
