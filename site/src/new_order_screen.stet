@@ -28,7 +28,11 @@ view NewOrderScreen() at "/new-order" in Shell {
 view OrderForm(choices: Choices) {
   live defaults = remembered_defaults(choices)
   var draft = Draft<Entry>.blank().preset((edit new) => @defaults.value.fill_in(edit new.request))
-  live quote = live_quote(@draft.request.value(), @draft.request.model_id.value(), choices.retired)
+
+  // The server's pre-drawing stops at `failure` (README.md). In the helper it would go through.
+  live latest = Server.order_form.quote(@draft.request.value())
+  live failure = @latest.failure?.message
+  live quote = live_quote(@latest, @failure, @draft.request.model_id.value(), choices.retired)
 
   <form
     class="order-form"
