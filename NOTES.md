@@ -61,8 +61,8 @@ Quotes and refusals:
 - A quote holds no positions, and moves no order. If someone else orders first, the promise can be later than the quote, but never later than the shipping date.
 - A quote that's on the screen follows the plan and the date, and is taken back if its order could no longer be placed.
 - A refusal's reason is worked out with nothing moved. If the open positions are too few whatever the features, it says that and names none. Otherwise it names each feature that would make the order late by itself, or else those that do together, as in "A, B and C". It shows each limit that the order runs into, which may be an earlier day's, as in "2 in any 5, then 1 in any 4".
-- A quote and a refusal offer the first later shipping date for which the same order would be accepted, making room included. A date after that one may still be refused.
-- A refused quote also offers the largest smaller quantity that would be accepted by the date asked for. It draws the days as they would be for the date that it offers, or else the units that would fit at all.
+- Of the offers in README.md, a refused order gets the later date. A refused quote gets that and the smaller quantity, which is for the date asked for. A date after the one that's offered may still be refused.
+- A refused quote draws the days as they would be for the date that it offers, or else the units that would fit at all.
 
 Orders that can wait:
 - An order is firm unless its seller ticks "Can wait until its shipping date", and that can't be changed later. Orders that were saved before there was a choice are firm.
