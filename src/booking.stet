@@ -26,6 +26,7 @@ pub spec fn NoRoom.is_for(self, db: State, request: Request, now: Moment) -> Boo
     and db.models.row(request.model_id)?.is_retired == false
     and @slots.size <= request.quantity
     and line.can_take(db, today, request.model_id, @slots)
+    and @shortfall.deadline <= days.horizon(today)
     and @shortfall.units_in_time == @slots.count(slot => slot.date <= request.ship_by)
     and @shortfall.units_in_time < request.quantity
     and @shortfall.last_day

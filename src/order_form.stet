@@ -75,7 +75,9 @@ export query quote(user: User, now: Now, db: State, request: Request?) -> Quote?
   }
 
   claim if succeeds and result?.outcome is some(:missed(miss)) {
-    request is some(wanted) and miss.has_good_offers(db, wanted, user.id, now)
+    request is some(wanted)
+      and miss.has_good_offers(db, wanted, user.id, now)
+      and miss.deadline <= days.horizon(days.today(db, now))
   }
 
   asked = try request
@@ -102,7 +104,9 @@ export query quote(user: User, now: Now, db: State, request: Request?) -> Quote?
 
 fn missed(db: State, user: User, now: Now, request: Request, refused: NoRoom) -> Quote {
   proved require refused.is_for(db, request, now)
-  claim result.outcome is :missed(told) and told.has_good_offers(db, request, user.id, now)
+  claim result.outcome is :missed(told)
+    and told.has_good_offers(db, request, user.id, now)
+    and told.deadline <= days.horizon(days.today(db, now))
 
   later = offers.later_date(db, request, refused, user.id, now)
   miss = Miss {
